@@ -1,0 +1,118 @@
+// A volume's unfinished commands. Each is queued or in flight, and is removed once it's finished.
+import json
+import sql { Row }
+import ./ordering { Entry, Operation, conflict }
+
+pub data Command {
+  host_id: Int,
+  operation: json.AsText<Operation>,
+  position: Int,               // Of the commands that are ready, the lowest is sent first.
+  attempts: Size = 0,          // How many times it has been sent.
+  in_flight_on: Text? = none,  // The path that it was sent on, or none while it's queued.
+}
+
+pub Command is Row
+
+// The keys are the commands' ids, which rise in the order that they were submitted.
+pub type Queue = Map<Int, Command>
+
+pub fn is_drained(queue: Queue) -> Bool {
+  every _, command in queue { command.in_flight_on is none }
+}
+
+// This goes by ids and not by positions, so no plan can make it unsafe.
+fn is_clear_to_send(queue: Queue, id: Int, operation: Operation) -> Bool {
+  every other_id, other in queue {
+    other_id >= id or not conflict(other.operation.value, operation)
+  }
+}
+
+// No command is in flight while an earlier one that it conflicts with is unfinished.
+pub fn is_in_order(queue: Queue) -> Bool {
+  every id, command in queue {
+    command.in_flight_on is none or is_clear_to_send(queue, id, command.operation.value)
+  }
+}
+
+pub fn is_ready(queue: Queue, id: Int, host_id: Int) -> Bool {
+  queue.get(id) is some(command)
+    and command.host_id == host_id
+    and command.in_flight_on is none
+    and is_clear_to_send(queue, id, command.operation.value)
+}
+
+pub fn planned_ids(queue: Queue) -> List<Int> {
+  claim is_permutation(result, queue.keys())
+
+  queue.keys().sorted_by(id => queue[id].position)
+}
+
+fn next_ready(queue: Queue, host_id: Int, limit: Size) -> List<Int> {
+  claim result.size <= limit
+  claim every id in result { is_ready(queue, id, host_id) and result.count_of(id) == 1 }
+  claim if result.size < limit {
+    every id, _ in queue {
+      if is_ready(queue, id, host_id) { result.has(id) }
+    }
+  }
+
+  var ids = planned_ids(queue).filter(id => is_ready(queue, id, host_id))
+  ids.truncate(limit)
+  ids
+}
+
+pub fn Command.sent_on(self, path: Str) -> Command {
+  Command { ..self, attempts: @attempts + 1, in_flight_on: path }
+}
+
+// Puts up to `limit` of a host's ready commands in flight, and returns their ids.
+pub fn send(edit queue: Queue, host_id: Int, path: Str, limit: Size) -> List<Int> {
+  claim result.size <= limit
+  claim every id in result {
+    is_ready(old queue, id, host_id) and result.count_of(id) == 1
+  }
+
+  claim every id: Int {
+    queue.get(id)
+      == if result.has(id) { some((old queue)[id].sent_on(path)) } else { (old queue).get(id) }
+  }
+
+  // Only the limit holds a ready command back.
+  claim if result.size < limit {
+    every id, _ in old queue {
+      if is_ready(old queue, id, host_id) { result.has(id) }
+    }
+  }
+
+  ids = next_ready(queue, host_id, limit)
+  for at, id in ids {
+    invariant every key: Int {
+      queue.get(key)
+        == if ids[..at].has(key) {
+          some((old queue)[key].sent_on(path))
+        } else {
+          (old queue).get(key)
+        }
+    }
+
+    prove ids == ids[..at] + [id] + ids[at + 1..]
+    prove not ids[..at].has(id)
+    prove every key: Int { ids[..at + 1].has(key) == (ids[..at].has(key) or key == id) }
+    queue[id] = queue[id].sent_on(path)
+  }
+
+  ids
+}
+
+pub fn replan(edit queue: Queue) {
+  // Only positions change.
+  claim every id: Int { queue.has(id) == (old queue).has(id) }
+  claim every id, command in old queue {
+    queue[id] == Command { ..command, position: queue[id].position }
+  }
+
+  entries = planned_ids(queue).map(id => Entry { id, operation: queue[id].operation.value })
+
+  // A new command's position is its id, which is higher than any of these.
+  for position, entry in ordering.replan(entries) { queue[entry.id].position = position }
+}
