@@ -1,0 +1,193 @@
+// A volume with its paths and its queue, as a plain value. Every change goes through `apply`.
+import error
+import json { Json }
+import sql { Row }
+import ./ordering { Operation }
+import ./queues { Command, Queue }
+import ./scores { Latency, Score }
+
+// Each change loads the whole queue, so it has to stay small.
+pub const max_commands = 1_000
+
+// The volume's own row.
+pub data Header is Row { active_path: Text, last_command_id: Size = 0 }
+
+pub data Path is Row { score: Score = 0 }
+
+// A path is known by its controller's name.
+pub data Volume { header: Header, paths: Map<Text, Path> = Map(), queue: Queue = Map() }
+
+// After an `error` the command is queued again. `abandoned` is an error that the host gives up on.
+pub type Outcome = ok | error | abandoned
+
+// `attempt` keeps a late or repeated report from being taken for the result of a retry.
+pub data Report is Json { id: Int, attempt: Int, outcome: Outcome, latency_us: Latency }
+
+pub type Change =
+  | submit(host_id: Int, operations: List<Operation>)
+  | dispatch(host_id: Int, limit: Size)
+  | report(host_id: Int, reports: List<Report>)
+
+// What's true of every stored volume.
+pub fn Volume.is_sound(self) -> Bool {
+  @paths.has(@header.active_path) and queues.is_in_order(@queue) and every id, command in @queue {
+    id <= @header.last_command_id
+      and (command.in_flight_on is none or command.in_flight_on == some(@header.active_path))
+  }
+}
+
+// Returns the ids of the commands that were queued, sent or reported on.
+pub fn Volume.apply(edit self, change: Change) -> List<Int> {
+  proved require @is_sound()
+  claim if succeeds { @is_sound() }
+
+  // A command that's in flight stays as it is, until its own host reports on that attempt.
+  claim every id, command in (old self).queue {
+    if succeeds and command.in_flight_on is not none and not change.reports_on(id, command) {
+      @queue.get(id) == some(command)
+    }
+  }
+
+  // No command is lost or altered.
+  claim every id, command in (old self).queue {
+    if succeeds and not change.finishes(id, command) { still_has(@queue, id, command) }
+  }
+
+  match change {
+    :submit(host_id, operations) => @submit(host_id, operations)
+    :dispatch(host_id, limit) => @dispatch(host_id, limit)
+    :report(host_id, reports) => @record_all(host_id, reports)
+  }
+}
+
+spec fn still_has(queue: Queue, id: Int, command: Command) -> Bool {
+  queue.get(id) is some(kept)
+    and kept.operation == command.operation
+    and kept.host_id == command.host_id
+}
+
+spec fn is_about(report: Report, host_id: Int, id: Int, command: Command) -> Bool {
+  report.id == id
+    and report.attempt == command.attempts
+    and host_id == command.host_id
+    and command.in_flight_on is not none
+}
+
+spec fn Change.reports_on(self, id: Int, command: Command) -> Bool {
+  self is :report(host_id, reports)
+    and any report in reports { is_about(report, host_id, id, command) }
+}
+
+spec fn Change.finishes(self, id: Int, command: Command) -> Bool {
+  self is :report(host_id, reports) and any report in reports {
+    is_about(report, host_id, id, command) and report.outcome != :error
+  }
+}
+
+spec fn is_new(queue: Queue, id: Int, host_id: Int, operation: Operation) -> Bool {
+  queue.get(id) is some(command)
+    and command.host_id == host_id
+    and command.operation.value == operation
+    and command.in_flight_on is none
+}
+
+fn Volume.submit(edit self, host_id: Int, operations: [Operation]) -> List<Int> {
+  proved require @is_sound()
+  claim fails == ((old self).queue.size + operations.size > max_commands)
+  claim @is_sound()
+  claim every id, command in (old self).queue { @queue.get(id) == some(command) }
+
+  // The new commands are queued in the order given, behind all of the others.
+  claim if succeeds {
+    result.size == operations.size and every at, operation in operations {
+      result[at] == (old self).header.last_command_id + 1 + at
+        and is_new(@queue, result[at], host_id, operation)
+    }
+  }
+
+  if @queue.size + operations.size > max_commands {
+    fail error.conflict("The volume's queue has no room for these commands.", code: "queue_full")
+  }
+
+  var ids = List<Int>()
+  for done, operation in operations {
+    invariant @is_sound()
+    invariant ids.size == done
+      and @header.last_command_id == (old self).header.last_command_id + done
+    invariant every at in 0..done {
+      ids[at] == (old self).header.last_command_id + 1 + at
+        and is_new(@queue, ids[at], host_id, operations[at])
+    }
+
+    invariant every id, command in (old self).queue { @queue.get(id) == some(command) }
+
+    @header.last_command_id += 1
+    id = @header.last_command_id
+    @queue[id] = Command { host_id, operation: json.AsText(copy operation), position: id }
+    ids.push(id)
+  }
+
+  ids
+}
+
+fn Volume.dispatch(edit self, host_id: Int, limit: Size) -> List<Int> {
+  queues.send(edit @queue, host_id, @header.active_path, limit)
+}
+
+// The command is untouched, or one of these reports sent it back to the queue or finished it.
+spec fn is_accounted_for(
+  queue: Queue,
+  id: Int,
+  command: Command,
+  host_id: Int,
+  reports: [Report],
+) -> Bool {
+  queue.get(id) == some(command) or any report in reports {
+    is_about(report, host_id, id, command)
+      and if report.outcome == :error {
+        still_has(queue, id, command) and queue[id].in_flight_on is none
+      } else {
+        not queue.has(id)
+      }
+  }
+}
+
+fn Volume.record_all(edit self, host_id: Int, reports: [Report]) -> List<Int> {
+  proved require @is_sound()
+  claim @is_sound() and @header == (old self).header
+  claim every id, command in (old self).queue {
+    is_accounted_for(@queue, id, command, host_id, reports)
+  }
+
+  var recorded = List<Int>()
+  for report in reports {
+    invariant @is_sound() and @header == (old self).header
+    invariant every id, command in (old self).queue {
+      is_accounted_for(@queue, id, command, host_id, reports)
+    }
+
+    if @record(host_id, report) { recorded.push(report.id) }
+  }
+
+  recorded
+}
+
+// Returns false, and changes nothing, unless that attempt of the host's is in flight.
+fn Volume.record(edit self, host_id: Int, report: Report) -> Bool {
+  edit command = @queue.get(report.id) else return false
+  if command.host_id != host_id or command.attempts != report.attempt { return false }
+  if command.in_flight_on is none { return false }
+
+  match report.outcome {
+    :error => command.in_flight_on = none
+    :ok | :abandoned => _ = @queue.swap_remove(report.id)
+  }
+
+  edit path = @paths[@header.active_path]
+  path.score = match report.outcome {
+    :ok => scores.after_completion(path.score, report.latency_us)
+    :error | :abandoned => scores.after_error(path.score, report.latency_us)
+  }
+
+  true
+}

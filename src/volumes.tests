@@ -1,0 +1,63 @@
+import ./ordering { Block, Extent }
+
+const host = 1
+
+fn writing(block: Block) -> Operation { :write(Extent { block, count: 1 }) }
+
+// Its paths are a, b and c, and a is active.
+fn volume_with(operations: [Operation]) -> Volume {
+  paths = Map.of(["a", "b", "c"], name => ("{name}", Path {}))
+  var volume = Volume { header: Header { active_path: "a" }, paths }
+  _ = volume.apply(:submit(host, copy operations))
+  volume
+}
+
+fn Volume.send(edit self, limit: Size = 100) -> List<Int> { @apply(:dispatch(host, limit)) }
+
+// Returns whether the report was recorded.
+fn Volume.tell(
+  edit self,
+  id: Int,
+  outcome: Outcome,
+  attempt: Int = 1,
+  latency_us: Latency = 0,
+  by: Int = host,
+) -> Bool {
+  @apply(:report(by, [Report { id, attempt, outcome, latency_us }])) == [id]
+}
+
+test "a failed command is sent again, still ahead of the barrier" {
+  var volume = volume_with([writing(1), :barrier, writing(2)])
+  expect volume.send() == [1]
+  expect volume.tell(1, :error)
+  expect volume.send() == [1]
+  expect volume.tell(1, :ok, attempt: 2)
+  expect volume.send() == [2]
+}
+
+test "an abandoned command counts as an error, and isn't sent again" {
+  var volume = volume_with([writing(1)])
+  _ = volume.send()
+  expect volume.tell(1, :abandoned, latency_us: 800)
+  expect volume.queue.is_empty() and volume.paths["a"].score == 50_100
+}
+
+test "a report changes nothing unless that attempt of the host's is in flight" {
+  var volume = volume_with([writing(1)])
+  expect not volume.tell(1, :ok, attempt: 0)
+  _ = volume.send()
+  expect volume.tell(1, :error) and not volume.tell(1, :error)
+  _ = volume.send()
+
+  before = copy volume
+  expect not volume.tell(1, :ok, attempt: 1)
+  expect not volume.tell(1, :ok, attempt: 2, by: host + 1)
+  expect not volume.tell(2, :ok)
+  expect volume == before
+}
+
+test "a batch that would overfill the queue is refused whole" {
+  var volume = volume_with(List.filled(max_commands - 1, Operation.barrier))
+  expect volume.apply(:submit(host, [:barrier, :barrier])) fails error.Error { status: 409, .. }
+  expect volume.apply(:submit(host, [:barrier])) == [max_commands]
+}
