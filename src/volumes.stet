@@ -10,7 +10,7 @@ import ./scores { Latency, Score }
 pub const max_commands = 1_000
 
 // The volume's own row.
-pub data Header is Row { active_path: Text, last_command_id: Size = 0 }
+pub data Header is Row { active_path: Text, pinned_path: Text? = none, last_command_id: Size = 0 }
 
 pub data Path is Row { score: Score = 0 }
 
@@ -27,12 +27,54 @@ pub type Change =
   | submit(host_id: Int, operations: List<Operation>)
   | dispatch(host_id: Int, limit: Size)
   | report(host_id: Int, reports: List<Report>)
+  | pin(path: Text?)
 
 // What's true of every stored volume.
 pub fn Volume.is_sound(self) -> Bool {
-  @paths.has(@header.active_path) and queues.is_in_order(@queue) and every id, command in @queue {
+  if not @paths.has(@header.active_path) { return false }
+  if @header.pinned_path is some(pinned) and not @paths.has(pinned) { return false }
+  queues.is_in_order(@queue) and every id, command in @queue {
     id <= @header.last_command_id
       and (command.in_flight_on is none or command.in_flight_on == some(@header.active_path))
+  }
+}
+
+// The path that the volume is waiting to move to, if any. It's worked out afresh each time, so a
+// drain is called off if its reason goes away.
+pub fn Volume.draining_to(self) -> Text? {
+  require @paths.has(@header.active_path)
+  claim if @is_sound() { (result is not none) == @should_leave() }
+  claim if @is_sound() and result is some(path) {
+    path != @header.active_path and @may_move(@header.active_path, path)
+  }
+
+  claim if result is some(path) and @header.pinned_path is none {
+    every _, other in @paths { @paths[path].score <= other.score }
+  }
+
+  if @header.pinned_path is some(pinned) {
+    return if pinned == @header.active_path { none } else { pinned }
+  }
+
+  names = @paths.keys()
+  best = try names.min_by(name => @paths[name].score)
+  if scores.is_clearly_better(@paths[best].score, @paths[@header.active_path].score) {
+    best
+  } else {
+    none
+  }
+}
+
+spec fn Volume.may_move(self, from: Text, to: Text) -> Bool {
+  @paths.has(from) and @paths.has(to) and match @header.pinned_path {
+    some(pinned) => to == pinned
+    none => scores.is_clearly_better(@paths[to].score, @paths[from].score)
+  }
+}
+
+spec fn Volume.should_leave(self) -> Bool {
+  any name, _ in @paths {
+    name != @header.active_path and @may_move(@header.active_path, name)
   }
 }
 
@@ -53,11 +95,34 @@ pub fn Volume.apply(edit self, change: Change) -> List<Int> {
     if succeeds and not change.finishes(id, command) { still_has(@queue, id, command) }
   }
 
-  match change {
+  // It only moves once the old path has drained, and only to a pinned or a clearly better path.
+  claim if succeeds and @header.active_path != (old self).header.active_path {
+    queues.is_drained(@queue) and @may_move((old self).header.active_path, @header.active_path)
+  }
+
+  // Nothing more is sent on a path that it should leave, and it moves as soon as that has drained.
+  claim if change is :dispatch(_, _) and (old self).should_leave() {
+    succeeds and result.is_empty()
+  }
+
+  claim if succeeds and @should_leave() { not queues.is_drained(@queue) }
+
+  claim if succeeds {
+    @header.pinned_path == if change is :pin(path) { path } else { (old self).header.pinned_path }
+  }
+
+  ids = match change {
     :submit(host_id, operations) => @submit(host_id, operations)
     :dispatch(host_id, limit) => @dispatch(host_id, limit)
     :report(host_id, reports) => @record_all(host_id, reports)
+    :pin(path) => {
+      @pin(path)
+      List<Int>()
+    }
   }
+
+  @move_if_drained()
+  ids
 }
 
 spec fn still_has(queue: Queue, id: Int, command: Command) -> Bool {
@@ -131,6 +196,7 @@ fn Volume.submit(edit self, host_id: Int, operations: [Operation]) -> List<Int> 
 }
 
 fn Volume.dispatch(edit self, host_id: Int, limit: Size) -> List<Int> {
+  if @draining_to() is not none { return [] }
   queues.send(edit @queue, host_id, @header.active_path, limit)
 }
 
@@ -190,4 +256,18 @@ fn Volume.record(edit self, host_id: Int, report: Report) -> Bool {
   }
 
   true
+}
+
+fn Volume.pin(edit self, path: Text?) {
+  if path is some(name) and not @paths.has(name) {
+    fail error.bad_request("The volume has no such path.", code: "unknown_path")
+  }
+
+  @header.pinned_path = path
+}
+
+fn Volume.move_if_drained(edit self) {
+  if not queues.is_drained(@queue) { return }
+  @header.active_path = @draining_to() else return
+  queues.replan(edit @queue)
 }

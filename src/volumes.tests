@@ -61,3 +61,49 @@ test "a batch that would overfill the queue is refused whole" {
   expect volume.apply(:submit(host, [:barrier, :barrier])) fails error.Error { status: 409, .. }
   expect volume.apply(:submit(host, [:barrier])) == [max_commands]
 }
+
+fn Volume.pin_to(edit self, path: Text?) { _ = @apply(:pin(path)) }
+
+test "a flaky path is left once its last command is reported, and the queue is replanned" {
+  var volume = volume_with([writing(9), writing(5), writing(7), writing(1), :barrier, writing(0)])
+  expect volume.send(3) == [1, 2, 3]
+  expect volume.tell(1, :error) and volume.draining_to() is none
+  expect volume.tell(2, :error) and volume.draining_to() == some("b")
+  expect volume.send().is_empty() and volume.header.active_path == "a"
+
+  expect volume.tell(3, :ok) and volume.header.active_path == "b"
+  expect volume.send() == [4, 2, 1]
+  expect volume.queue[1].in_flight_on == some("b")
+}
+
+test "a slow path is left for the best of the others" {
+  var volume = volume_with([writing(1)])
+  volume.paths["b"].score = 1
+  _ = volume.send()
+  expect volume.tell(1, :ok, latency_us: 800_000) and volume.header.active_path == "c"
+}
+
+test "a pin waits for the drain, and then holds whatever the scores are" {
+  var volume = volume_with([writing(1), writing(2)])
+  _ = volume.send(1)
+  volume.pin_to("c")
+  expect volume.send().is_empty() and volume.header.active_path == "a"
+  expect volume.tell(1, :ok) and volume.header.active_path == "c"
+
+  for attempt in 1..=5 {
+    expect volume.send() == [2] and volume.tell(2, :error, attempt)
+  }
+
+  expect volume.header.active_path == "c"
+  volume.pin_to(none)
+  expect volume.header.active_path == "a"
+}
+
+test "a drain is called off when its pin is lifted" {
+  var volume = volume_with([writing(1), writing(2)])
+  _ = volume.send(1)
+  volume.pin_to("b")
+  volume.pin_to(none)
+  expect volume.send() == [2] and volume.header.active_path == "a"
+  expect volume.pin_to("z") fails error.Error { status: 400, .. }
+}
