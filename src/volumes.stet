@@ -10,7 +10,12 @@ import ./scores { Latency, Score }
 pub const max_commands = 1_000
 
 // The volume's own row.
-pub data Header is Row { active_path: Text, pinned_path: Text? = none, last_command_id: Size = 0 }
+pub data Header is Row {
+  active_path: Text,
+  pinned_path: Text? = none,
+  last_command_id: Size = 0,
+  decays_at: Moment? = none,
+}
 
 pub data Path is Row { score: Score = 0 }
 
@@ -28,15 +33,21 @@ pub type Change =
   | dispatch(host_id: Int, limit: Size)
   | report(host_id: Int, reports: List<Report>)
   | pin(path: Text?)
+  | decay
 
 // What's true of every stored volume.
 pub fn Volume.is_sound(self) -> Bool {
   if not @paths.has(@header.active_path) { return false }
   if @header.pinned_path is some(pinned) and not @paths.has(pinned) { return false }
+  if @header.decays_at is none and not @has_only_zero_scores() { return false }
   queues.is_in_order(@queue) and every id, command in @queue {
     id <= @header.last_command_id
       and (command.in_flight_on is none or command.in_flight_on == some(@header.active_path))
   }
+}
+
+fn Volume.has_only_zero_scores(self) -> Bool {
+  every _, path in @paths { path.score == 0 }
 }
 
 // The path that the volume is waiting to move to, if any. It's worked out afresh each time, so a
@@ -79,9 +90,14 @@ spec fn Volume.should_leave(self) -> Bool {
 }
 
 // Returns the ids of the commands that were queued, sent or reported on.
-pub fn Volume.apply(edit self, change: Change) -> List<Int> {
+pub fn Volume.apply(edit self, change: Change, now: Moment) -> List<Int> {
   proved require @is_sound()
   claim if succeeds { @is_sound() }
+  claim fails == match change {
+    :submit(_, operations) => (old self).queue.size + operations.size > max_commands
+    :pin(some(path)) => not (old self).paths.has(path)
+    else => false
+  }
 
   // A command that's in flight stays as it is, until its own host reports on that attempt.
   claim every id, command in (old self).queue {
@@ -107,20 +123,48 @@ pub fn Volume.apply(edit self, change: Change) -> List<Int> {
 
   claim if succeeds and @should_leave() { not queues.is_drained(@queue) }
 
+  // Otherwise a host gets only its own commands that are ready, and all of those, up to its limit.
+  claim if change is :dispatch(host_id, limit) and not (old self).should_leave() {
+    succeeds and every id: Int {
+      if result.has(id) {
+        queues.is_ready((old self).queue, id, host_id) and @queue[id].in_flight_on is not none
+      } else {
+        result.size == limit or not queues.is_ready((old self).queue, id, host_id)
+      }
+    }
+  }
+
   claim if succeeds {
     @header.pinned_path == if change is :pin(path) { path } else { (old self).header.pinned_path }
+  }
+
+  // Only a report raises a score.
+  claim every name, path in (old self).paths {
+    if succeeds and change is not :report(_, _) {
+      @paths.has(name) and @paths[name].score <= path.score
+    }
   }
 
   ids = match change {
     :submit(host_id, operations) => @submit(host_id, operations)
     :dispatch(host_id, limit) => @dispatch(host_id, limit)
-    :report(host_id, reports) => @record_all(host_id, reports)
+    :report(host_id, reports) => {
+      // If the decay job is behind, the time that it missed mustn't count against these reports.
+      @decay(now)
+      if @header.decays_at is none { @header.decays_at = now + scores.decay_period }
+      @record_all(host_id, reports)
+    }
+    :decay => {
+      @decay(now)
+      List<Int>()
+    }
     :pin(path) => {
       @pin(path)
       List<Int>()
     }
   }
 
+  prove @is_sound()
   @move_if_drained()
   ids
 }
@@ -219,7 +263,7 @@ spec fn is_accounted_for(
 }
 
 fn Volume.record_all(edit self, host_id: Int, reports: [Report]) -> List<Int> {
-  proved require @is_sound()
+  proved require @is_sound() and @header.decays_at is not none
   claim @is_sound() and @header == (old self).header
   claim every id, command in (old self).queue {
     is_accounted_for(@queue, id, command, host_id, reports)
@@ -266,7 +310,34 @@ fn Volume.pin(edit self, path: Text?) {
   @header.pinned_path = path
 }
 
+// Decays the scores by each period that has ended. Once they're all zero, no more decay is due.
+fn Volume.decay(edit self, now: Moment) {
+  proved require @is_sound()
+  claim @is_sound()
+  claim every name: Text { @paths.has(name) == (old self).paths.has(name) }
+  claim every name, path in (old self).paths { @paths[name].score <= path.score }
+  claim every name, path in (old self).paths {
+    if (old self).header.decays_at is some(due) and due <= now and path.score > 0 {
+      @paths[name].score < path.score
+    }
+  }
+
+  due = @header.decays_at else return
+  if now < due { return }
+
+  periods = (now - due).micros() / scores.decay_period.micros() + 1
+  for _, edit path in @paths { path.score = scores.decay(path.score, periods) }
+  @header.decays_at = if @has_only_zero_scores() {
+    none
+  } else {
+    due + scores.decay_period * periods
+  }
+}
+
 fn Volume.move_if_drained(edit self) {
+  proved require @is_sound()
+  claim @is_sound()
+
   if not queues.is_drained(@queue) { return }
   @header.active_path = @draining_to() else return
   queues.replan(edit @queue)

@@ -1,6 +1,7 @@
 import ./ordering { Block, Extent }
 
 const host = 1
+const start = Moment.epoch()
 
 fn writing(block: Block) -> Operation { :write(Extent { block, count: 1 }) }
 
@@ -8,11 +9,11 @@ fn writing(block: Block) -> Operation { :write(Extent { block, count: 1 }) }
 fn volume_with(operations: [Operation]) -> Volume {
   paths = Map.of(["a", "b", "c"], name => ("{name}", Path {}))
   var volume = Volume { header: Header { active_path: "a" }, paths }
-  _ = volume.apply(:submit(host, copy operations))
+  _ = volume.apply(:submit(host, copy operations), start)
   volume
 }
 
-fn Volume.send(edit self, limit: Size = 100) -> List<Int> { @apply(:dispatch(host, limit)) }
+fn Volume.send(edit self, limit: Size = 100) -> List<Int> { @apply(:dispatch(host, limit), start) }
 
 // Returns whether the report was recorded.
 fn Volume.tell(
@@ -22,8 +23,9 @@ fn Volume.tell(
   attempt: Int = 1,
   latency_us: Latency = 0,
   by: Int = host,
+  now: Moment = start,
 ) -> Bool {
-  @apply(:report(by, [Report { id, attempt, outcome, latency_us }])) == [id]
+  @apply(:report(by, [Report { id, attempt, outcome, latency_us }]), now) == [id]
 }
 
 test "a failed command is sent again, still ahead of the barrier" {
@@ -58,11 +60,15 @@ test "a report changes nothing unless that attempt of the host's is in flight" {
 
 test "a batch that would overfill the queue is refused whole" {
   var volume = volume_with(List.filled(max_commands - 1, Operation.barrier))
-  expect volume.apply(:submit(host, [:barrier, :barrier])) fails error.Error { status: 409, .. }
-  expect volume.apply(:submit(host, [:barrier])) == [max_commands]
+  expect volume.apply(:submit(host, [:barrier, :barrier]), start) fails error.Error {
+    status: 409,
+    ..,
+  }
+
+  expect volume.apply(:submit(host, [:barrier]), start) == [max_commands]
 }
 
-fn Volume.pin_to(edit self, path: Text?) { _ = @apply(:pin(path)) }
+fn Volume.pin_to(edit self, path: Text?) { _ = @apply(:pin(path), start) }
 
 test "a flaky path is left once its last command is reported, and the queue is replanned" {
   var volume = volume_with([writing(9), writing(5), writing(7), writing(1), :barrier, writing(0)])
@@ -79,6 +85,7 @@ test "a flaky path is left once its last command is reported, and the queue is r
 test "a slow path is left for the best of the others" {
   var volume = volume_with([writing(1)])
   volume.paths["b"].score = 1
+  volume.header.decays_at = start + 10s
   _ = volume.send()
   expect volume.tell(1, :ok, latency_us: 800_000) and volume.header.active_path == "c"
 }
@@ -106,4 +113,32 @@ test "a drain is called off when its pin is lifted" {
   volume.pin_to(none)
   expect volume.send() == [2] and volume.header.active_path == "a"
   expect volume.pin_to("z") fails error.Error { status: 400, .. }
+}
+
+// Path a scores 50_000 at the start, and command 2 is in flight.
+fn after_one_error() -> Volume {
+  var volume = volume_with([writing(1), writing(2)])
+  _ = volume.send()
+  _ = volume.tell(1, :error)
+  volume
+}
+
+fn Volume.score_at(edit self, elapsed: Duration) -> Int {
+  _ = @apply(:decay, start + elapsed)
+  @paths["a"].score
+}
+
+test "scores decay once for each period that has ended, and then rest at zero" {
+  var volume = after_one_error()
+  expect volume.score_at(9_999ms) == 50_000
+  expect volume.score_at(10s) == 43_750 and volume.score_at(10s) == 43_750
+  expect volume.score_at(35s) == 33_495 and volume.header.decays_at == some(start + 40s)
+  expect volume.score_at(0s) == 33_495  // The clock was set back.
+  expect volume.score_at(24h * 36_500) == 0 and volume.header.decays_at is none
+}
+
+test "an error isn't forgiven for time that passed before it" {
+  var volume = after_one_error()
+  expect volume.tell(2, :error, now: start + 1h)
+  expect volume.score_at(1h) == 50_000
 }
