@@ -1,8 +1,14 @@
 // Storage administrators and their sessions. They're all peers, and nobody else has an account.
-import server/http { Anyone, NoLimit, Request, Response }
+import json { Json }
+import server/account { Password }
+import server/db { Tx }
+import server/http { Anyone, NoLimit, Request, Response, Staff }
+import server/idempotency_sql
 import server/members
 import server/members_sql
 import server/verbs { Verbs }
+
+pub type Admin = Staff<Text>
 
 pub const role = 1
 
@@ -11,9 +17,69 @@ pub const accounts = members_sql.Accounts {
 }
 
 pub fn add_routes(edit router: http.Router<Text>) {
-  router.with(members.slow, group => group.write("POST /login", log_in))
+  router.with(members.slow, group => {
+    group.write("POST /login", log_in)
+    group.write("PUT /password", change_password)
+    group.write("POST /admins", add_colleague)
+  })
+
+  router.write("POST /logout", log_out)
+  router.read("GET /admins", list)
+
+  // A repeat has to run again, since the colleague may have signed in since the first time.
+  router.change("DELETE /admins/:id/sessions", end_sessions, key: :ignored)
 }
 
+data Colleague is Json { id: Text, name: Text }
+data Colleagues is Json { items: List<Colleague> }
+
 fn log_in(_: Anyone<NoLimit>, request: Request) -> Response {
-  members.log_in_by_name(request, accounts)
+  members.log_in(request, members.login_in(request, "name"), accounts, (_, member) => {
+    http.json(200, json.encode(Colleague { id: member.id, name: member.name }))
+  })
+}
+
+fn log_out(admin: Admin, request: Request) -> Response {
+  members.log_out(request, http.caller_of_staff(admin), accounts)
+}
+
+data PasswordChange is Json { password: Password, new_password: Password }
+
+// The caller's sessions all end, and the reply has the token of a new one.
+fn change_password(admin: Admin, request: Request, change: PasswordChange) -> Response {
+  caller = http.caller_of_staff(admin)
+  members.new_password(
+    request,
+    caller,
+    change.password,
+    change.new_password,
+    accounts,
+    (_, member) => {
+      http.json(200, json.encode(Colleague { id: member.id, name: member.name }))
+    },
+  )
+}
+
+data NewColleague is Json { name: Text, initial_password: Text, password: Password }
+
+// This asks for the caller's own password, so that a stolen session can't leave an account behind.
+fn add_colleague(admin: Admin, request: Request, new: NewColleague) -> Response {
+  caller = http.caller_of_staff(admin)
+  members.confirm_password(request, caller, new.password, accounts)
+  hash = members.hash_password(new.initial_password, accounts)
+  idempotency_sql.write(request, caller, tx => {
+    added = members.add_account(edit tx, new.name, hash, accounts)
+    members.set_role(edit tx, added.id, role, members.as_staff(admin), accounts)
+    http.json(201, json.encode(Colleague { id: added.id, name: added.name }))
+  })
+}
+
+fn list(_: Admin) -> Colleagues {
+  items = members_sql.list().items.map(member => Colleague { id: member.id, name: member.name })
+  Colleagues { items }
+}
+
+// `members.as_staff` wouldn't cover a peer.
+fn end_sessions(_: Admin, edit tx: Tx, id: Str) {
+  members.end_sessions(edit tx, id, members.allowed_by_app(), accounts)
 }

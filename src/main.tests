@@ -30,3 +30,53 @@ test "the first administrator signs in, but only with their password" {
     expect try_password("ann", password_of("ann")).text_at("token") != ""
   })
 }
+
+fn log_in(name: Str) -> TestClient {
+  as_user(name).with_login(try_password(name, password_of(name)))
+}
+
+// The caller is ann.
+fn add_colleague(ann: TestClient, name: Str, password: Str = "the password of ann") -> Reply {
+  body = json.object().put("name", name).put("initial_password", password_of(name))
+  ann.post("/admins", body.put("password", password).finish())
+}
+
+test "adding a colleague takes the caller's password, and a free name" {
+  with_server(() => {
+    ann = log_in("ann")
+    expect add_colleague(anonymous(), "bo").status() == 401
+    expect add_colleague(ann, "bo", "a wrong guess").status() == 403
+    expect add_colleague(ann, "bo").status() == 201
+    expect add_colleague(ann, "bo").status() == 409
+    expect log_in("bo").get("/admins").text_at("items.1.name") == "bo"
+  })
+}
+
+test "a handover ends all of a colleague's sessions, and nobody else's" {
+  with_server(() => {
+    (laptop, phone) = (log_in("ann"), log_in("ann"))
+    _ = add_colleague(laptop, "bo")
+    bo = log_in("bo")
+    ann_id = bo.get("/admins").text_at("items.0.id")
+
+    expect anonymous().delete("/admins/{ann_id}/sessions").status() == 401
+    expect bo.delete("/admins/nobody/sessions").status() == 404
+    expect bo.delete("/admins/{ann_id}/sessions").status() == 204
+    expect laptop.get("/admins").status() == 401 and phone.get("/admins").status() == 401
+    expect bo.get("/admins").status() == 200
+    expect log_in("ann").get("/admins").status() == 200
+  })
+}
+
+test "a logout ends one session, and a new password ends the rest" {
+  with_server(() => {
+    (laptop, phone, tablet) = (log_in("ann"), log_in("ann"), log_in("ann"))
+    expect tablet.post("/logout", "").status() == 204 and tablet.get("/admins").status() == 401
+
+    body = `{"password":"the password of ann","new_password":"one that's newer"}`
+    renewed = as_user("ann").with_login(laptop.put("/password", body))
+    expect renewed.get("/admins").status() == 200 and phone.get("/admins").status() == 401
+    expect try_password("ann", password_of("ann")).status() == 401
+    expect try_password("ann", "one that's newer").status() == 200
+  })
+}
