@@ -1,4 +1,5 @@
 // The tables.
+import server/api_keys_sql
 import server/db
 import server/idempotency_sql
 import server/members_sql
@@ -14,5 +15,10 @@ pub Migrations is db.Schema {
     idempotency_sql.create_table,
     session_sql.create_table,
     members_sql.create_table,
+    api_keys_sql.create_table,
+    db.step(
+      "create_host",
+      "create table host (id bigserial primary key, name text not null unique)",
+    ),
   ]
 }

@@ -8,14 +8,16 @@ import server/config
 import server/db { Db }
 import server/http
 import server/members
-import server/members_sql
 import server/session
 import server/session_sql
+import ./access
 import ./admins
 import ./database
+import ./hosts
 
 fn add_routes(edit router: http.Router<Text>) {
   admins.add_routes(edit router)
+  hosts.add_routes(edit router)
   router.health("/healthz", () => true)
 }
 
@@ -39,7 +41,7 @@ fn main() {
         host,
         port,
         http_config,
-        request => members_sql.identify_caller(request, admins.accounts),
+        request => access.sign_in(request),
         http.json_errors,
         add_routes,
       )

@@ -1,0 +1,34 @@
+// Who is calling, and which rows they may reach. A statement takes each table from a function here.
+import sql
+import server/api_keys_sql
+import server/auth
+import server/http
+import server/members_sql
+import server/row_ids
+import server/tables
+import ./admins { Admin }
+
+// ## Callers
+
+pub const key_prefix = "host_"
+
+// Only these routes accept a host's key, and they don't accept an administrator's session.
+pub const host_routes = http.Options { caller_kinds: ["device"] }
+
+pub fn sign_in(request: http.SignInRequest) -> auth.SignIn<Text> {
+  by_session = members_sql.identify_caller(request, admins.accounts)
+  if by_session is not :unknown { return by_session }
+  api_keys_sql.by_api_key(request.bearer(), members_sql.account_of)
+}
+
+// ## Tables
+
+pub type Hosts {}
+Hosts is tables.Shared { name = "host" }
+
+pub Hosts is row_ids.Table {
+  Key = Int
+  fn column() -> row_ids.Column { Hosts.whole().ids_in("id") }
+}
+
+pub fn hosts(_: Admin) -> sql.Writable<Hosts, sql.Everyone> { Hosts.rows() }
