@@ -32,3 +32,44 @@ pub Hosts is row_ids.Table {
 }
 
 pub fn hosts(_: Admin) -> sql.Writable<Hosts, sql.Everyone> { Hosts.rows() }
+
+pub type Volumes {}
+Volumes is tables.Shared { name = "volume" }
+
+pub Volumes is row_ids.Table {
+  Key = Int
+  fn column() -> row_ids.Column { Volumes.whole().ids_in("id") }
+}
+
+pub type Paths {}
+Paths is tables.Shared { name = "path" }
+
+pub type Attachments {}
+Attachments is tables.Shared { name = "attachment" }
+
+pub type Commands {}
+Commands is tables.Shared { name = "command" }
+
+pub fn volumes(_: Admin) -> sql.Writable<Volumes, sql.Everyone> { Volumes.rows() }
+pub fn paths(_: Admin) -> sql.Writable<Paths, sql.Everyone> { Paths.rows() }
+pub fn attachments(_: Admin) -> sql.Writable<Attachments, sql.Everyone> { Attachments.rows() }
+pub fn commands(_: Admin) -> sql.Rows<Commands> { Commands.rows().read_only() }
+
+// ## One volume
+
+// The right to reach one volume. Only this module can make one.
+pub type VolumeKey { pub readonly id: Int }
+
+pub fn volume(_: Admin, id: Int) -> VolumeKey { VolumeKey { id } }
+
+pub fn VolumeKey.header(self) -> sql.Writable<Volumes, sql.Everyone> {
+  Volumes.rows().where("id = {@id}")
+}
+
+pub fn VolumeKey.paths(self) -> sql.Rows<Paths> {
+  Paths.rows().where("volume_id = {@id}").read_only()
+}
+
+pub fn VolumeKey.commands(self) -> sql.Rows<Commands> {
+  Commands.rows().where("volume_id = {@id}").read_only()
+}

@@ -20,5 +20,49 @@ pub Migrations is db.Schema {
       "create_host",
       "create table host (id bigserial primary key, name text not null unique)",
     ),
+
+    // A volume names its one active path, and a command in flight refers to that. So the database
+    // too refuses a move while anything is in flight on the old path.
+    db.step(
+      "create_volume",
+      """
+        create table volume (
+          id bigserial primary key,
+          name text not null unique,
+          active_path text not null,
+          pinned_path text,
+          last_command_id bigint not null default 0,
+          decays_at timestamptz,
+          unique (id, active_path));
+        create index volume_by_decay on volume (decays_at, id) where decays_at is not null;
+
+        create table path (
+          volume_id bigint not null references volume,
+          controller text collate "C" not null,
+          score bigint not null default 0 check (score >= 0),
+          primary key (volume_id, controller));
+        alter table volume
+          add foreign key (id, active_path) references path deferrable initially deferred,
+          add foreign key (id, pinned_path) references path;
+
+        create table attachment (
+          volume_id bigint not null references volume,
+          host_id bigint not null references host,
+          primary key (volume_id, host_id));
+
+        create table command (
+          volume_id bigint not null,
+          id bigint not null,
+          host_id bigint not null,
+          operation jsonb not null,
+          position bigint not null,
+          attempts bigint not null,
+          in_flight_on text,
+          primary key (volume_id, id),
+          foreign key (volume_id, host_id) references attachment,
+          constraint in_flight_on_active_path foreign key (volume_id, in_flight_on)
+            references volume (id, active_path) deferrable initially deferred)
+        """,
+    ),
   ]
 }

@@ -14,10 +14,12 @@ import ./access
 import ./admins
 import ./database
 import ./hosts
+import ./volume_routes
 
 fn add_routes(edit router: http.Router<Text>) {
   admins.add_routes(edit router)
   hosts.add_routes(edit router)
+  volume_routes.add_routes(edit router)
   router.health("/healthz", () => true)
 }
 

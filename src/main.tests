@@ -122,3 +122,36 @@ test "a key takes a password, is shown once, and gives no administrator's rights
     expect ann.get("/hosts/{id}/keys").int_at("items.size") == 0
   })
 }
+
+// ## Volumes
+
+fn add_volume(ann: TestClient, name: Str, host_ids: [Int], paths: [Str] = ["a", "b"]) -> Reply {
+  body = json.object().put("name", name).put("paths", paths).put("host_ids", host_ids)
+  ann.post("/volumes", body.finish())
+}
+
+test "a new volume starts on its first path, with nothing queued" {
+  with_server(() => {
+    ann = log_in("ann")
+    id = add_volume(ann, "data", [add_host(ann, "db1")], ["b", "a"]).int_at("id")
+    expect ann.get("/volumes/{id}").body
+      == `{"id":1,"active_path":"b","pinned_path":null,"draining_to":null,"name":"data",`
+        + `"host_ids":[1],"paths":[{"name":"a","score":0},{"name":"b","score":0}],"commands":[]}`
+    expect ann.get("/volumes").text_at("items.0.active_path") == "b"
+    expect ann.get("/volumes/{id + 1}").status() == 404
+    expect anonymous().get("/volumes/{id}").status() == 401
+  })
+}
+
+test "a volume needs a free name, distinct paths and known hosts" {
+  with_server(() => {
+    ann = log_in("ann")
+    host_id = add_host(ann, "db1")
+    expect add_volume(ann, "data", [host_id], []).status() == 400
+    expect add_volume(ann, "data", [host_id], ["a", "a"]).status() == 400
+    expect add_volume(ann, "data", []).status() == 400
+    expect add_volume(ann, "data", [host_id, host_id + 1]).status() == 400
+    expect add_volume(ann, "data", [host_id]).status() == 201
+    expect add_volume(ann, "data", [host_id]).status() == 409
+  })
+}

@@ -1,0 +1,101 @@
+// What administrators do with volumes.
+import error
+import format
+import json { Json }
+import sql { Row }
+import server/db { Page, Tx }
+import server/http { Created }
+import server/owned
+import server/row_ids { Id }
+import server/verbs { Verbs }
+import ./access { Volumes }
+import ./admins { Admin }
+import ./names { Name }
+import ./storage
+import ./views { CommandView, Routing }
+import ./queues
+
+pub fn add_routes(edit router: http.Router<Text>) {
+  router.change("POST /volumes", add)
+  router.read("GET /volumes", list)
+  router.query("GET /volumes/:id", show)
+}
+
+type PathNames = List<Name> where 1 <= it.size <= 64
+type HostIds = List<Int> where 1 <= it.size <= 256
+
+data NewVolume is Json { name: Name, paths: PathNames, host_ids: HostIds }
+data Added is Json, Row { id: Id<Volumes> }
+data NewPath is Row { volume_id: Int, controller: Text }
+data Attachment is Row { volume_id: Int, host_id: Int }
+
+// The first of its paths starts out active.
+fn add(admin: Admin, edit tx: Tx, new: NewVolume) -> Created<Added> {
+  if Set.of(new.paths).size < new.paths.size {
+    fail error.bad_request("A path is listed twice.", code: "repeated_path")
+  }
+
+  host_ids = tx.all<Int>("select id from {access.hosts(admin)} where id = any({new.host_ids})")
+  if not new.host_ids.all(id => host_ids.has(id)) {
+    fail error.bad_request("There's no such host.", code: "unknown_host")
+  }
+
+  added = tx.execute_one<Added>("""
+    insert into {access.volumes(admin)} (name, active_path) values ({new.name}, {new.paths[0]})
+    on conflict (name) do nothing returning id
+    """)
+    else fail error.conflict("A volume already has that name.", code: "name_taken")
+
+  volume_id = added.id.value
+  paths = new.paths.map(controller => NewPath { volume_id, controller })
+  _ = tx.insert_all(access.paths(admin), paths)
+  attachments = host_ids.map(host_id => Attachment { volume_id, host_id })
+  _ = tx.insert_all(access.attachments(admin), attachments)
+  Created(added)
+}
+
+data Summary is Row {
+  id: Int,
+  name: Text,
+  active_path: Text,
+  pinned_path: Text?,
+  queued: Int,
+  in_flight: Int,
+}
+
+Summary is Json { writes_null = true }
+
+fn list(admin: Admin, paging: owned.Wanted<100>) -> Page<Summary> {
+  commands = access.commands(admin)
+  summaries: sql.Rows<Summary> = """
+    select id, name, active_path, pinned_path,
+      (select count(*) from {commands} where command.volume_id = volume.id and in_flight_on is null) as queued,
+      (select count(in_flight_on) from {commands} where command.volume_id = volume.id) as in_flight
+    from {access.volumes(admin)}
+    """
+  db.page<Summary>(summaries, "id", paging.page())
+}
+
+data PathView is Json { name: Text, score: Int }
+
+data Details is Json {
+  routing: format.Flat<Routing>,
+  name: Text,
+  host_ids: List<Int>,
+  paths: List<PathView>,
+  commands: List<CommandView>,
+}
+
+fn show(admin: Admin, edit tx: Tx, id: Int) -> Details {
+  key = access.volume(admin, id)
+  volume = storage.load(edit tx, key)
+  Details {
+    routing: format.Flat(views.routing(id, volume)),
+    name: error.found(tx.one<Text>("select name from {key.header()}")),
+    host_ids: tx.all<Int>(
+      "select host_id from {access.attachments(admin)} where volume_id = {id} order by host_id"
+    ),
+    paths: volume.paths.map((name, path) => PathView { name, score: path.score }),
+    commands: views.commands(volume, queues.planned_ids(volume.queue)),
+  }
+}
