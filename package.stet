@@ -5,4 +5,7 @@ limits src/main.stet
   may listen on ($HOST or 127.0.0.1):($PORT or 8080)
   may connect to $DATABASE_URL
 
-  nobody may use db.unchecked
+  // One file says which rows a statement can reach, and one changes a volume's group.
+  only src/access may use server/tables
+  only src/storage may use server/db_group, db.unchecked
+  only src/admins may use members.allowed_by_app

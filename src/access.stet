@@ -1,11 +1,14 @@
 // Who is calling, and which rows they may reach. A statement takes each table from a function here.
+import error
 import sql
 import server/api_keys_sql
 import server/auth
+import server/db { Tx }
 import server/http
 import server/members_sql
 import server/row_ids
 import server/tables
+
 import ./admins { Admin }
 
 // ## Callers
@@ -13,7 +16,7 @@ import ./admins { Admin }
 pub const key_prefix = "host_"
 
 // Only these routes accept a host's key, and they don't accept an administrator's session.
-pub const host_routes = http.Options { caller_kinds: ["device"] }
+pub const host_routes = http.Options { caller_kinds: ["device"], max_body: 262_144 }
 
 pub fn sign_in(request: http.SignInRequest) -> auth.SignIn<Text> {
   by_session = members_sql.identify_caller(request, admins.accounts)
@@ -61,6 +64,31 @@ pub fn commands(_: Admin) -> sql.Rows<Commands> { Commands.rows().read_only() }
 pub type VolumeKey { pub readonly id: Int }
 
 pub fn volume(_: Admin, id: Int) -> VolumeKey { VolumeKey { id } }
+
+// A host, and a volume that it's attached to.
+pub type AttachedHost { pub readonly id: Int, pub readonly key: VolumeKey }
+
+// Revoking the host's key waits until `tx` has ended.
+pub fn host_for_change(edit tx: Tx, caller: http.SignedIn<Text>, volume_id: Int) -> AttachedHost {
+  device = api_keys_sql.lock_device(edit tx, caller)
+  attached(edit tx, device, volume_id)
+}
+
+pub fn host_for_read(caller: http.SignedIn<Text>, volume_id: Int) -> AttachedHost {
+  device = api_keys_sql.device_of(caller)
+  db.snapshot(tx => attached(edit tx, device, volume_id))
+}
+
+// To a host that isn't attached, the volume doesn't exist.
+fn attached(edit tx: Tx, device: Str, volume_id: Int) -> AttachedHost {
+  id = device.to_int() else panic("a key's device is a host's id")
+  _ = error.found(
+    tx.one<Int>(
+      "select host_id from {Attachments.rows()} where volume_id = {volume_id} and host_id = {id}"
+    )
+  )
+  AttachedHost { id, key: VolumeKey { id: volume_id } }
+}
 
 pub fn VolumeKey.header(self) -> sql.Writable<Volumes, sql.Everyone> {
   Volumes.rows().where("id = {@id}")

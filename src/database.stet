@@ -1,6 +1,7 @@
 // The tables.
 import server/api_keys_sql
 import server/db
+import server/db_group
 import server/idempotency_sql
 import server/members_sql
 import server/session_sql
@@ -64,5 +65,6 @@ pub Migrations is db.Schema {
             references volume (id, active_path) deferrable initially deferred)
         """,
     ),
+    db_group.create_table,
   ]
 }

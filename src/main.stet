@@ -13,6 +13,7 @@ import server/session_sql
 import ./access
 import ./admins
 import ./database
+import ./host_routes
 import ./hosts
 import ./volume_routes
 
@@ -20,6 +21,7 @@ fn add_routes(edit router: http.Router<Text>) {
   admins.add_routes(edit router)
   hosts.add_routes(edit router)
   volume_routes.add_routes(edit router)
+  host_routes.add_routes(edit router)
   router.health("/healthz", () => true)
 }
 
@@ -33,7 +35,8 @@ fn main() {
   http_config.validate(host)
   session.bearer_only()
 
-  var opened = db.open_from_settings(db.all_serializable())
+  // A volume's writers wait for its lock. At serializable, they'd keep failing and starting again.
+  var opened = db.open_from_settings(db.all_read_committed())
   opened.migrate<database.Migrations>()
 
   with Db = opened, session.Sessions = session_sql.in_db() {

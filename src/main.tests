@@ -155,3 +155,124 @@ test "a volume needs a free name, distinct paths and known hosts" {
     expect add_volume(ann, "data", [host_id]).status() == 409
   })
 }
+
+// ## Commands
+
+// Volume 1 has the paths a and b, and the hosts db1 and db2, whose ids are 1 and 2.
+data Site { ann: TestClient, db1: TestClient, db2: TestClient }
+
+fn set_up() -> Site {
+  ann = log_in("ann")
+  ids = [add_host(ann, "db1"), add_host(ann, "db2")]
+  _ = add_volume(ann, "data", ids)
+  Site {
+    db1: with_key("db1", add_key(ann, ids[0])),
+    db2: with_key("db2", add_key(ann, ids[1])),
+    ann,
+  }
+}
+
+const barrier: Str = `{"kind":"barrier"}`
+
+fn write_to(block: Int) -> Text {
+  json.object().put("kind", "write").put("block", block).put("count", 1).finish()
+}
+
+fn post_once(host: TestClient, route: Str, body: Str, key: Str? = none) -> Reply {
+  fresh = "{Random.below(1 << 60)}"
+  host.with_header("idempotency-key", key else fresh).post("/host/volumes/1/{route}", body)
+}
+
+fn submit(host: TestClient, operations: [Text], key: Str? = none) -> Reply {
+  post_once(host, "commands", `{"operations":[` + operations.join(",") + "]\}", key)
+}
+
+fn dispatch(host: TestClient, limit: Int = 100, key: Str? = none) -> Reply {
+  post_once(host, "dispatch", json.object().put("limit", limit).finish(), key)
+}
+
+fn ids_in(reply: Reply) -> List<Int> {
+  List.filled_by(reply.int_at("commands.size"), at => reply.int_at("commands.{at}.id"))
+}
+
+fn report(host: TestClient, id: Int, outcome: Str, attempt: Int = 1, latency_us: Int = 0) -> Reply {
+  one = json.object()
+    .put("id", id)
+    .put("attempt", attempt)
+    .put("outcome", outcome)
+    .put("latency_us", latency_us)
+    .finish()
+  host.post("/host/volumes/1/reports", `{"reports":[` + one + "]\}")
+}
+
+test "a flaky path drains before the queue moves, and the barrier holds throughout" {
+  with_server(() => {
+    Site { ann, db1, db2: _ } = set_up()
+    queued = submit(db1, [write_to(9), write_to(5), write_to(7), write_to(1), barrier, write_to(0)])
+    expect queued.status() == 201 and queued.json_at("ids") == "[1,2,3,4,5,6]"
+    expect ids_in(dispatch(db1, 3)) == [1, 2, 3]
+    expect report(db1, 1, "error").json_at("volume.draining_to") == "null"
+    expect report(db1, 2, "error").text_at("volume.draining_to") == "b"
+    expect ids_in(dispatch(db1)).is_empty()
+
+    summary = ann.get("/volumes")
+    expect summary.text_at("items.0.active_path") == "a"
+    expect summary.int_at("items.0.in_flight") == 1 and summary.int_at("items.0.queued") == 5
+
+    expect report(db1, 3, "ok").text_at("volume.active_path") == "b"
+    expect ids_in(ann.get("/volumes/1")) == [4, 2, 1, 5, 6]
+    expect ids_in(dispatch(db1)) == [4, 2, 1]
+    _ = (report(db1, 4, "ok"), report(db1, 2, "ok", 2))
+    expect ids_in(dispatch(db1)).is_empty()
+    _ = report(db1, 1, "ok", 2)
+    expect ids_in(dispatch(db1)) == [5]
+    _ = report(db1, 5, "ok")
+    expect dispatch(db1).json_at("commands.0.operation") == write_to(0)
+  })
+}
+
+test "a host reaches only its own volumes and commands, and only until its key is revoked" {
+  with_server(() => {
+    Site { ann, db1, db2 } = set_up()
+    _ = submit(db1, [write_to(1), write_to(2)])
+    expect ids_in(dispatch(db1, 1)) == [1]
+    expect ids_in(dispatch(db2)).is_empty()
+      and ids_in(db2.get("/host/volumes/1/commands")).is_empty()
+    expect report(db2, 1, "ok").json_at("recorded") == "[]"
+
+    stranger = with_key("db3", add_key(ann, add_host(ann, "db3")))
+    for (client, status) in [(stranger, 404), (copy ann, 401), (anonymous(), 401)] {
+      expect client.get("/host/volumes/1/commands").status() == status
+      expect submit(client, [barrier]).status() == status and dispatch(client).status() == status
+      expect report(client, 1, "ok").status() == status
+    }
+
+    // A host's key outlasts the sessions of whoever made it.
+    key_id = ann.get("/hosts/1/keys").text_at("items.0.id")
+    _ = ann.delete("/admins/{ann.get("/admins").text_at("items.0.id")}/sessions")
+    expect db1.get("/host/volumes/1/commands").text_at("commands.0.state") == "in_flight"
+    _ = log_in("ann").delete("/hosts/1/keys/{key_id}")
+    expect report(db1, 1, "ok").status() == 401
+  })
+}
+
+test "a malformed command or report is refused" {
+  with_server(() => {
+    db1 = set_up().db1
+    for operation in [
+      write_to(-1),
+      write_to(1 << 52),
+      `{"kind":"write","count":1}`,
+      `{"kind":"write","block":1,"count":0}`,
+      `{"kind":"trim"}`,
+    ] {
+      expect submit(db1, [write_to(1), copy operation]).status() == 400
+    }
+
+    // It has no key.
+    expect db1.post("/host/volumes/1/commands", `{"operations":[]}`).status() == 400
+    expect dispatch(db1, 0).status() == 400
+    expect report(db1, 1, "ok", latency_us: -1).status() == 400
+    expect ids_in(db1.get("/host/volumes/1/commands")).is_empty()
+  })
+}

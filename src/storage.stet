@@ -2,9 +2,34 @@
 import error
 import sql { Row }
 import server/db { Tx }
+import server/db_group
 import ./access { VolumeKey }
 import ./queues { Command }
-import ./volumes { Header, Path, Volume }
+import ./volumes { Change, Header, Path, Volume }
+
+fn tables_of(edit volume: Volume, edit tables: db_group.Tables) {
+  tables.required_row("volume (id)", edit volume.header)
+  tables.rows_by_text("path (volume_id, controller)", edit volume.paths)
+  tables.rows("command (volume_id, id)", edit volume.queue)
+}
+
+// Returns what `Volume.apply` does, and the volume as it's now stored. A volume's changes take
+// turns, across all copies of the server.
+pub fn apply(edit tx: Tx, key: VolumeKey, change: Change) -> (List<Int>, Volume) {
+  now = error.found(tx.one<Moment>("select now() from {key.header()} for no key update"))
+  empty = Volume { header: Header { active_path: "" } }
+  db_group.update(
+    edit tx,
+    db_group.key(["{key.id}"]),
+    empty,
+    tables_of,
+    Volume.is_sound,
+    volume => {
+      if not volume.is_sound() { fail error.other("a stored volume breaks its rules") }
+      volume.apply(change, now)
+    },
+  )
+}
 
 data PathRow is Row { controller: Text, path: Path }
 data CommandRow is Row { id: Int, command: Command }

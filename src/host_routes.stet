@@ -1,0 +1,72 @@
+// What a host does with a volume: it queues commands, takes those that may be sent, and reports on
+// them.
+import json { Json }
+import server/db { Tx }
+import server/http { Created, SignedIn }
+import server/verbs { Verbs }
+import ./access { AttachedHost }
+import ./ordering { Operation }
+import ./queues
+import ./storage
+import ./views { CommandView, Routing }
+import ./volumes { Report, Volume, max_commands }
+
+pub fn add_routes(edit router: http.Router<Text>) {
+  router.with(access.host_routes, group => {
+    group.read("GET /host/volumes/:volume_id/commands", list)
+
+    // Without a key, a retry would queue a write twice, or put commands in flight that the host
+    // never hears of. A repeated report is recognized by its attempt.
+    group.change("POST /host/volumes/:volume_id/commands", submit, key: :required)
+    group.change("POST /host/volumes/:volume_id/dispatch", dispatch, key: :required)
+    group.change("POST /host/volumes/:volume_id/reports", report, key: :ignored)
+  })
+}
+
+data Commands is Json { volume: Routing, commands: List<CommandView> }
+
+fn commands_of(host: AttachedHost, volume: Volume, ids: [Int]) -> Commands {
+  Commands { volume: views.routing(host.key.id, volume), commands: views.commands(volume, ids) }
+}
+
+// After a restart, this is how a host finds the commands that it still has to report on.
+fn list(caller: SignedIn<Text>, volume_id: Int) -> Commands {
+  host = access.host_for_read(caller, volume_id)
+  volume = db.snapshot(tx => storage.load(edit tx, host.key))
+  ids = queues.planned_ids(volume.queue).filter(id => volume.queue[id].host_id == host.id)
+  commands_of(host, volume, ids)
+}
+
+type Operations = List<Operation> where it.size <= max_commands
+data Submission is Json { operations: Operations }
+data Submitted is Json { ids: List<Int> }
+
+fn submit(
+  caller: SignedIn<Text>,
+  edit tx: Tx,
+  volume_id: Int,
+  body: Submission,
+) -> Created<Submitted> {
+  host = access.host_for_change(edit tx, caller, volume_id)
+  (ids, _) = storage.apply(edit tx, host.key, :submit(host.id, body.operations))
+  Created(Submitted { ids })
+}
+
+type Limit = Int where 1 <= it <= max_commands
+data Wanted is Json { limit: Limit }
+
+fn dispatch(caller: SignedIn<Text>, edit tx: Tx, volume_id: Int, wanted: Wanted) -> Commands {
+  host = access.host_for_change(edit tx, caller, volume_id)
+  (ids, volume) = storage.apply(edit tx, host.key, :dispatch(host.id, wanted.limit))
+  commands_of(host, volume, ids)
+}
+
+type ReportList = List<Report> where it.size <= max_commands
+data Reports is Json { reports: ReportList }
+data Recorded is Json { volume: Routing, recorded: List<Int> }
+
+fn report(caller: SignedIn<Text>, edit tx: Tx, volume_id: Int, body: Reports) -> Recorded {
+  host = access.host_for_change(edit tx, caller, volume_id)
+  (recorded, volume) = storage.apply(edit tx, host.key, :report(host.id, body.reports))
+  Recorded { volume: views.routing(host.key.id, volume), recorded }
+}
