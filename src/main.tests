@@ -276,3 +276,34 @@ test "a malformed command or report is refused" {
     expect ids_in(db1.get("/host/volumes/1/commands")).is_empty()
   })
 }
+
+// ## Pins
+
+fn pin(ann: TestClient, path: Str) -> Reply {
+  ann.put("/volumes/1/pin", json.object().put("path", path).finish())
+}
+
+test "a pin waits for every host's commands, and holds until it's lifted" {
+  with_server(() => {
+    Site { ann, db1, db2 } = set_up()
+    _ = (submit(db1, [write_to(1)]), submit(db2, [write_to(2)]), dispatch(db1), dispatch(db2))
+    expect pin(ann, "b").text_at("draining_to") == "b"
+    expect report(db1, 1, "error").text_at("volume.active_path") == "a"
+    expect ids_in(dispatch(db1)).is_empty()
+    expect report(db2, 2, "ok").text_at("volume.active_path") == "b"
+
+    expect ids_in(dispatch(db1)) == [1]
+    expect report(db1, 1, "error", 2, latency_us: 30_000_000).text_at("volume.active_path") == "b"
+    expect ann.delete("/volumes/1/pin").text_at("active_path") == "a"
+  })
+}
+
+test "only an administrator pins, and only to one of the volume's paths" {
+  with_server(() => {
+    Site { ann, db1, db2: _ } = set_up()
+    expect pin(db1, "b").status() == 401 and db1.delete("/volumes/1/pin").status() == 401
+    expect pin(ann, "z").status() == 400
+    expect ann.delete("/volumes/2/pin").status() == 404
+    expect ann.get("/volumes/1").json_at("pinned_path") == "null"
+  })
+}

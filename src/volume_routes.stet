@@ -19,6 +19,8 @@ pub fn add_routes(edit router: http.Router<Text>) {
   router.change("POST /volumes", add)
   router.read("GET /volumes", list)
   router.query("GET /volumes/:id", show)
+  router.change("PUT /volumes/:id/pin", pin)
+  router.change("DELETE /volumes/:id/pin", unpin)
 }
 
 type PathNames = List<Name> where 1 <= it.size <= 64
@@ -98,4 +100,17 @@ fn show(admin: Admin, edit tx: Tx, id: Int) -> Details {
     paths: volume.paths.map((name, path) => PathView { name, score: path.score }),
     commands: views.commands(volume, queues.planned_ids(volume.queue)),
   }
+}
+
+data Pin is Json { path: Text }
+
+// The volume may still have to drain, which the reply's `draining_to` shows.
+fn pin(admin: Admin, edit tx: Tx, id: Int, wanted: Pin) -> Routing {
+  (_, volume) = storage.apply(edit tx, access.volume(admin, id), :pin(wanted.path))
+  views.routing(id, volume)
+}
+
+fn unpin(admin: Admin, edit tx: Tx, id: Int) -> Routing {
+  (_, volume) = storage.apply(edit tx, access.volume(admin, id), :pin(none))
+  views.routing(id, volume)
 }
