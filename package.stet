@@ -9,3 +9,4 @@ limits src/main.stet
   only src/access may use server/tables
   only src/storage may use server/db_group, db.unchecked
   only src/admins may use members.allowed_by_app
+  only src/decay may use src/access.volume_for_job, src/access.decay_times

@@ -5,6 +5,7 @@ import server/api_keys_sql
 import server/auth
 import server/db { Tx }
 import server/http
+import server/jobs_sql
 import server/members_sql
 import server/row_ids
 import server/tables
@@ -58,12 +59,19 @@ pub fn paths(_: Admin) -> sql.Writable<Paths, sql.Everyone> { Paths.rows() }
 pub fn attachments(_: Admin) -> sql.Writable<Attachments, sql.Everyone> { Attachments.rows() }
 pub fn commands(_: Admin) -> sql.Rows<Commands> { Commands.rows().read_only() }
 
+pub fn decay_times() -> jobs_sql.Times<Volumes, tables.Nobody> {
+  jobs_sql.times(Volumes.whole(), "decays_at", key: "id")
+}
+
 // ## One volume
 
 // The right to reach one volume. Only this module can make one.
 pub type VolumeKey { pub readonly id: Int }
 
 pub fn volume(_: Admin, id: Int) -> VolumeKey { VolumeKey { id } }
+
+// package.stet lets only the decay job call this.
+pub fn volume_for_job(id: Int) -> VolumeKey { VolumeKey { id } }
 
 // A host, and a volume that it's attached to.
 pub type AttachedHost { pub readonly id: Int, pub readonly key: VolumeKey }

@@ -3,6 +3,7 @@ import server/api_keys_sql
 import server/db
 import server/db_group
 import server/idempotency_sql
+import server/jobs_sql
 import server/members_sql
 import server/session_sql
 
@@ -66,5 +67,6 @@ pub Migrations is db.Schema {
         """,
     ),
     db_group.create_table,
+    jobs_sql.create_calls_table,
   ]
 }

@@ -13,6 +13,7 @@ import server/session_sql
 import ./access
 import ./admins
 import ./database
+import ./decay
 import ./host_routes
 import ./hosts
 import ./volume_routes
@@ -22,6 +23,7 @@ fn add_routes(edit router: http.Router<Text>) {
   hosts.add_routes(edit router)
   volume_routes.add_routes(edit router)
   host_routes.add_routes(edit router)
+  router.background(decay.run)
   router.health("/healthz", () => true)
 }
 

@@ -2,7 +2,7 @@
 import json
 import keys { FakeKeys }
 import server/db { Schema }
-import server/scenarios { Reply, TestClient, anonymous, as_user }
+import server/scenarios { Reply, TestClient, anonymous, as_user, becomes_true, kill, start, wait }
 import server/test_db
 
 with scenarios
@@ -305,5 +305,40 @@ test "only an administrator pins, and only to one of the volume's paths" {
     expect pin(ann, "z").status() == 400
     expect ann.delete("/volumes/2/pin").status() == 404
     expect ann.get("/volumes/1").json_at("pinned_path") == "null"
+  })
+}
+
+// ## Decay
+
+fn score_of_a(ann: TestClient) -> Int { ann.get("/volumes/1").int_at("paths.0.score") }
+
+test "a score decays on schedule, and catches up on time that the server was down" {
+  with_server(() => {
+    Site { ann, db1, db2: _ } = set_up()
+    _ = (submit(db1, [write_to(1)]), dispatch(db1), report(db1, 1, "error"))
+    wait(9s)
+    expect score_of_a(ann) == 50_000
+    wait(3s)
+    expect score_of_a(ann) == 43_750
+    wait(10s)
+    expect score_of_a(ann) == 38_281
+
+    kill()
+    wait(25m)
+    start([])
+    expect becomes_true(5s, () => score_of_a(ann) == 0)
+    expect test_db.rows("select id from volume where decays_at is not null").is_empty()
+  })
+}
+
+test "a drain is called off once the errors that began it have decayed" {
+  with_server(() => {
+    db1 = set_up().db1
+    _ = (submit(db1, [write_to(1), write_to(2), write_to(3)]), dispatch(db1))
+    _ = (report(db1, 1, "error"), report(db1, 2, "error"))
+    expect ids_in(dispatch(db1)).is_empty()
+    wait(12s)
+    resumed = dispatch(db1)
+    expect ids_in(resumed) == [1, 2] and resumed.text_at("volume.active_path") == "a"
   })
 }

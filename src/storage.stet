@@ -16,6 +16,8 @@ fn tables_of(edit volume: Volume, edit tables: db_group.Tables) {
 // Returns what `Volume.apply` does, and the volume as it's now stored. A volume's changes take
 // turns, across all copies of the server.
 pub fn apply(edit tx: Tx, key: VolumeKey, change: Change) -> (List<Int>, Volume) {
+  // The decay job has locked the volume's row by now. So everyone takes that before the group's
+  // lock, or they could deadlock with it.
   now = error.found(tx.one<Moment>("select now() from {key.header()} for no key update"))
   empty = Volume { header: Header { active_path: "" } }
   db_group.update(
