@@ -16,7 +16,11 @@ import ./database
 import ./decay
 import ./host_routes
 import ./hosts
+import ./storage
 import ./volume_routes
+
+// Once a volume has been added, only `storage.apply` changes it. The others write no volume's rows.
+claim never uses Db.write except [storage.apply, volume_routes.add, hosts.add]
 
 fn add_routes(edit router: http.Router<Text>) {
   admins.add_routes(edit router)

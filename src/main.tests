@@ -1,6 +1,8 @@
 // These tests run the real server beside an empty database, on a simulated network and clock.
+import error
 import json
 import keys { FakeKeys }
+import tasks
 import server/db { Schema }
 import server/scenarios { Reply, TestClient, anonymous, as_user, becomes_true, kill, start, wait }
 import server/test_db
@@ -340,5 +342,101 @@ test "a drain is called off once the errors that began it have decayed" {
     wait(12s)
     resumed = dispatch(db1)
     expect ids_in(resumed) == [1, 2] and resumed.text_at("volume.active_path") == "a"
+  })
+}
+
+// ## Races and failures
+
+test "when a pin races with dispatches, nothing is sent twice or left on the old path" {
+  with_server(() => {
+    Site { ann, db1, db2: _ } = set_up()
+    _ = submit(db1, [write_to(1), write_to(2), write_to(3), write_to(4)])
+    replies = simulate(only: [], () => tasks.map_index(4, i => if i == 1 {
+      pin(ann, "b")
+    } else {
+      dispatch(db1, 1)
+    }))
+
+    now = ann.get("/volumes/1")
+    var sent = List<Int>()
+    for i, reply in replies {
+      if i == 1 or ids_in(reply).is_empty() { continue }
+      expect reply.text_at("volume.active_path") == now.text_at("active_path")
+      sent.append(ids_in(reply))
+    }
+
+    expect sent.sorted() == List.filled_by(sent.size, at => at + 1)
+    expect ann.get("/volumes").int_at("items.0.in_flight") == sent.size
+    expect now.text_at("pinned_path") == "b"
+  })
+}
+
+test "hosts that submit at once get their own ids, and each batch stays together" {
+  with_server(() => {
+    Site { ann: _, db1, db2 } = set_up()
+    clients = [db1, db2]
+    batches = tasks.map_index(4, i => submit(clients[i % 2], [write_to(1), barrier]).json_at("ids"))
+    expect batches.sorted() == ["[1,2]", "[3,4]", "[5,6]", "[7,8]"]
+  })
+}
+
+test "a host that retries through any fault has each step done once" {
+  set_time_limit(120s)
+  with_server(() => {
+    Site { ann, db1, db2: _ } = set_up()
+    operations: List<Text> = [write_to(1), barrier]
+    simulate(() => {
+      _ = submit(db1, operations, "first")
+      _ = dispatch(db1, 1, "second")
+    })
+
+    expect becomes_true(5m, () => submit(db1, operations, "first").end is :status(201))
+    expect ids_in(ann.get("/volumes/1")) == [1, 2]
+    expect ann.get("/volumes").int_at("items.0.in_flight") <= 1
+  })
+}
+
+test "a lost reply neither strands a command nor counts an error twice" {
+  with_server(() => {
+    Site { ann, db1, db2: _ } = set_up()
+    _ = submit(db1, [write_to(1), write_to(2)])
+    _ = simulate(only: [:lost_reply], () => dispatch(db1, 1, "once"))
+    expect ids_in(dispatch(db1, 1, "once")) == [1]
+    _ = (report(db1, 1, "error"), report(db1, 1, "error"))
+    expect score_of_a(ann) == 50_000 and ann.get("/volumes").int_at("items.0.queued") == 2
+  })
+}
+
+test "a drain outlasts a crash" {
+  with_server(() => {
+    Site { ann, db1, db2: _ } = set_up()
+    _ = (submit(db1, [write_to(1), write_to(2)]), dispatch(db1, 1), pin(ann, "b"))
+    kill()
+    start([])
+    expect ids_in(dispatch(db1)).is_empty()
+    expect report(db1, 1, "ok").text_at("volume.active_path") == "b"
+  })
+}
+
+test "the database itself refuses an early move, or a volume with no active path" {
+  with_server(() => {
+    db1 = set_up().db1
+    with db.Pool = db.new_pool(), db.Db = test_db.of_scene() {
+      expect db.execute(db.unchecked("update volume set active_path = 'z'")) fails error.Error {
+        ..,
+      }
+
+      expect db.execute(db.unchecked("update volume set active_path = null")) fails error.Error {
+        ..,
+      }
+
+      _ = (submit(db1, [write_to(1)]), dispatch(db1))
+      expect db.execute(db.unchecked("update volume set active_path = 'b'")) fails error.Error {
+        ..,
+      }
+
+      _ = report(db1, 1, "ok")
+      expect db.execute(db.unchecked("update volume set active_path = 'b'")) == 1
+    }
   })
 }
