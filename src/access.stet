@@ -16,8 +16,9 @@ import ./admins { Admin }
 
 pub const key_prefix = "host_"
 
-// Only these routes accept a host's key, and they don't accept an administrator's session.
-pub const host_routes = http.Options { caller_kinds: ["device"], max_body: 262_144 }
+// Only these routes accept a host's key, and they don't accept an administrator's session. Their
+// limits leave room for a batch that's as large as a full queue.
+pub const host_routes = http.Options { caller_kinds: ["device"], max_body: 262_144, cpu: 1s }
 
 pub fn sign_in(request: http.SignInRequest) -> auth.SignIn<Text> {
   by_session = members_sql.identify_caller(request, admins.accounts)

@@ -1,0 +1,171 @@
+#!/usr/bin/env python3
+"""Runs two copies of the built server on one database. Hosts race on a volume while an administrator
+moves its pin, and keep their own record of what's in flight. Then it sends the largest inputs."""
+import http.client
+import json
+import os
+import random
+import subprocess
+import threading
+import time
+import uuid
+from concurrent.futures import ThreadPoolExecutor
+
+PORTS = [int(os.environ["PORT"]), int(os.environ["PORT"]) + 1]
+PASSWORD = "the password of ann"
+
+
+def call(token, method, path, body=None, port=None):
+    headers = {"content-type": "application/json", "idempotency-key": str(uuid.uuid4())}
+    if token:
+        headers["authorization"] = f"Bearer {token}"
+    connection = http.client.HTTPConnection("127.0.0.1", port or random.choice(PORTS), timeout=60)
+    try:
+        connection.request(method, path, None if body is None else json.dumps(body), headers)
+        reply = connection.getresponse()
+        return reply.status, reply.read()
+    finally:
+        connection.close()
+
+
+def ok(token, method, path, body=None):
+    status, text = call(token, method, path, body)
+    assert 200 <= status < 300, (method, path, status, text)
+    return json.loads(text) if text else None
+
+
+def wait_until_up(port):
+    for _ in range(600):
+        try:
+            if call(None, "GET", "/healthz", port=port)[0] == 200:
+                return
+        except OSError:
+            pass
+        time.sleep(0.1)
+    raise AssertionError("the server didn't start")
+
+
+def add_host(admin, name):
+    host_id = ok(admin, "POST", "/hosts", {"name": name})["id"]
+    return host_id, ok(admin, "POST", f"/hosts/{host_id}/keys", {"password": PASSWORD})["key"]
+
+
+def report_on(command, outcome, latency_us=500):
+    return {"id": command["id"], "attempt": command["attempt"], "outcome": outcome, "latency_us": latency_us}
+
+
+def random_operation():
+    if random.random() < 0.1:
+        return {"kind": "barrier"}
+    return {"kind": random.choice(["read", "write"]), "block": random.randrange(40), "count": random.randint(1, 4)}
+
+
+def must_wait(later, earlier):
+    kinds = {later["kind"], earlier["kind"]}
+    if "barrier" in kinds:
+        return True
+    blocks = [set(range(each["block"], each["block"] + each["count"])) for each in (later, earlier)]
+    return "write" in kinds and bool(blocks[0] & blocks[1])
+
+
+def race(admin, hosts):
+    body = {"name": "raced", "paths": ["a", "b", "c"], "host_ids": [host_id for host_id, _ in hosts]}
+    volume = f"/volumes/{ok(admin, 'POST', '/volumes', body)['id']}"
+    unfinished, in_flight, paths_used = {}, {}, set()
+    lock, deadline = threading.Lock(), time.time() + 120
+
+    for _, key in hosts * 10:
+        operations = [random_operation() for _ in range(10)]
+        ids = ok(key, "POST", f"/host{volume}/commands", {"operations": operations})["ids"]
+        unfinished.update(zip(ids, operations))
+
+    def work(key):
+        while unfinished and time.time() < deadline:
+            sent = ok(key, "POST", f"/host{volume}/dispatch", {"limit": 3})
+            path, reports = sent["volume"]["active_path"], []
+            with lock:
+                for command in sent["commands"]:
+                    number, operation = command["id"], command["operation"]
+                    assert number not in in_flight and unfinished[number] == operation, command
+                    assert set(in_flight.values()) <= {path}, "it moved before the drain"
+                    assert not any(n < number and must_wait(operation, other) for n, other in unfinished.items()), command
+                    in_flight[number] = path
+                    paths_used.add(path)
+            time.sleep(random.random() / 50)
+            with lock:
+                for command in sent["commands"]:
+                    has_failed = path == "a" and random.random() < 0.5
+                    reports.append(report_on(command, "error" if has_failed else "ok"))
+                    del in_flight[command["id"]]
+                    if not has_failed:
+                        del unfinished[command["id"]]
+            if reports:
+                recorded = ok(key, "POST", f"/host{volume}/reports", {"reports": reports})["recorded"]
+                assert recorded == [each["id"] for each in reports]
+
+    with ThreadPoolExecutor(4) as pool:
+        workers = [pool.submit(work, key) for _, key in hosts * 2]
+        while not any(worker.done() for worker in workers):
+            ok(admin, "PUT", f"{volume}/pin", {"path": random.choice("abc")})
+            time.sleep(0.05)
+            ok(admin, "DELETE", f"{volume}/pin")
+            time.sleep(0.05)
+        deadline = 0
+        for worker in workers:
+            worker.result()
+
+    assert not unfinished and ok(admin, "GET", volume)["commands"] == []
+    assert len(paths_used) > 1
+
+
+def timed(label, *request):
+    began = time.time()
+    reply = ok(*request)
+    print(f"{label}: {(time.time() - began) * 1000:.0f} ms")
+    return reply
+
+
+def largest_inputs(admin, hosts):
+    host_id, key = hosts[0]
+    others = [ok(admin, "POST", "/hosts", {"name": f"spare{n}"})["id"] for n in range(255)]
+    paths = [f"{n:0223}" for n in range(64)]
+    body = {"name": "v" * 223, "paths": paths, "host_ids": [host_id] + others}
+    volume = f"/volumes/{timed('add', admin, 'POST', '/volumes', body)['id']}"
+
+    # No two overlap and they're in reverse order, which is the most work to send and to replan.
+    operations = [{"kind": "write", "block": 2**52 - 1 - n * 2**32, "count": 2**32} for n in range(1000)]
+    timed("submit", key, "POST", f"/host{volume}/commands", {"operations": operations})
+    assert call(key, "POST", f"/host{volume}/commands", {"operations": operations[:1]})[0] == 409
+    sent = timed("dispatch", key, "POST", f"/host{volume}/dispatch", {"limit": 1000})["commands"]
+    assert len(timed("watch", admin, "GET", volume)["commands"]) == 1000
+    assert len(timed("list", key, "GET", f"/host{volume}/commands")["commands"]) == 1000
+
+    reports = [report_on(command, "error", 2**63 - 1) for command in sent]
+    timed("report one", key, "POST", f"/host{volume}/reports", {"reports": reports[:1]})
+    moved = timed("report and move", key, "POST", f"/host{volume}/reports", {"reports": reports})
+    assert moved["volume"]["active_path"] == paths[1]
+
+    sent = ok(key, "POST", f"/host{volume}/dispatch", {"limit": 1000})["commands"]
+    assert [command["operation"] for command in sent] == operations[::-1]
+    timed("finish", key, "POST", f"/host{volume}/reports", {"reports": [report_on(each, "ok") for each in sent]})
+    assert ok(admin, "GET", volume)["commands"] == []
+
+
+def main():
+    settings = {**os.environ, "ADMIN_NAME": "ann", "ADMIN_PASSWORD": PASSWORD}
+    servers = [subprocess.Popen([os.environ["PROGRAM"]], env={**settings, "PORT": str(port)}) for port in PORTS]
+    try:
+        for port in PORTS:
+            wait_until_up(port)
+        admin = ok(None, "POST", "/login", {"name": "ann", "password": PASSWORD})["token"]
+        hosts = [add_host(admin, "db1"), add_host(admin, "db2")]
+        race(admin, hosts)
+        largest_inputs(admin, hosts)
+    finally:
+        for server in servers:
+            server.terminate()
+        for server in servers:
+            server.wait()
+
+
+main()
