@@ -39,7 +39,9 @@ fn list(admin: Admin, paging: owned.Wanted<100>) -> Page<Host> {
   db.page<Host>(access.hosts(admin), "id", paging.page())
 }
 
-data NewKey is Json { label: Text = "", password: Password }
+// A key shares its idempotency keys with the one that it `replaces`, so a host can change over
+// between two tries of a request. The old one works until it's revoked.
+data NewKey is Json { label: Text = "", replaces: Text? = none, password: Password }
 
 // A key outlasts the session that made it, so this asks for the administrator's password.
 fn add_key(admin: Admin, request: Request, id: Int, new: NewKey) -> Response {
@@ -50,7 +52,8 @@ fn add_key(admin: Admin, request: Request, id: Int, new: NewKey) -> Response {
     token = auth.new_prefixed_token(access.key_prefix)
     options = api_keys_sql.Options { sessions: admins.accounts.sessions() }
     rights = api_keys_sql.device_key_rights("{id}")
-    key = api_keys_sql.add(edit tx, caller, new.label, token, options, rights)
+    replaces = new.replaces.map(old_id => auth.Replaces { id: old_id, overlap: forever })
+    key = api_keys_sql.add(edit tx, caller, new.label, token, options, rights, replaces: replaces)
     http.json(201, json.encode(key)).with_token("key", token)
   })
 }

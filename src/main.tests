@@ -407,6 +407,21 @@ test "a lost reply neither strands a command nor counts an error twice" {
   })
 }
 
+test "a retry under a host's replacement key isn't queued again" {
+  with_server(() => {
+    Site { ann, db1, db2: _ } = set_up()
+    old_id = ann.get("/hosts/1/keys").text_at("items.0.id")
+    body = json.object().put("replaces", old_id).put("password", password_of("ann")).finish()
+    expect ann.post("/hosts/2/keys", body).status() == 404
+    renewed = with_key("db1", ann.post("/hosts/1/keys", body))
+
+    expect submit(db1, [barrier], "once").json_at("ids") == "[1]"
+    expect ann.delete("/hosts/1/keys/{old_id}").status() == 204
+    expect submit(renewed, [barrier], "once").json_at("ids") == "[1]"
+    expect submit(db1, [barrier]).status() == 401
+  })
+}
+
 test "a drain outlasts a crash" {
   with_server(() => {
     Site { ann, db1, db2: _ } = set_up()
