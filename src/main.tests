@@ -3,6 +3,7 @@ import error
 import json
 import keys { FakeKeys }
 import tasks
+import server/access_test { Customer }
 import server/db { Schema }
 import server/scenarios { Reply, TestClient, anonymous, as_user, becomes_true, kill, start, wait }
 import server/test_db
@@ -454,4 +455,27 @@ test "the database itself refuses an early move, or a volume with no active path
       expect db.execute(db.unchecked("update volume set active_path = 'b'")) == 1
     }
   })
+}
+
+// ## Access
+
+fn set_up_team(ann: TestClient, name: Str) -> Customer {
+  host_id = add_host(ann, name)
+  key = add_key(ann, host_id)
+  host = with_key(name, key)
+  volume = "/host/volumes/{add_volume(ann, name, [host_id]).int_at("id")}"
+  _ = host.with_header("idempotency-key", "1")
+    .post("{volume}/commands", `{"operations":[{"kind":"barrier"}]}`)
+  _ = host.with_header("idempotency-key", "2").post("{volume}/dispatch", `{"limit":1}`)
+  Customer {
+    people: [host],
+    staff: [copy ann],
+    staff_only: ["/admins/*", "/hosts/*", "/volumes/*", "/password", "/logout"],
+  }
+}
+
+// This finds each route by itself, including any that's added later.
+test "each route keeps hosts apart, and away from what administrators do" {
+  set_time_limit(5m)
+  access_test.run(with_server, name => set_up_team(log_in("ann"), name))
 }
