@@ -68,6 +68,7 @@ pub fn after_error(score: Score, latency: Latency) -> Score {
 // path for it.
 pub fn is_clearly_better(candidate: Score, current: Score) -> Bool {
   claim if result { current - candidate >= 100_000 and candidate < current / 2 }
+  claim result == (current - 100_000 >= candidate * 2)
 
   2 * candidate + 2 * error_penalty <= current
 }

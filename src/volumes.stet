@@ -111,6 +111,28 @@ pub fn Volume.apply(edit self, change: Change, now: Moment) -> List<Int> {
     if succeeds and not change.finishes(id, command) { still_has(@queue, id, command) }
   }
 
+  // The harms that this is all meant to prevent, in words that share nothing with `queues`: nothing
+  // is in flight on another path, or ahead of a command that it has to follow.
+  claim every id, command in @queue {
+    if succeeds and command.in_flight_on is some(path) {
+      path == @header.active_path and every earlier_id, earlier in @queue {
+        if earlier_id < id {
+          not ordering.conflict(earlier.operation.value, command.operation.value)
+        }
+      }
+    }
+  }
+
+  // No host is sent another's command, or one that's already in flight.
+  claim if change is :dispatch(host_id, _) {
+    succeeds and every id in result {
+      result.count_of(id) == 1
+        and (old self).queue.get(id) is some(command)
+        and command.host_id == host_id
+        and command.in_flight_on is none
+    }
+  }
+
   // It only moves once the old path has drained, and only to a pinned or a clearly better path.
   claim if succeeds and @header.active_path != (old self).header.active_path {
     queues.is_drained(@queue) and @may_move((old self).header.active_path, @header.active_path)
