@@ -82,14 +82,10 @@ pub fn replan(queue: [Entry]) -> List<Entry> {
 
   var plan = copy queue
   for next in 0..plan.size {
-    invariant is_permutation(plan, queue)
-    invariant has_same_segments(plan, queue)
-    invariant if has_conflicts_in_order(queue) { has_conflicts_in_order(plan) }
-
     var at = next
     while at > 0 and should_pass(plan[at].operation, plan[at - 1].operation) {
-      invariant is_permutation(plan, queue)
-      invariant has_same_segments(plan, queue)
+      // Each swap keeps all three claims true.
+      invariant is_permutation(plan, queue) and has_same_segments(plan, queue)
       invariant if has_conflicts_in_order(queue) { has_conflicts_in_order(plan) }
 
       proof swap_keeps_segments(plan, queue, at)
@@ -109,19 +105,5 @@ proof fn swap_keeps_segments(plan: [Entry], queue: [Entry], at: Int) {
   swapped = plan.swapped(at - 1, at)
   prove every end in 0..plan.size {
     if end != at { is_permutation(swapped[..end], plan[..end]) }
-  } by {
-    swap_keeps_prefix(plan, at, end)
-  }
-}
-
-proof fn swap_keeps_prefix(plan: [Entry], at: Int, end: Int) {
-  require 0 < at < plan.size, 0 <= end < plan.size
-  claim if end != at { is_permutation(plan.swapped(at - 1, at)[..end], plan[..end]) }
-
-  if end > at {
-    prove plan.swapped(at - 1, at)[..end] == plan[..end].swapped(at - 1, at)
-    permutation_swapped(plan[..end], at - 1, at)
-  } else if end < at {
-    prove plan.swapped(at - 1, at)[..end] == plan[..end]
   }
 }

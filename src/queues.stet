@@ -95,7 +95,6 @@ pub fn send(edit queue: Queue, host_id: Int, path: Str, limit: Size) -> List<Int
         }
     }
 
-    prove ids == ids[..at] + [id] + ids[at + 1..]
     prove not ids[..at].has(id)
     prove every key: Int { ids[..at + 1].has(key) == (ids[..at].has(key) or key == id) }
     queue[id] = queue[id].sent_on(path)

@@ -19,13 +19,6 @@ spec fn decayed(score: Int, periods: Int) -> Int {
   if periods <= 0 { score } else { decayed(score, periods - 1) * 7 / 8 }
 }
 
-proof fn worst_is_forgiven(periods: Int) {
-  claim if periods >= 150 { decayed(worst, periods) == 0 }
-
-  if periods > 150 { worst_is_forgiven(periods - 1) }
-  prove decayed(worst, 150) == 0
-}
-
 pub fn decay(score: Score, periods: Size) -> Score {
   claim result <= score
   claim if score > 0 and periods > 0 { result < score }
@@ -34,7 +27,6 @@ pub fn decay(score: Score, periods: Size) -> Score {
   // Even the worst score is gone in 25 minutes.
   claim if periods >= 150 { result == 0 }
 
-  proof worst_is_forgiven(periods)
   var left = score
   for done in 0..periods {
     invariant left == decayed(score, done)

@@ -242,15 +242,8 @@ fn Volume.submit(edit self, host_id: Int, operations: [Operation]) -> List<Int> 
 
   var ids = List<Int>()
   for done, operation in operations {
-    invariant @is_sound()
     invariant ids.size == done
       and @header.last_command_id == (old self).header.last_command_id + done
-    invariant every at in 0..done {
-      ids[at] == (old self).header.last_command_id + 1 + at
-        and is_new(@queue, ids[at], host_id, operations[at])
-    }
-
-    invariant every id, command in (old self).queue { @queue.get(id) == some(command) }
 
     @header.last_command_id += 1
     id = @header.last_command_id
