@@ -14,3 +14,17 @@
 5. Decay never increases a score, and eventually takes it to zero.
 6. A volume leaves its path only for a pinned path or a clearly better one, and never leaves a pinned path.
 7. An ended session or a revoked key stops working at once, and a host reaches only its own volumes and commands.
+
+## Other rules
+- A score is in thousandths of a millisecond, up to 1,000,000,000. A command that took longer than the score raises it by an eighth of the difference, an error adds 50,000 more, and no report lowers it.
+- A score loses an eighth, rounded toward zero, every 10 seconds, including while the service is down.
+- A volume starts on the first path listed. Of several clearly better paths it takes the lowest score, and then the first name. It doesn't go back to a recovered path unless that's clearly better.
+- A drain is called off if its reason goes away first, because the scores have decayed or the pin was lifted.
+- The queue is replanned when the volume moves: each segment is sorted by block, as far as overlaps allow. Otherwise commands keep their places, even after an error.
+- A volume's hosts share one queue, so one host's barrier holds back the others' commands.
+- A failed command is retried for as long as its host reports `error`. An abandoned one counts as finished, so what follows it goes ahead.
+- A report that isn't about an attempt of that host's in flight is ignored, and left out of the reply's `recorded`. Finished commands aren't kept.
+- To clear a dead host's commands, fence it, make a key for it, and report them as abandoned. Its queued ones have to be dispatched first.
+- A volume has up to 64 paths, 256 hosts and 1,000 unfinished commands. A batch that doesn't fit is refused whole, with 409 `queue_full`. Its paths and hosts are fixed when it's made.
+- All administrators have the same rights. A session lasts a week, or 12 hours if it's idle. A colleague whose sessions were ended can sign in again, and the pins and host keys that they made stay.
+- A replaced host key works until it's revoked.

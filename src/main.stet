@@ -19,7 +19,7 @@ import ./hosts
 import ./storage
 import ./volume_routes
 
-// Once a volume has been added, only `storage.apply` changes it. The others write no volume's rows.
+// Once a volume has been added, only `storage.apply` changes it. Keep that true of this list.
 claim never uses Db.write except [storage.apply, volume_routes.add, hosts.add]
 
 fn add_routes(edit router: http.Router<Text>) {
