@@ -111,6 +111,38 @@ pub fn Volume.apply(edit self, change: Change, now: Moment) -> List<Int> {
     if succeeds and not change.finishes(id, command) { still_has(@queue, id, command) }
   }
 
+  // A submission queues each of its commands, under ids that have never been used.
+  claim if succeeds and change is :submit(host_id, operations) {
+    result.size == operations.size and every at, operation in operations {
+      result[at] == (old self).header.last_command_id + 1 + at
+        and is_new(@queue, result[at], host_id, operation)
+    }
+  }
+
+  claim if succeeds {
+    @header.last_command_id - (old self).header.last_command_id
+      == if change is :submit(_, operations) { operations.size } else { 0 }
+  }
+
+  // No command appears in any other way.
+  claim every id, _ in @queue {
+    if succeeds and not (old self).queue.has(id) { change is :submit(_, _) and result.has(id) }
+  }
+
+  // A queued command waits until it's handed out, which counts as a new attempt.
+  claim every id, command in (old self).queue {
+    if succeeds and command.in_flight_on is none {
+      @queue.get(id) is some(kept)
+        and if change is :dispatch(_, _) and result.has(id) {
+          kept.in_flight_on == some(@header.active_path) and kept.attempts == command.attempts + 1
+        } else {
+          kept.in_flight_on is none and kept.attempts == command.attempts
+        }
+    }
+  }
+
+  claim if change is :dispatch(_, limit) { succeeds and result.size <= limit }
+
   // The harms that this is all meant to prevent, in words that share nothing with `queues`: nothing
   // is in flight on another path, or ahead of a command that it has to follow.
   claim every id, command in @queue {
@@ -220,6 +252,7 @@ spec fn is_new(queue: Queue, id: Int, host_id: Int, operation: Operation) -> Boo
     and command.host_id == host_id
     and command.operation.value == operation
     and command.in_flight_on is none
+    and command.attempts == 0
 }
 
 fn Volume.submit(edit self, host_id: Int, operations: [Operation]) -> List<Int> {
@@ -227,6 +260,10 @@ fn Volume.submit(edit self, host_id: Int, operations: [Operation]) -> List<Int> 
   claim fails == ((old self).queue.size + operations.size > max_commands)
   claim @is_sound()
   claim every id, command in (old self).queue { @queue.get(id) == some(command) }
+  claim every id, _ in @queue { (old self).queue.has(id) or (succeeds and result.has(id)) }
+  claim if succeeds {
+    @header.last_command_id == (old self).header.last_command_id + operations.size
+  }
 
   // The new commands are queued in the order given, behind all of the others.
   claim if succeeds {
@@ -280,6 +317,7 @@ spec fn is_accounted_for(
 fn Volume.record_all(edit self, host_id: Int, reports: [Report]) -> List<Int> {
   proved require @is_sound() and @header.decays_at is not none
   claim @is_sound() and @header == (old self).header
+  claim every id, _ in @queue { (old self).queue.has(id) }
   claim every id, command in (old self).queue {
     is_accounted_for(@queue, id, command, host_id, reports)
   }
