@@ -143,6 +143,25 @@ pub fn Volume.apply(edit self, change: Change, now: Moment) -> List<Int> {
 
   claim if change is :dispatch(_, limit) { succeeds and result.size <= limit }
 
+  // The first report on an attempt decides it: an error queues the command again, and anything else
+  // removes it.
+  claim if change is :report(host_id, reports) {
+    succeeds
+      and every report in counted((old self).queue, host_id, reports) { is_settled(@queue, report) }
+  }
+
+  claim if change is :report(host_id, reports) {
+    succeeds and result == counted((old self).queue, host_id, reports).map(report => report.id)
+  }
+
+  // The same harm without `counted`: a command that's reported on is no longer in flight, and it
+  // isn't run again unless its host said that it failed.
+  claim every id, command in (old self).queue {
+    if succeeds and change.reports_on(id, command) and @queue.get(id) is some(kept) {
+      kept.in_flight_on is none and change.retries(id, command)
+    }
+  }
+
   // The harms that this is all meant to prevent, in words that share nothing with `queues`: nothing
   // is in flight on another path, or ahead of a command that it has to follow.
   claim every id, command in @queue {
@@ -247,6 +266,32 @@ spec fn Change.finishes(self, id: Int, command: Command) -> Bool {
   }
 }
 
+spec fn Change.retries(self, id: Int, command: Command) -> Bool {
+  self is :report(host_id, reports) and any report in reports {
+    is_about(report, host_id, id, command) and report.outcome == :error
+  }
+}
+
+// Of a host's batch, the first report on each attempt that it has in flight.
+spec fn counted(queue: Queue, host_id: Int, reports: [Report]) -> [Report] {
+  last = reports.last() else return []
+  earlier = counted(queue, host_id, reports[..reports.size - 1])
+  is_counted = queue.get(last.id) is some(command)
+    and is_about(last, host_id, last.id, command)
+    and every report in earlier { report.id != last.id }
+  if is_counted { earlier + [last] } else { earlier }
+}
+
+spec fn is_settled(queue: Queue, report: Report) -> Bool {
+  if report.outcome == :error {
+    queue.get(report.id) is some(kept)
+      and kept.in_flight_on is none
+      and kept.attempts == report.attempt
+  } else {
+    not queue.has(report.id)
+  }
+}
+
 spec fn is_new(queue: Queue, id: Int, host_id: Int, operation: Operation) -> Bool {
   queue.get(id) is some(command)
     and command.host_id == host_id
@@ -314,6 +359,15 @@ spec fn is_accounted_for(
   }
 }
 
+// No command that one of these reports is about has been left as it was.
+spec fn is_each_heard(was: Queue, now: Queue, host_id: Int, reports: [Report]) -> Bool {
+  every id, command in was {
+    every report in reports {
+      if is_about(report, host_id, id, command) { now.get(id) != some(command) }
+    }
+  }
+}
+
 fn Volume.record_all(edit self, host_id: Int, reports: [Report]) -> List<Int> {
   proved require @is_sound() and @header.decays_at is not none
   claim @is_sound() and @header == (old self).header
@@ -322,8 +376,21 @@ fn Volume.record_all(edit self, host_id: Int, reports: [Report]) -> List<Int> {
     is_accounted_for(@queue, id, command, host_id, reports)
   }
 
+  spec queue = (old self).queue
+  claim every report in counted(queue, host_id, reports) { is_settled(@queue, report) }
+  claim result == counted(queue, host_id, reports).map(report => report.id)
+  claim is_each_heard(queue, @queue, host_id, reports)
+
   var recorded = List<Int>()
-  for report in reports {
+  for done, report in reports {
+    invariant every id, _ in @queue { queue.has(id) }
+    invariant recorded == counted(queue, host_id, reports[..done]).map(earlier => earlier.id)
+    invariant every earlier in counted(queue, host_id, reports[..done]) {
+      is_settled(@queue, earlier)
+    }
+
+    invariant every id, command in queue { @queue.get(id) == some(command) or recorded.has(id) }
+    invariant is_each_heard(queue, @queue, host_id, reports[..done])
     invariant @is_sound() and @header == (old self).header
     invariant every id, command in (old self).queue {
       is_accounted_for(@queue, id, command, host_id, reports)
