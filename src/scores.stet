@@ -15,8 +15,29 @@ pub const decay_period = 10s
 // One period's decay. It has to round down, or a small score would never change.
 fn decay_once(score: Score) -> Score { score * 7 / 8 }
 
-spec fn decayed(score: Int, periods: Int) -> Int {
+pub spec fn decayed(score: Int, periods: Int) -> Int {
+  claim if score >= 0 { 0 <= result <= score }
+
   if periods <= 0 { score } else { decayed(score, periods - 1) * 7 / 8 }
+}
+
+// Periods that are caught up at once decay a score as much as they would one at a time.
+pub proof fn decay_adds_up(score: Int, first: Int, second: Int) {
+  require first >= 0, second >= 0
+  claim decayed(decayed(score, first), second) == decayed(score, first + second)
+}
+
+pub proof fn longer_is_lower(score: Score, fewer: Int, more: Int) {
+  claim if fewer <= more { decayed(score, more) <= decayed(score, fewer) }
+}
+
+pub proof fn gone_in_time(score: Score, periods: Int) {
+  claim if score == 0 or periods >= 150 { decayed(score, periods) == 0 }
+
+  prove every n in 0..=150 { decayed(score, n) <= decayed(worst, n) }
+  prove decayed(worst, 150) == 0
+
+  longer_is_lower(score, 150, periods)
 }
 
 pub fn decay(score: Score, periods: Size) -> Score {

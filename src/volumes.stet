@@ -1,4 +1,6 @@
 // A volume with its paths and its queue, as a plain value. Every change goes through `apply`.
+part volume_proofs
+
 import error
 import json { Json }
 import sql { Row }
@@ -218,6 +220,45 @@ pub fn Volume.apply(edit self, change: Change, now: Moment) -> List<Int> {
     }
   }
 
+  // No path comes or goes.
+  claim every name: Text {
+    if succeeds { @paths.has(name) == (old self).paths.has(name) }
+  }
+
+  // A decay takes an eighth off each score for every period that has ended.
+  claim every name, _ in (old self).paths {
+    if change is :decay {
+      succeeds and @paths[name].score == (old self).decayed_score(name, now)
+    }
+  }
+
+  // The next decay is due when the current period ends. None is due only if all scores are zero.
+  claim if succeeds and change is :decay | :report(_, _) and @header.decays_at is some(due) {
+    some(due) == (old self).next_decay(now)
+      or (change is :report(_, _) and (old self).has_decayed_away(now) and due == now + 10s)
+  }
+
+  // So a decay that was due is never put off, or left due for the job to run again and again.
+  claim if succeeds and change is :decay | :report(_, _) and @header.decays_at is some(due) {
+    (now < due or is_end_of_time(now))
+      and (due <= now + 10s or some(due) == (old self).header.decays_at)
+  }
+
+  // Only a report holds a score up: after any other change, it's on course to fall as soon as
+  // before.
+  claim every name, _ in (old self).paths {
+    every later: Moment {
+      if succeeds and change is not :report(_, _) and now <= later {
+        @decayed_score(name, later) <= (old self).decayed_score(name, later)
+      }
+    }
+  }
+
+  // Nothing else touches a score, or the time of the next decay.
+  claim if succeeds and change is not :decay | :report(_, _) {
+    @paths == (old self).paths and @header.decays_at == (old self).header.decays_at
+  }
+
   ids = match change {
     :submit(host_id, operations) => @submit(host_id, operations)
     :dispatch(host_id, limit) => @dispatch(host_id, limit)
@@ -229,6 +270,16 @@ pub fn Volume.apply(edit self, change: Change, now: Moment) -> List<Int> {
     }
     :decay => {
       @decay(now)
+      prove every name, _ in (old self).paths {
+        every later: Moment {
+          if now <= later {
+            @decayed_score(name, later) <= (old self).decayed_score(name, later)
+          }
+        }
+      } by {
+        stays_on_course(old self, self, name, now)
+      }
+
       List<Int>()
     }
     :pin(path) => {
@@ -240,6 +291,26 @@ pub fn Volume.apply(edit self, change: Change, now: Moment) -> List<Int> {
   prove @is_sound()
   @move_if_drained()
   ids
+}
+
+// A Moment's arithmetic stops in about 18,000 years.
+spec fn is_end_of_time(moment: Moment) -> Bool { moment + 1s == moment }
+
+// How many decays are due by this time.
+spec fn Volume.periods_ended(self, now: Moment) -> Int {
+  if @header.decays_at is some(due) and due <= now { (now - due) / 10s + 1 } else { 0 }
+}
+
+spec fn Volume.decayed_score(self, name: Text, now: Moment) -> Int {
+  scores.decayed(@paths.get(name)?.score else 0, @periods_ended(now))
+}
+
+spec fn Volume.has_decayed_away(self, now: Moment) -> Bool {
+  every name, _ in @paths { @decayed_score(name, now) == 0 }
+}
+
+spec fn Volume.next_decay(self, now: Moment) -> Moment? {
+  @header.decays_at.map(due => due + 10s * @periods_ended(now))
 }
 
 spec fn still_has(queue: Queue, id: Int, command: Command) -> Bool {
@@ -441,6 +512,12 @@ fn Volume.decay(edit self, now: Moment) {
       @paths[name].score < path.score
     }
   }
+
+  claim every name, _ in (old self).paths {
+    @paths[name].score == (old self).decayed_score(name, now)
+  }
+
+  claim @header.decays_at is none or @header.decays_at == (old self).next_decay(now)
 
   due = @header.decays_at else return
   if now < due { return }
