@@ -232,6 +232,36 @@ pub fn Volume.apply(edit self, change: Change, now: Moment) -> List<Int> {
     }
   }
 
+  // So does a report, which then charges the path that its commands were on, and no other.
+  claim every name, _ in (old self).paths {
+    if change is :report(host_id, reports) {
+      succeeds
+        and @paths[name].score
+          == if name == (old self).header.active_path {
+            charged(
+              (old self).decayed_score(name, now),
+              counted((old self).queue, host_id, reports),
+            )
+          } else {
+            (old self).decayed_score(name, now)
+          }
+    }
+  }
+
+  // No report lowers a score, and a command that has to be retried always costs its path.
+  claim every name, _ in (old self).paths {
+    if succeeds { @paths[name].score >= (old self).decayed_score(name, now) }
+  }
+
+  claim every id, command in (old self).queue {
+    if succeeds
+        and command.in_flight_on is some(name)
+        and @queue.get(id) is some(kept)
+        and kept.in_flight_on is none {
+      @paths[name].score >= min((old self).decayed_score(name, now) + 50_000, scores.worst)
+    }
+  }
+
   // The next decay is due when the current period ends. None is due only if all scores are zero.
   claim if succeeds and change is :decay | :report(_, _) and @header.decays_at is some(due) {
     some(due) == (old self).next_decay(now)
@@ -353,6 +383,19 @@ spec fn counted(queue: Queue, host_id: Int, reports: [Report]) -> [Report] {
   if is_counted { earlier + [last] } else { earlier }
 }
 
+// A score after these reports, by the rule in NOTES.md.
+spec fn charged(score: Int, reports: [Report]) -> Int {
+  claim if score <= 1_000_000_000 { score <= result <= 1_000_000_000 }
+  claim if score <= 1_000_000_000 and any report in reports { report.outcome != :ok } {
+    result >= min(score + 50_000, 1_000_000_000)
+  }
+
+  last = reports.last() else return score
+  before = charged(score, reports[..reports.size - 1])
+  slowness = max(last.latency_us - before, 0).ceil_div(8)
+  min(before + slowness + if last.outcome == :ok { 0 } else { 50_000 }, 1_000_000_000)
+}
+
 spec fn is_settled(queue: Queue, report: Report) -> Bool {
   if report.outcome == :error {
     queue.get(report.id) is some(kept)
@@ -439,6 +482,19 @@ spec fn is_each_heard(was: Queue, now: Queue, host_id: Int, reports: [Report]) -
   }
 }
 
+// The active path's score has risen by these reports, and the other paths are as they were.
+spec fn Volume.has_charged(self, was: Volume, reports: [Report]) -> Bool {
+  every name: Text {
+    if name == was.header.active_path {
+      was.paths.get(name) is some(path)
+        and @paths.get(name) is some(now)
+        and now.score == charged(path.score, reports)
+    } else {
+      @paths.get(name) == was.paths.get(name)
+    }
+  }
+}
+
 fn Volume.record_all(edit self, host_id: Int, reports: [Report]) -> List<Int> {
   proved require @is_sound() and @header.decays_at is not none
   claim @is_sound() and @header == (old self).header
@@ -451,6 +507,8 @@ fn Volume.record_all(edit self, host_id: Int, reports: [Report]) -> List<Int> {
   claim every report in counted(queue, host_id, reports) { is_settled(@queue, report) }
   claim result == counted(queue, host_id, reports).map(report => report.id)
   claim is_each_heard(queue, @queue, host_id, reports)
+  claim every id, command in queue { @queue.get(id) == some(command) or result.has(id) }
+  claim @has_charged(old self, counted(queue, host_id, reports))
 
   var recorded = List<Int>()
   for done, report in reports {
@@ -461,6 +519,7 @@ fn Volume.record_all(edit self, host_id: Int, reports: [Report]) -> List<Int> {
     }
 
     invariant every id, command in queue { @queue.get(id) == some(command) or recorded.has(id) }
+    invariant @has_charged(old self, counted(queue, host_id, reports[..done]))
     invariant is_each_heard(queue, @queue, host_id, reports[..done])
     invariant @is_sound() and @header == (old self).header
     invariant every id, command in (old self).queue {
@@ -475,6 +534,9 @@ fn Volume.record_all(edit self, host_id: Int, reports: [Report]) -> List<Int> {
 
 // Returns false, and changes nothing, unless that attempt of the host's is in flight.
 fn Volume.record(edit self, host_id: Int, report: Report) -> Bool {
+  proved require @is_sound() and @header.decays_at is not none
+  claim @is_sound()
+
   edit command = @queue.get(report.id) else return false
   if command.host_id != host_id or command.attempts != report.attempt { return false }
   if command.in_flight_on is none { return false }
