@@ -62,7 +62,7 @@ spec fn has_same_segments(plan: [Entry], queue: [Entry]) -> Bool {
   }
 }
 
-spec fn has_conflicts_in_order(queue: [Entry]) -> Bool {
+pub spec fn has_conflicts_in_order(queue: [Entry]) -> Bool {
   every later in 0..queue.size {
     every earlier in 0..later {
       if conflict(queue[earlier].operation, queue[later].operation) {

@@ -41,8 +41,30 @@ pub fn is_ready(queue: Queue, id: Int, host_id: Int) -> Bool {
     and is_clear_to_send(queue, id, command.operation.value)
 }
 
+// No two commands share a position, and those that conflict are planned in the order that they were
+// submitted. A barrier conflicts with everything, so each command is in its own segment.
+pub spec fn is_well_planned(queue: Queue) -> Bool {
+  every id, command in queue {
+    every later_id, later in queue {
+      if id < later_id {
+        command.position != later.position
+          and if conflict(command.operation.value, later.operation.value) {
+            command.position < later.position
+          }
+      }
+    }
+  }
+}
+
 pub fn planned_ids(queue: Queue) -> List<Int> {
   claim is_permutation(result, queue.keys())
+  claim every id in result { queue.has(id) and result.count_of(id) == 1 }
+  claim every later in 0..result.size {
+    every earlier in 0..later {
+      result[earlier] != result[later]
+        and queue[result[earlier]].position <= queue[result[later]].position
+    }
+  }
 
   queue.keys().sorted_by(id => queue[id].position)
 }
@@ -110,8 +132,42 @@ pub fn replan(edit queue: Queue) {
     queue[id] == Command { ..command, position: queue[id].position }
   }
 
-  entries = planned_ids(queue).map(id => Entry { id, operation: queue[id].operation.value })
+  claim every _, command in queue { 0 <= command.position < (old queue).size }
+  claim if is_well_planned(old queue) { is_well_planned(queue) }
 
-  // A new command's position is its id, which is higher than any of these.
-  for position, entry in ordering.replan(entries) { queue[entry.id].position = position }
+  entries = planned_ids(queue).map(id => Entry { id, operation: queue[id].operation.value })
+  prove if is_well_planned(queue) { ordering.has_conflicts_in_order(entries) }
+  prove entries.all_distinct(entry => entry.id)
+  prove every id, _ in queue {
+    any entry in entries { entry.id == id }
+  }
+
+  plan = ordering.replan(entries)
+  proof permutation_distinct(plan, entries, entry => entry.id)
+  proof permutation_has_same_items(plan, entries)
+  prove plan.size == queue.size
+  prove every entry in plan {
+    queue.get(entry.id) is some(command) and command.operation.value == entry.operation
+  }
+
+  prove every id, _ in queue {
+    any entry in plan { entry.id == id }
+  }
+
+  for position, entry in plan {
+    invariant every id: Int { queue.has(id) == (old queue).has(id) }
+    invariant every id, command in old queue {
+      queue[id] == Command { ..command, position: queue[id].position }
+    }
+
+    invariant every at in 0..position { queue[plan[at].id].position == at }
+
+    queue[entry.id].position = position
+  }
+
+  prove every id, command in queue {
+    0 <= command.position < plan.size
+      and plan[command.position].id == id
+      and plan[command.position].operation == command.operation.value
+  }
 }

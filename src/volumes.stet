@@ -52,6 +52,13 @@ fn Volume.has_only_zero_scores(self) -> Bool {
   every _, path in @paths { path.score == 0 }
 }
 
+// An empty queue is well planned, and every change keeps it so. That's why `is_sound` needn't
+// compare each pair of commands as the server runs.
+pub spec fn Volume.is_well_planned(self) -> Bool {
+  queues.is_well_planned(@queue)
+    and every id, command in @queue { id > 0 and command.position <= @header.last_command_id }
+}
+
 // The path that the volume is waiting to move to, if any. It's worked out afresh each time, so a
 // drain is called off if its reason goes away.
 pub fn Volume.draining_to(self) -> Text? {
@@ -191,6 +198,28 @@ pub fn Volume.apply(edit self, change: Change, now: Moment) -> List<Int> {
     queues.is_drained(@queue) and @may_move((old self).header.active_path, @header.active_path)
   }
 
+  claim if succeeds and (old self).is_well_planned() { @is_well_planned() }
+
+  // The same in the spec's words: ahead of a barrier are just the commands submitted before it.
+  claim every barrier_id, barrier in @queue {
+    if succeeds and (old self).is_well_planned() and barrier.operation.value is :barrier {
+      every id, command in @queue { (command.position < barrier.position) == (id < barrier_id) }
+    }
+  }
+
+  // Unless the volume moves, commands keep their places, and new ones join the end in their order.
+  claim every id, command in @queue {
+    if succeeds and @header.active_path == (old self).header.active_path {
+      if (old self).queue.get(id) is some(was) {
+        command.position == was.position
+      } else {
+        every other_id, other in @queue {
+          if (old self).is_well_planned() and other_id < id { other.position < command.position }
+        }
+      }
+    }
+  }
+
   // Nothing more is sent on a path that it should leave, and it moves as soon as that has drained.
   claim if change is :dispatch(_, _) and (old self).should_leave() {
     succeeds and result.is_empty()
@@ -319,6 +348,11 @@ pub fn Volume.apply(edit self, change: Change, now: Moment) -> List<Int> {
   }
 
   prove @is_sound()
+  prove every id, _ in @queue {
+    (old self).queue.has(id) or (change is :submit(_, _) and ids.has(id))
+  }
+
+  prove if (old self).is_well_planned() { @is_well_planned() }
   @move_if_drained()
   ids
 }
@@ -424,6 +458,12 @@ fn Volume.submit(edit self, host_id: Int, operations: [Operation]) -> List<Int> 
     @header.last_command_id == (old self).header.last_command_id + operations.size
   }
 
+  claim every id, command in @queue {
+    (old self).queue.has(id) or (id > (old self).header.last_command_id and command.position == id)
+  }
+
+  claim if (old self).is_well_planned() { @is_well_planned() }
+
   // The new commands are queued in the order given, behind all of the others.
   claim if succeeds {
     result.size == operations.size and every at, operation in operations {
@@ -498,7 +538,10 @@ spec fn Volume.has_charged(self, was: Volume, reports: [Report]) -> Bool {
 fn Volume.record_all(edit self, host_id: Int, reports: [Report]) -> List<Int> {
   proved require @is_sound() and @header.decays_at is not none
   claim @is_sound() and @header == (old self).header
-  claim every id, _ in @queue { (old self).queue.has(id) }
+  claim every id, command in @queue {
+    (old self).queue.get(id) is some(was) and was.position == command.position
+  }
+
   claim every id, command in (old self).queue {
     is_accounted_for(@queue, id, command, host_id, reports)
   }
@@ -512,7 +555,10 @@ fn Volume.record_all(edit self, host_id: Int, reports: [Report]) -> List<Int> {
 
   var recorded = List<Int>()
   for done, report in reports {
-    invariant every id, _ in @queue { queue.has(id) }
+    invariant every id, command in @queue {
+      queue.get(id) is some(was) and was.position == command.position
+    }
+
     invariant recorded == counted(queue, host_id, reports[..done]).map(earlier => earlier.id)
     invariant every earlier in counted(queue, host_id, reports[..done]) {
       is_settled(@queue, earlier)
@@ -596,8 +642,15 @@ fn Volume.decay(edit self, now: Moment) {
 fn Volume.move_if_drained(edit self) {
   proved require @is_sound()
   claim @is_sound()
+  claim if (old self).is_well_planned() { @is_well_planned() }
 
   if not queues.is_drained(@queue) { return }
   @header.active_path = @draining_to() else return
+
+  // The new positions are below the queue's size, so the next command's id is still behind them.
+  prove if @is_well_planned() { @queue.size <= @header.last_command_id } by {
+    pigeonhole_in_range(@queue.keys(), id => id, 1, @header.last_command_id + 1)
+  }
+
   queues.replan(edit @queue)
 }
