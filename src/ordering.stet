@@ -72,6 +72,16 @@ pub spec fn has_conflicts_in_order(queue: [Entry]) -> Bool {
   }
 }
 
+// Whether these two can be neighbors in a sweep: the first starts no further on, or has to be
+// first.
+pub spec fn is_sweep(first: Operation, second: Operation) -> Bool {
+  if first is :read(x) | :write(x) and second is :read(y) | :write(y) {
+    x.block <= y.block or conflict(first, second)
+  } else {
+    true
+  }
+}
+
 // Sorts each segment by block, as far as conflicts allow, so that the new controller gets the
 // backlog as one sweep of the volume. It only swaps neighbors, which is why nothing can jump over a
 // command that it conflicts with.
@@ -79,14 +89,24 @@ pub fn replan(queue: [Entry]) -> List<Entry> {
   claim is_permutation(result, queue)
   claim has_same_segments(result, queue)
   claim if has_conflicts_in_order(queue) { has_conflicts_in_order(result) }
+  claim every at in 1..result.size { is_sweep(result[at - 1].operation, result[at].operation) }
 
   var plan = copy queue
   for next in 0..plan.size {
+    invariant every i in 1..next { is_sweep(plan[i - 1].operation, plan[i].operation) }
+
     var at = next
     while at > 0 and should_pass(plan[at].operation, plan[at - 1].operation) {
-      // Each swap keeps all three claims true.
+      // Each swap keeps the first three claims true.
       invariant is_permutation(plan, queue) and has_same_segments(plan, queue)
       invariant if has_conflicts_in_order(queue) { has_conflicts_in_order(plan) }
+
+      // Apart from the command that's moving, what has been sorted is still a sweep.
+      invariant every i in 1..=next {
+        i == at or is_sweep(plan[i - 1].operation, plan[i].operation)
+      }
+
+      invariant if 0 < at < next { is_sweep(plan[at - 1].operation, plan[at + 1].operation) }
 
       proof swap_keeps_segments(plan, queue, at)
       plan.swap(at - 1, at)

@@ -56,6 +56,17 @@ pub spec fn is_well_planned(queue: Queue) -> Bool {
   }
 }
 
+// Each command is planned at no lower a block than the one before it, unless the two conflict.
+pub spec fn is_sorted_by_block(queue: Queue) -> Bool {
+  every _, command in queue {
+    every _, next in queue {
+      if next.position == command.position + 1 {
+        ordering.is_sweep(command.operation.value, next.operation.value)
+      }
+    }
+  }
+}
+
 pub fn planned_ids(queue: Queue) -> List<Int> {
   claim is_permutation(result, queue.keys())
   claim every id in result { queue.has(id) and result.count_of(id) == 1 }
@@ -132,8 +143,10 @@ pub fn replan(edit queue: Queue) {
     queue[id] == Command { ..command, position: queue[id].position }
   }
 
-  claim every _, command in queue { 0 <= command.position < (old queue).size }
+  claim queue.size == (old queue).size
+  claim every _, command in queue { 0 <= command.position < queue.size }
   claim if is_well_planned(old queue) { is_well_planned(queue) }
+  claim is_sorted_by_block(queue)
 
   entries = planned_ids(queue).map(id => Entry { id, operation: queue[id].operation.value })
   prove if is_well_planned(queue) { ordering.has_conflicts_in_order(entries) }

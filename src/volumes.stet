@@ -207,6 +207,12 @@ pub fn Volume.apply(edit self, change: Change, now: Moment) -> List<Int> {
     }
   }
 
+  // A move replans the queue.
+  claim if succeeds and @header.active_path != (old self).header.active_path {
+    queues.is_sorted_by_block(@queue)
+      and every _, command in @queue { 0 <= command.position < @queue.size }
+  }
+
   // Unless the volume moves, commands keep their places, and new ones join the end in their order.
   claim every id, command in @queue {
     if succeeds and @header.active_path == (old self).header.active_path {
