@@ -4,12 +4,11 @@ import json { Json }
 import server/db { Tx }
 import server/http { Created, SignedIn }
 import server/verbs { Verbs }
-import ./access { AttachedHost }
+import ./access
 import ./ordering { Operation }
-import ./queues
 import ./storage
 import ./views { CommandView, Routing }
-import ./volumes { Report, Volume, max_commands }
+import ./volumes { Report, max_commands }
 
 pub fn add_routes(edit router: http.Router<Text>) {
   router.with(access.host_routes, group => {
@@ -25,16 +24,14 @@ pub fn add_routes(edit router: http.Router<Text>) {
 
 data Commands is Json { volume: Routing, commands: List<CommandView> }
 
-fn commands_of(host: AttachedHost, volume: Volume, ids: [Int]) -> Commands {
-  Commands { volume: views.routing(host.key.id, volume), commands: views.commands(volume, ids) }
-}
-
 // After a restart, this is how a host finds the commands that it still has to report on.
 fn list(caller: SignedIn<Text>, volume_id: Int) -> Commands {
   host = access.host_for_read(caller, volume_id)
   volume = db.snapshot(tx => storage.load(edit tx, host.key))
-  ids = queues.planned_ids(volume.queue).filter(id => volume.queue[id].host_id == host.id)
-  commands_of(host, volume, ids)
+  Commands {
+    volume: views.routing(host.key.id, volume),
+    commands: views.queue_of_host(volume, host.id),
+  }
 }
 
 type Operations = List<Operation> where it.size <= max_commands
@@ -58,7 +55,7 @@ data Wanted is Json { limit: Limit }
 fn dispatch(caller: SignedIn<Text>, edit tx: Tx, volume_id: Int, wanted: Wanted) -> Commands {
   host = access.host_for_change(edit tx, caller, volume_id)
   (ids, volume) = storage.apply(edit tx, host.key, :dispatch(host.id, wanted.limit))
-  commands_of(host, volume, ids)
+  Commands { volume: views.routing(host.key.id, volume), commands: views.commands(volume, ids) }
 }
 
 type ReportList = List<Report> where it.size <= max_commands

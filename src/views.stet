@@ -3,6 +3,7 @@ import json { Json }
 import server/row_ids { Id }
 import ./access { Volumes }
 import ./ordering { Operation }
+import ./queues
 import ./volumes { Volume }
 
 pub data Routing { id: Id<Volumes>, active_path: Text, pinned_path: Text?, draining_to: Text? }
@@ -27,7 +28,30 @@ pub data CommandView is Json {
   attempt: Int,
 }
 
+spec fn is_true_of(view: CommandView, volume: Volume) -> Bool {
+  volume.queue.get(view.id) is some(command)
+    and view.host_id == command.host_id
+    and view.operation == command.operation.value
+    and view.attempt == command.attempts
+    and (view.state == :in_flight) == (command.in_flight_on is not none)
+}
+
+// No command is listed twice, or ahead of an earlier barrier or overlapping write.
+spec fn is_in_order(shown: [CommandView]) -> Bool {
+  every later in 0..shown.size {
+    every earlier in 0..later {
+      shown[earlier].id != shown[later].id
+        and if ordering.conflict(shown[earlier].operation, shown[later].operation) {
+          shown[earlier].id < shown[later].id
+        }
+    }
+  }
+}
+
 pub fn commands(volume: Volume, ids: [Int]) -> List<CommandView> {
+  claim result.size == ids.size
+  claim every at, view in result { view.id == ids[at] and is_true_of(view, volume) }
+
   ids.map(id => {
     command = volume.queue[id]
     CommandView {
@@ -38,4 +62,31 @@ pub fn commands(volume: Volume, ids: [Int]) -> List<CommandView> {
       attempt: command.attempts,
     }
   })
+}
+
+// The whole queue, in the planned order.
+pub fn queue(volume: Volume) -> List<CommandView> {
+  claim every view in result { is_true_of(view, volume) }
+  claim every id, _ in volume.queue {
+    any view in result { view.id == id }
+  }
+
+  claim if volume.is_well_planned() { is_in_order(result) }
+
+  commands(volume, queues.planned_ids(volume.queue))
+}
+
+// One host's part of that.
+pub fn queue_of_host(volume: Volume, host_id: Int) -> List<CommandView> {
+  claim every view in result { view.host_id == host_id and is_true_of(view, volume) }
+  claim every id, command in volume.queue {
+    if command.host_id == host_id {
+      any view in result { view.id == id }
+    }
+  }
+
+  claim if volume.is_well_planned() { is_in_order(result) }
+
+  ids = queues.planned_ids(volume.queue).filter(id => volume.queue[id].host_id == host_id)
+  commands(volume, ids)
 }

@@ -13,7 +13,6 @@ import ./admins { Admin }
 import ./names { Name }
 import ./storage
 import ./views { CommandView, Routing }
-import ./queues
 
 pub fn add_routes(edit router: http.Router<Text>) {
   router.change("POST /volumes", add)
@@ -98,7 +97,7 @@ fn show(admin: Admin, edit tx: Tx, id: Int) -> Details {
       "select host_id from {access.attachments(admin)} where volume_id = {id} order by host_id"
     ),
     paths: volume.paths.map((name, path) => PathView { name, score: path.score }),
-    commands: views.commands(volume, queues.planned_ids(volume.queue)),
+    commands: views.queue(volume),
   }
 }
 
