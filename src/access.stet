@@ -79,6 +79,15 @@ pub type AttachedHost { pub readonly id: Int, pub readonly key: VolumeKey }
 
 // Revoking the host's key waits until `tx` has ended.
 pub fn host_for_change(edit tx: Tx, caller: http.SignedIn<Text>, volume_id: Int) -> AttachedHost {
+  claim if succeeds {
+    result.key.id == volume_id
+      and any api_keys_sql.lock_device(_, _) returned device { device.to_int() == some(result.id) }
+  }
+
+  claim if succeeds {
+    any attached(_, _, id) returned host { id == volume_id and host.id == result.id }
+  }
+
   device = api_keys_sql.lock_device(edit tx, caller)
   attached(edit tx, device, volume_id)
 }

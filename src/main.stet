@@ -22,6 +22,20 @@ import ./volume_routes
 // Once a volume has been added, only `storage.apply` changes it. Keep that true of this list.
 claim never uses Db.write except [storage.apply, volume_routes.add, hosts.add]
 
+// A change in a host's name is only made after that host's key was locked, and it was found to be
+// attached to that volume, in the same transaction. A pin takes an administrator.
+claim before storage.apply(_, key, change) inside db.change, decay.decay {
+  match change {
+    :submit(host_id, _) | :dispatch(host_id, _) | :report(host_id, _) => is_let_in(host_id, key)
+    :pin(_) => any access.volume(_, _) returned admins_key { admins_key.id == key.id }
+    :decay => true
+  }
+}
+
+spec fn is_let_in(host_id: Int, key: access.VolumeKey) -> Bool {
+  any access.host_for_change(_, _, _) returned host { host.id == host_id and host.key.id == key.id }
+}
+
 fn add_routes(edit router: http.Router<Text>) {
   admins.add_routes(edit router)
   hosts.add_routes(edit router)
