@@ -457,6 +457,191 @@ test "the database itself refuses an early move, or a volume with no active path
   })
 }
 
+// ## When a session or a key ends
+
+// Everything that a caller could have changed, but for sessions and scores.
+fn saved_rows() -> List<List<Text?>> {
+  test_db.rows("""
+    select volume::text from (select id, active_path, pinned_path, last_command_id from volume) volume
+    union all select command::text from command
+    union all select host::text from host
+    union all select id from st_key
+    union all select id from st_member
+    order by 1
+    """)
+}
+
+type Ending = by_colleague | by_logout | by_new_password | by_revoking
+
+// Ann is the one who loses her session, or db1 its key. Command 1 is in flight, and 2 is queued.
+data Handover { site: Site, bo: TestClient, anns_phone: TestClient, ann_id: Text, key_id: Text }
+
+fn before_handover() -> Handover {
+  site = set_up()
+  _ = (add_colleague(site.ann, "bo"), pin(site.ann, "a"))
+  _ = (submit(site.db1, [write_to(1), write_to(2)]), dispatch(site.db1, 1))
+  Handover {
+    bo: log_in("bo"),
+    anns_phone: log_in("ann"),
+    ann_id: site.ann.get("/admins").text_at("items.0.id"),
+    key_id: site.ann.get("/hosts/1/keys").text_at("items.0.id"),
+    site,
+  }
+}
+
+fn Handover.end(self, ending: Ending) {
+  reply = match ending {
+    :by_colleague => @bo.delete("/admins/{@ann_id}/sessions")
+    :by_logout => @site.ann.post("/logout", "")
+    :by_new_password => @anns_phone.put(
+      "/password",
+      `{"password":"the password of ann","new_password":"one that's newer"}`,
+    )
+    :by_revoking => @bo.delete("/hosts/1/keys/{@key_id}")
+  }
+
+  expect reply.status() is 200 | 204
+}
+
+fn submit_dispatch_or_report(host: TestClient, which: Int) -> Reply {
+  match which {
+    0 => submit(host, [barrier])
+    1 => dispatch(host)
+    else => report(host, 1, "ok")
+  }
+}
+
+test "a slow request is accepted, as long as its session or key lasts" {
+  with_server(() => {
+    Site { ann, db1, db2: _ } = set_up()
+    slow_ann = ann.with_slow_body(2s)
+    expect pin(slow_ann, "b").status() == 200 and add_key(slow_ann, 1).status() == 201
+    expect add_colleague(slow_ann, "bo").status() == 201
+    expect submit(db1.with_slow_body(2s), [barrier]).status() == 201
+  })
+}
+
+test "a request that's still arriving when its session ends changes nothing" {
+  with_server(() => {
+    handover = before_handover()
+    (ann, bo_id) =
+      (handover.site.ann.with_slow_body(2s), handover.bo.get("/admins").text_at("items.1.id"))
+    ending = each(Ending.by_colleague, :by_logout, :by_new_password)
+    before = saved_rows()
+    (replies, _) = tasks.all(
+      () => tasks.map_index(9, i => match i {
+        0 => pin(ann, "b")
+        1 => ann.call("DELETE", "/volumes/1/pin", "\{}")
+        2 => ann.post("/hosts", `{"name":"db3"}`)
+        3 => add_volume(ann, "logs", [1])
+        4 => add_key(ann, 1)
+        5 => ann.call("DELETE", "/hosts/1/keys/{handover.key_id}", "\{}")
+        6 => add_colleague(ann, "cy")
+        7 => ann.call("DELETE", "/admins/{bo_id}/sessions", "\{}")
+        else => ann.put(
+          "/password",
+          `{"password":"the password of ann","new_password":"a thief chose this"}`,
+        )
+      }),
+      () => {
+        wait(1s)
+        handover.end(ending)
+      },
+    )
+
+    // The library confirms no password for a session that has ended, which is 403.
+    expect replies.map(reply => reply.status()) == [401, 401, 401, 401, 403, 401, 403, 401, 401]
+    expect saved_rows() == before and handover.bo.get("/admins").status() == 200
+    expect try_password("ann", "a thief chose this").status() == 401
+  })
+}
+
+test "a request that's still arriving when its key is revoked changes nothing" {
+  with_server(() => {
+    handover = before_handover()
+    db1 = handover.site.db1.with_slow_body(2s)
+    (replies, before) = tasks.all(
+      () => tasks.map_index(3, i => submit_dispatch_or_report(db1, i)),
+      () => {
+        wait(1s)
+        handover.end(:by_revoking)
+        saved_rows()
+      },
+    )
+
+    expect replies.all(reply => reply.status() == 401) and saved_rows() == before
+  })
+}
+
+// As a slow change would.
+fn hold_volume(time: Duration) {
+  with db.Pool = db.new_pool(), db.Db = test_db.of_scene() {
+    db.transaction_no_retry(tx => {
+      _ = tx.all<Int>(db.unchecked("select id from volume for update"))
+      _ = tasks.sleep(time)
+    })
+  }
+}
+
+// Makes a change while its session or key is being ended. Once the ending has been answered,
+// nothing more may be saved, and the change's reply has to say whether it was.
+fn Handover.race(self, ending: Ending, delay: Duration) {
+  (reply, when_ended) = tasks.all(
+    () => if ending == :by_revoking { submit(@site.db1, [barrier]) } else { pin(@site.ann, "b") },
+    () => {
+      wait(delay)
+      @end(ending)
+      saved_rows()
+    },
+  )
+
+  expect saved_rows() == when_ended
+  volume = @bo.get("/volumes/1")
+  is_saved = volume.text_at("pinned_path") == "b" or ids_in(volume).size == 3
+  expect if is_saved { reply.status() is 200 | 201 } else { reply.status() == 401 }
+}
+
+test "a change that's waiting for its volume isn't saved after its session or key has ended" {
+  with_server(() => {
+    handover = before_handover()
+    ending = each(Ending.all)
+    _ = tasks.all(
+      () => hold_volume(2s),
+      () => {
+        wait(500ms)
+        handover.race(ending, 500ms)
+      },
+    )
+  })
+}
+
+test "a change that races with the end of its session or key is saved before it, or not at all" {
+  with_server(() => {
+    handover = before_handover()
+    ending = each(Ending.by_colleague, :by_revoking)
+    simulate(only: [], () => handover.race(ending, 0s))
+  })
+}
+
+test "when two colleagues end each other's sessions at once, just one of them does" {
+  with_server(() => {
+    handover = before_handover()
+    (ann, bo) = (copy handover.site.ann, copy handover.bo)
+    bo_id = bo.get("/admins").text_at("items.1.id")
+    (anns, bos) = simulate(
+      only: [],
+      () => tasks.all(
+        () => ann.delete("/admins/{bo_id}/sessions").status(),
+        () => bo.delete("/admins/{handover.ann_id}/sessions").status(),
+      ),
+    )
+
+    expect (anns, bos) is (204, 401) | (401, 204)
+    expect (ann.get("/admins").status() == 200) == (anns == 204)
+    expect (bo.get("/admins").status() == 200) == (bos == 204)
+  })
+}
+
 // ## Access
 
 fn set_up_team(ann: TestClient, name: Str) -> Customer {
