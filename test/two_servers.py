@@ -1,6 +1,7 @@
 #!/usr/bin/env python3
 """Runs two copies of the built server on one database. Hosts race on a volume while an administrator
-moves its pin, and keep their own record of what's in flight. Then it sends the largest inputs."""
+moves its pin, and keep their own record of what's in flight. Sessions and keys are ended on one
+server while they're used on the other. Then it sends the largest inputs."""
 import http.client
 import json
 import os
@@ -10,6 +11,7 @@ import threading
 import time
 import uuid
 from concurrent.futures import ThreadPoolExecutor
+from urllib.parse import quote
 
 PORTS = [int(os.environ["PORT"]), int(os.environ["PORT"]) + 1]
 PASSWORD = "the password of ann"
@@ -28,8 +30,8 @@ def call(token, method, path, body=None, port=None):
         connection.close()
 
 
-def ok(token, method, path, body=None):
-    status, text = call(token, method, path, body)
+def ok(token, method, path, body=None, port=None):
+    status, text = call(token, method, path, body, port)
     assert 200 <= status < 300, (method, path, status, text)
     return json.loads(text) if text else None
 
@@ -118,6 +120,70 @@ def race(admin, hosts):
     assert len(paths_used) > 1
 
 
+def end_while_in_use(change, read, end, count_saved):
+    """Keeps making a change on the first server, and ends its session or key on the second."""
+    statuses, is_done = [], threading.Event()
+
+    def keep_changing():
+        while not is_done.is_set():
+            statuses.append(change(PORTS[0]))
+
+    # Each server has seen it work, in case either remembers that.
+    assert [read(port) for port in PORTS] == [200, 200]
+    before = count_saved()
+    with ThreadPoolExecutor(4) as pool:
+        workers = [pool.submit(keep_changing) for _ in range(4)]
+        try:
+            while len(statuses) < 10 and not any(worker.done() for worker in workers):
+                time.sleep(0.005)
+            end(PORTS[1])
+            when_ended = count_saved()
+            assert [(read(port), change(port)) for port in PORTS] == [(401, 401)] * 2
+        finally:
+            is_done.set()
+        for worker in workers:
+            worker.result()
+
+    assert set(statuses) <= {201, 401}, statuses
+    assert count_saved() == when_ended, "a change was saved after the ending was answered"
+    assert when_ended - before == statuses.count(201) >= 10
+
+
+def revoke_key_in_use(admin):
+    host_id, key = add_host(admin, "revoked")
+    key_id = ok(admin, "GET", f"/hosts/{host_id}/keys")["items"][0]["id"]
+    body = {"name": "revoked", "paths": ["a"], "host_ids": [host_id]}
+    volume = f"/volumes/{ok(admin, 'POST', '/volumes', body)['id']}"
+    end_while_in_use(
+        lambda port: call(key, "POST", f"/host{volume}/commands", {"operations": [{"kind": "barrier"}]}, port)[0],
+        lambda port: call(key, "GET", f"/host{volume}/commands", port=port)[0],
+        lambda port: ok(admin, "DELETE", f"/hosts/{host_id}/keys/{key_id}", port=port),
+        lambda: len(ok(admin, "GET", volume)["commands"]),
+    )
+
+
+def count_hosts(admin, query=""):
+    page = ok(admin, "GET", f"/hosts{query}")
+    return len(page["items"]) + (count_hosts(admin, f"?after={quote(page['next'])}") if page.get("next") else 0)
+
+
+def end_sessions_in_use(admin):
+    password = "the password of bo"
+    bo_id = ok(admin, "POST", "/admins", {"name": "bo", "initial_password": password, "password": PASSWORD})["id"]
+    for end in [
+        lambda port: ok(admin, "DELETE", f"/admins/{bo_id}/sessions", port=port),
+        lambda port: ok(bo, "POST", "/logout", port=port),
+        lambda port: ok(bo, "PUT", "/password", {"password": password, "new_password": "one that's newer"}, port),
+    ]:
+        bo = ok(None, "POST", "/login", {"name": "bo", "password": password})["token"]
+        end_while_in_use(
+            lambda port: call(bo, "POST", "/hosts", {"name": str(uuid.uuid4())}, port)[0],
+            lambda port: call(bo, "GET", "/volumes", port=port)[0],
+            end,
+            lambda: count_hosts(admin),
+        )
+
+
 def timed(label, *request):
     began = time.time()
     reply = ok(*request)
@@ -160,6 +226,8 @@ def main():
         admin = ok(None, "POST", "/login", {"name": "ann", "password": PASSWORD})["token"]
         hosts = [add_host(admin, "db1"), add_host(admin, "db2")]
         race(admin, hosts)
+        revoke_key_in_use(admin)
+        end_sessions_in_use(admin)
         largest_inputs(admin, hosts)
     finally:
         for server in servers:
