@@ -5,7 +5,9 @@ import keys { FakeKeys }
 import tasks
 import server/access_test { Customer }
 import server/db { Schema }
-import server/scenarios { Reply, TestClient, anonymous, as_user, becomes_true, kill, start, wait }
+import server/scenarios {
+  Reply, TestClient, anonymous, as_user, becomes_true, kill, move_clock, start, wait,
+}
 import server/test_db
 
 with scenarios
@@ -84,6 +86,54 @@ test "a logout ends one session, and a new password ends the rest" {
   })
 }
 
+test "a session ends after 12 idle hours" {
+  with_server(() => {
+    (laptop, phone) = (log_in("ann"), log_in("ann"))
+    move_clock(12h - 1m)
+    expect laptop.get("/admins").status() == 200
+    move_clock(2m)
+    expect phone.get("/admins").status() == 401 and laptop.get("/admins").status() == 200
+    move_clock(12h + 1m)
+    expect laptop.post("/hosts", `{"name":"db1"}`).status() == 401
+  })
+}
+
+test "a session ends after a week however busy it is, and a host's key doesn't" {
+  with_server(() => {
+    Site { ann, db1, db2: _ } = set_up()
+    for _ in 0..20 {
+      move_clock(8h)
+      expect ann.get("/admins").status() == 200
+    }
+
+    move_clock(8h - 1m)
+    expect ann.get("/admins").status() == 200
+    move_clock(2m)
+    expect ann.get("/admins").status() == 401 and pin(ann, "b").status() == 401
+    expect log_in("ann").get("/admins").status() == 200
+
+    move_clock(24h * 365)
+    expect submit(db1, [barrier]).status() == 201
+  })
+}
+
+test "a colleague who was added has every right, and what they did outlasts their sessions" {
+  with_server(() => {
+    ann = set_up().ann
+    _ = add_colleague(ann, "bo")
+    bo = log_in("bo")
+    expect add_colleague(bo, "cy", password_of("bo")).status() == 201
+    expect pin(bo, "b").status() == 200
+      and add_volume(bo, "logs", [add_host(bo, "db3")]).status() == 201
+    key = bo.post("/hosts/1/keys", `{"password":"the password of bo"}`)
+
+    cy = log_in("cy")
+    expect cy.delete("/admins/{cy.get("/admins").text_at("items.1.id")}/sessions").status() == 204
+    expect bo.get("/admins").status() == 401
+    expect dispatch(with_key("db1", key)).text_at("volume.pinned_path") == "b"
+  })
+}
+
 // ## Hosts
 
 fn add_host(ann: TestClient, name: Str) -> Int {
@@ -156,6 +206,34 @@ test "a volume needs a free name, distinct paths and known hosts" {
     expect add_volume(ann, "data", [host_id, host_id + 1]).status() == 400
     expect add_volume(ann, "data", [host_id]).status() == 201
     expect add_volume(ann, "data", [host_id]).status() == 409
+  })
+}
+
+// Returns the ids on each page of a list.
+fn pages_of(ann: TestClient, list: Str) -> List<List<Int>> {
+  var pages = List<List<Int>>(), page = ann.get(list)
+  loop {
+    pages.push(List.filled_by(page.int_at("items.size"), at => page.int_at("items.{at}.id")))
+    next = json.parse(page.body).at("next").opt_text() else return pages
+    expect pages.size < 5
+    page = ann.get("{list}?after={next.percent_encode()}")
+  }
+}
+
+test "the pages of a list have each host or volume once, 100 at a time" {
+  count = each(0, 100, 101, 201)
+  with_server(() => {
+    ann = log_in("ann")
+
+    // The names sort in another order than the ids.
+    for n in 0..count { _ = add_volume(ann, "data{n}", [add_host(ann, "db{n}")]) }
+
+    for list in ["/hosts", "/volumes"] {
+      pages = pages_of(ann, list)
+      expect pages.flat_map(ids => copy ids) == List.filled_by(count, at => at + 1)
+      expect pages.size == max(count.ceil_div(100), 1) and pages[0].size == min(count, 100)
+      expect ann.get("{list}?after=nonsense").status() == 400
+    }
   })
 }
 
