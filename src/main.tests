@@ -2,6 +2,7 @@
 import error
 import json
 import keys { FakeKeys }
+import random
 import tasks
 import server/access_test { Customer }
 import server/db { Schema }
@@ -9,6 +10,7 @@ import server/scenarios {
   Reply, TestClient, anonymous, as_user, becomes_true, kill, move_clock, start, wait,
 }
 import server/test_db
+import ./model { Model }
 
 with scenarios
 
@@ -421,6 +423,121 @@ test "a drain is called off once the errors that began it have decayed" {
     wait(12s)
     resumed = dispatch(db1)
     expect ids_in(resumed) == [1, 2] and resumed.text_at("volume.active_path") == "a"
+  })
+}
+
+// ## Against a plain model
+
+fn random_operation(edit rng: random.Rng) -> model.Operation {
+  if rng.below(8) == 0 { return model.Operation { kind: :barrier } }
+  kind: model.Kind = if rng.below(2) == 0 { :read } else { :write }
+  model.Operation { kind, block: rng.below(16), count: 1 + rng.below(3) }
+}
+
+// Most are on commands in flight, but some are repeats, stale, early or another host's.
+fn random_reports(edit rng: random.Rng, volume: Model) -> List<model.Report> {
+  var reports = List<model.Report>()
+  for command in volume.commands {
+    for _ in 0..rng.below(if command.state == :in_flight { 3 } else { 2 }) {
+      reports.push(model.Report {
+        id: command.id,
+        attempt: command.attempt - if rng.below(8) == 0 { 1 } else { 0 },
+        outcome: model.Outcome.all[rng.below(3)],
+        latency_us: [0, 900, 30_000, 900_000][rng.below(4)],
+      })
+    }
+  }
+
+  rng.shuffle(edit reports)
+  reports
+}
+
+fn read_at<T: json.Json + Owned>(reply: Reply, field: Str) -> T {
+  json.decode<T>(reply.json_at(field))
+}
+
+// Takes one step on the server and in the model, and compares their answers.
+fn Site.take_random_step(self, id: Int, edit volume: Model, edit rng: random.Rng) {
+  host_id = 1 + rng.below(2)
+  client = if host_id == 1 { @db1 } else { @db2 }
+  host = client.with_header("idempotency-key", "{Random.below(1 << 60)}")
+  routes = "/host/volumes/{id}"
+  match rng.below(12) {
+    0..=2 => {
+      operations = List.filled_by(rng.below(6), _ => random_operation(edit rng))
+      reply = host.post("{routes}/commands", json.object().put("operations", operations).finish())
+      expect read_at<List<Int>>(reply, "ids") == volume.submit(host_id, operations)
+    }
+    3..=6 => {
+      limit = 1 + rng.below(4)
+      reply = host.post("{routes}/dispatch", json.object().put("limit", limit).finish())
+      expect read_at<List<model.Command>>(reply, "commands") == volume.dispatch(host_id, limit)
+      expect read_at<model.Routing>(reply, "volume") == volume.routing()
+    }
+    7..=9 => {
+      reports = random_reports(edit rng, volume)
+      reply = host.post("{routes}/reports", json.object().put("reports", reports).finish())
+      expect read_at<List<Int>>(reply, "recorded") == volume.report(host_id, reports)
+      expect read_at<model.Routing>(reply, "volume") == volume.routing()
+    }
+    else => {
+      reply = if volume.pinned_path is none {
+        path = copy volume.paths[rng.below(volume.paths.size)].name
+        volume.pin(path)
+        @ann.put("/volumes/{id}/pin", json.object().put("path", path).finish())
+      } else {
+        volume.pin(none)
+        @ann.delete("/volumes/{id}/pin")
+      }
+
+      expect json.decode<model.Routing>(reply.body) == volume.routing()
+    }
+  }
+}
+
+fn Site.expect_to_show(self, id: Int, volume: Model) {
+  shown = @ann.get("/volumes/{id}")
+  expect json.decode<model.Routing>(shown.body) == volume.routing()
+  expect read_at<List<model.Path>>(shown, "paths") == volume.paths
+  expect read_at<List<model.Command>>(shown, "commands") == volume.commands
+
+  own = read_at<List<model.Command>>(@db2.get("/host/volumes/{id}/commands"), "commands")
+  expect own == volume.commands.filter(command => command.host_id == 2)
+
+  summary = json.parse(@ann.get("/volumes").json_at("items.{id - 1}"))
+  in_flight = volume.commands.count(command => command.state == :in_flight)
+  expect summary.at("in_flight").int() == in_flight
+  expect summary.at("queued").int() == volume.commands.size - in_flight
+  expect summary.at("active_path").text() == volume.active_path
+  expect summary.at("pinned_path").opt_text() == volume.pinned_path
+}
+
+// The proofs stop at one volume in memory, so this covers the routes, saving and loading. The
+// volumes share their hosts, their commands' ids and a path's name, so that any mix-up between them
+// shows.
+test "two volumes on the server each agree with a plain model" (seed: u32) {
+  set_time_limit(120s)
+  with_server(() => {
+    site = set_up()
+    _ = add_volume(site.ann, "logs", [1, 2], ["z", "c", "a", "B"])
+    var volumes = [Model(["a", "b"]), Model(["z", "c", "a", "B"])], rng = random.new(seed)
+    for round in 0..2 {
+      if round > 0 {
+        kill()
+        move_clock(1h)
+        start([])
+        wait(5s)
+        for edit volume in volumes { volume.forgive_all() }
+      }
+
+      for _ in 0..30 {
+        at = rng.below(2)
+        site.take_random_step(at + 1, edit volumes[at], edit rng)
+        site.expect_to_show(at + 1, volumes[at])
+      }
+
+      for at, volume in volumes { site.expect_to_show(at + 1, volume) }
+    }
   })
 }
 
