@@ -7,9 +7,10 @@ import tasks
 import server/access_test { Customer }
 import server/db { Schema }
 import server/scenarios {
-  Reply, TestClient, anonymous, as_user, becomes_true, kill, move_clock, start, wait,
+  Reply, TestClient, anonymous, as_user, becomes_true, checkpoint, kill, move_clock, start, wait,
 }
 import server/test_db
+import server/two_worlds
 import ./model { Model }
 
 with scenarios
@@ -858,4 +859,69 @@ fn set_up_team(ann: TestClient, name: Str) -> Customer {
 test "each route keeps hosts apart, and away from what administrators do" {
   set_time_limit(5m)
   access_test.run(with_server, name => set_up_team(log_in("ann"), name))
+}
+
+test "a host can't tell that another's volume exists, or what's queued on it" {
+  set_time_limit(120s)
+  two_worlds.run(with_server, worlds => {
+    Site { ann, db1, db2: _ } = set_up()
+    owner = with_key("db3", add_key(ann, add_host(ann, "db3"))).with_header("idempotency-key", "1")
+    _ = submit(db1, [write_to(7)])
+    _ = worlds.secretly(owner: owner, outsiders: [db1, anonymous()], () => {
+      _ = add_volume(ann, "payroll", [3], ["x", "y"])
+      owner.post("/host/volumes/2/commands", `{"operations":[` + write_to(7) + "]\}")
+    })
+
+    worlds.also_get(["/host/volumes/2/commands"])
+    _ = dispatch(db1)
+    for (route, body) in [
+      ("commands", `{"operations":[]}`),
+      ("dispatch", `{"limit":1}`),
+      ("reports", `{"reports":[]}`),
+    ] {
+      _ = db1.with_header("idempotency-key", route).post("/host/volumes/2/{route}", body)
+    }
+  })
+}
+
+test "no password, session's token or host's key is saved or logged" {
+  with_server(() => {
+    since = checkpoint()
+    login = try_password("ann", password_of("ann"))
+
+    // The reply to a request that has an idempotency key is saved.
+    ann = as_user("ann").with_login(login)
+    _ = add_volume(ann, "data", [add_host(ann, "db1")])
+    _ = add_colleague(ann.with_header("idempotency-key", "1"), "bo")
+    key = add_key(ann.with_header("idempotency-key", "2"), 1)
+    expect submit(with_key("db1", key), [barrier]).status() == 201
+    expect add_colleague(ann, "cy", "a wrong guess").status() == 403
+    renewed =
+      ann.put("/password", `{"password":"the password of ann","new_password":"one that's newer"}`)
+    expect ann.get("/admins").status() == 401
+
+    // The host's name shows that a text which is saved would be found.
+    since.check_places_reached(
+      [
+        ("a host's name", "db1"),
+        ("a host's key", key.text_at("key")),
+        ("a token", login.text_at("token")),
+        ("a renewed token", renewed.text_at("token")),
+        ("a password", password_of("ann")),
+        ("a colleague's password", password_of("bo")),
+        ("a wrong password", "a wrong guess"),
+        ("a new password", "one that's newer"),
+      ],
+      """
+        a host's name: peer sql
+        a host's key: nowhere
+        a token: nowhere
+        a renewed token: nowhere
+        a password: nowhere
+        a colleague's password: nowhere
+        a wrong password: nowhere
+        a new password: nowhere
+        """,
+    )
+  })
 }
