@@ -516,8 +516,9 @@ fn Site.expect_to_show(self, id: Int, volume: Model) {
 // The proofs stop at one volume in memory, so this covers the routes, saving and loading. The
 // volumes share their hosts, their commands' ids and a path's name, so that any mix-up between them
 // shows.
-test "two volumes on the server each agree with a plain model" (seed: u32) {
+test "two volumes on the server each agree with a plain model" {
   set_time_limit(120s)
+  seed = each(0..30)
   with_server(() => {
     site = set_up()
     _ = add_volume(site.ann, "logs", [1, 2], ["z", "c", "a", "B"])
