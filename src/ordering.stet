@@ -39,6 +39,7 @@ pub fn conflict(a: Operation, b: Operation) -> Bool {
   // Whatever else touches a block that's written keeps its order with the write.
   claim if a is :write(x) and b is :read(y) | :write(y) { result == overlap(x, y) }
   claim if a is :read(x) and b is :write(y) { result == overlap(x, y) }
+  claim if a is :read(_) and b is :read(_) { not result }
 
   match (a, b) {
     (:barrier, _) | (_, :barrier) => true

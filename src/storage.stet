@@ -27,6 +27,9 @@ pub fn apply(edit tx: Tx, key: VolumeKey, change: Change) -> (List<Int>, Volume)
     tables_of,
     Volume.is_sound,
     volume => {
+      // Nothing checks this as it's saved, so no other edit here may break it.
+      claim if succeeds and (old volume).is_well_planned() { volume.is_well_planned() }
+
       if not volume.is_sound() { fail error.other("a stored volume breaks its rules") }
       volume.apply(change, now)
     },

@@ -163,8 +163,8 @@ pub fn Volume.apply(edit self, change: Change, now: Moment) -> List<Int> {
     succeeds and result == counted((old self).queue, host_id, reports).map(report => report.id)
   }
 
-  // The same harm without `counted`: a command that's reported on is no longer in flight, and it
-  // isn't run again unless its host said that it failed.
+  // The harm, in words that don't use `counted`: a command that's reported on is no longer in
+  // flight, and it isn't run again unless its host said that it failed.
   claim every id, command in (old self).queue {
     if succeeds and change.reports_on(id, command) and @queue.get(id) is some(kept) {
       kept.in_flight_on is none and change.retries(id, command)
@@ -198,9 +198,10 @@ pub fn Volume.apply(edit self, change: Change, now: Moment) -> List<Int> {
     queues.is_drained(@queue) and @may_move((old self).header.active_path, @header.active_path)
   }
 
+  // The plan never puts a command ahead of one that it has to follow.
   claim if succeeds and (old self).is_well_planned() { @is_well_planned() }
 
-  // The same in the spec's words: ahead of a barrier are just the commands submitted before it.
+  // In the spec's words: ahead of a barrier are just the commands submitted before it.
   claim every barrier_id, barrier in @queue {
     if succeeds and (old self).is_well_planned() and barrier.operation.value is :barrier {
       every id, command in @queue { (command.position < barrier.position) == (id < barrier_id) }
@@ -309,8 +310,7 @@ pub fn Volume.apply(edit self, change: Change, now: Moment) -> List<Int> {
       and (due <= now + 10s or some(due) == (old self).header.decays_at)
   }
 
-  // Only a report holds a score up: after any other change, it's on course to fall as soon as
-  // before.
+  // After any change but a report, a score is on course to fall as soon as it was before.
   claim every name, _ in (old self).paths {
     every later: Moment {
       if succeeds and change is not :report(_, _) and now <= later {
