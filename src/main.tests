@@ -569,6 +569,36 @@ test "when a pin races with dispatches, nothing is sent twice or left on the old
   })
 }
 
+// Locks the volume, as a slow change would.
+fn hold_volume(time: Duration) {
+  with db.Pool = db.new_pool(), db.Db = test_db.of_scene() {
+    db.transaction_no_retry(tx => {
+      _ = tx.all<Int>(db.unchecked("select id from volume for update"))
+      _ = tasks.sleep(time)
+    })
+  }
+}
+
+test "a report and the decay job that wait for one volume each count once" {
+  with_server(() => {
+    Site { ann, db1, db2: _ } = set_up()
+    _ = (submit(db1, [write_to(1), write_to(2)]), dispatch(db1), report(db1, 1, "error"))
+    wait(9s)
+    (_, reply) = tasks.all(
+      () => hold_volume(2500ms),
+      () => {
+        wait(2s)
+        report(db1, 2, "error")
+      },
+    )
+    expect reply.json_at("recorded") == "[2]"
+    wait(3s)
+    expect score_of_a(ann) == 43_750 + 50_000
+    wait(8s)
+    expect score_of_a(ann) == 82_031
+  })
+}
+
 test "hosts that submit at once get their own ids, and each batch stays together" {
   with_server(() => {
     Site { ann: _, db1, db2 } = set_up()
@@ -651,6 +681,32 @@ test "the database itself refuses an early move, or a volume with no active path
       _ = report(db1, 1, "ok")
       expect db.execute(db.unchecked("update volume set active_path = 'b'")) == 1
     }
+  })
+}
+
+// The database's own constraints allow each of these edits.
+test "a volume that's stored broken takes no changes, and doesn't hold up another's decay" {
+  with_server(() => {
+    Site { ann, db1, db2: _ } = set_up()
+    _ = (submit(db1, [write_to(1), barrier]), dispatch(db1), report(db1, 1, "error"))
+    _ = add_volume(ann, "logs", [1])
+    with db.Pool = db.new_pool(), db.Db = test_db.of_scene() {
+      _ = db.execute(db.unchecked("update path set score = 8000 where volume_id = 2"))
+      _ = db.execute(
+        db.unchecked("update volume set decays_at = now() + interval '11s' where id = 2")
+      )
+      _ = match each(0..3) {
+        0 => db.execute(db.unchecked("update command set in_flight_on = 'a' where id = 2"))
+        1 => db.execute(db.unchecked("update volume set last_command_id = 1 where id = 1"))
+        else => db.execute(db.unchecked("update volume set decays_at = null where id = 1"))
+      }
+    }
+
+    before = ann.get("/volumes/1").body
+    expect dispatch(db1).status() == 500 and submit(db1, [barrier]).status() == 500
+    wait(18s)
+    expect ann.get("/volumes/1").body == before
+    expect ann.get("/volumes/2").int_at("paths.0.score") == 7_000
   })
 }
 
@@ -768,16 +824,6 @@ test "a request that's still arriving when its key is revoked changes nothing" {
 
     expect replies.all(reply => reply.status() == 401) and saved_rows() == before
   })
-}
-
-// As a slow change would.
-fn hold_volume(time: Duration) {
-  with db.Pool = db.new_pool(), db.Db = test_db.of_scene() {
-    db.transaction_no_retry(tx => {
-      _ = tx.all<Int>(db.unchecked("select id from volume for update"))
-      _ = tasks.sleep(time)
-    })
-  }
 }
 
 // Makes a change while its session or key is being ended. Once the ending has been answered,
