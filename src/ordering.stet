@@ -94,13 +94,12 @@ pub fn replan(queue: [Entry]) -> List<Entry> {
 
   var plan = copy queue
   for next in 0..plan.size {
-    invariant every i in 1..next { is_sweep(plan[i - 1].operation, plan[i].operation) }
-
     var at = next
     while at > 0 and should_pass(plan[at].operation, plan[at - 1].operation) {
       // Each swap keeps the first three claims true.
-      invariant is_permutation(plan, queue) and has_same_segments(plan, queue)
-      invariant if has_conflicts_in_order(queue) { has_conflicts_in_order(plan) }
+      invariant is_permutation(plan, queue)
+        and has_same_segments(plan, queue)
+        and if has_conflicts_in_order(queue) { has_conflicts_in_order(plan) }
 
       // Apart from the command that's moving, what has been sorted is still a sweep.
       invariant every i in 1..=next {

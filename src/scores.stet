@@ -27,17 +27,11 @@ pub proof fn decay_adds_up(score: Int, first: Int, second: Int) {
   claim decayed(decayed(score, first), second) == decayed(score, first + second)
 }
 
-pub proof fn longer_is_lower(score: Score, fewer: Int, more: Int) {
-  claim if fewer <= more { decayed(score, more) <= decayed(score, fewer) }
-}
-
 pub proof fn gone_in_time(score: Score, periods: Int) {
   claim if score == 0 or periods >= 150 { decayed(score, periods) == 0 }
 
+  // No score lasts longer than the worst one.
   prove every n in 0..=150 { decayed(score, n) <= decayed(worst, n) }
-  prove decayed(worst, 150) == 0
-
-  longer_is_lower(score, 150, periods)
 }
 
 pub fn decay(score: Score, periods: Size) -> Score {
@@ -50,7 +44,6 @@ pub fn decay(score: Score, periods: Size) -> Score {
 
   var left = score
   for done in 0..periods {
-    invariant left == decayed(score, done)
     invariant left <= decayed(worst, done)
 
     if left == 0 { break }

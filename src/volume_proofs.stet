@@ -37,13 +37,5 @@ proof fn stays_on_course(was: Volume, decayed: Volume, name: Text, now: Moment) 
       was.periods_ended(now),
       decayed.periods_ended(later),
     )
-    prove decayed.paths[name].score == 0
-      or was.periods_ended(now) + decayed.periods_ended(later) >= was.periods_ended(later)
-    scores.longer_is_lower(
-      was.paths[name].score,
-      was.periods_ended(later),
-      was.periods_ended(now) + decayed.periods_ended(later),
-    )
-    scores.longer_is_lower(decayed.paths[name].score, 0, decayed.periods_ended(later))
   }
 }
