@@ -120,6 +120,18 @@ test "a session ends after a week however busy it is, and a host's key doesn't" 
   })
 }
 
+test "a 21st session ends the least recently used" {
+  with_server(() => {
+    sessions = List.filled_by(21, _ => {
+      move_clock(5m)
+      log_in("ann")
+    })
+
+    expect sessions[0].get("/admins").status() == 401
+    expect sessions[1..].all(session => session.get("/admins").status() == 200)
+  })
+}
+
 test "a colleague who was added has every right, and what they did outlasts their sessions" {
   with_server(() => {
     ann = set_up().ann
