@@ -245,6 +245,26 @@ pub fn Volume.apply(edit self, change: Change, now: Moment) -> List<Int> {
     }
   }
 
+  // Nothing stalls, in words that share nothing with `queues`: a drain waits only for a command in
+  // flight, and a host's command only for a drain, its limit or one that it has to follow.
+  claim if succeeds and @should_leave() {
+    any _, command in @queue { command.in_flight_on is not none }
+  }
+
+  claim every id, command in (old self).queue {
+    if change is :dispatch(host_id, limit)
+        and command.host_id == host_id
+        and command.in_flight_on is none {
+      succeeds
+        and (result.has(id)
+          or result.size == limit
+          or (old self).should_leave()
+          or any earlier_id, earlier in (old self).queue {
+            earlier_id < id and ordering.conflict(earlier.operation.value, command.operation.value)
+          })
+    }
+  }
+
   claim if succeeds {
     @header.pinned_path == if change is :pin(path) { path } else { (old self).header.pinned_path }
   }
