@@ -26,5 +26,6 @@
 - A report that isn't about an attempt of that host's in flight is ignored, and left out of the reply's `recorded`. Finished commands aren't kept.
 - To clear a dead host's commands, fence it, make a key for it, and report them as abandoned. Its queued ones have to be dispatched first.
 - A volume has up to 64 paths, 256 hosts and 1,000 unfinished commands. A batch that doesn't fit is refused whole, with 409 `queue_full`. Its paths and hosts are fixed when it's made.
-- All administrators have the same rights. A session lasts a week, or 12 hours if it's idle. A colleague whose sessions were ended can sign in again, and the pins and host keys that they made stay.
+- All administrators have the same rights. A session lasts a week, or 12 hours if it's idle, and a 21st session ends the least recently used. A colleague whose sessions were ended can sign in again, and the pins and host keys that they made stay.
+- A change that's under way when its session or key is ended is either saved before the ending is answered, or refused.
 - A replaced host key works until it's revoked.

@@ -60,22 +60,50 @@ Hosts send their key, to routes under `/host/volumes/:id`. The first two need an
 
 ## What's proved
 
-These hold for every submission, dispatch, report, pin and decay, on any volume (`Volume.apply` in src/volumes.stet):
+These hold for every submission, dispatch, report, pin and decay, on any volume (`Volume.apply` in src/volumes.stet).
+
+Paths:
 
 - A volume changes path only when it has nothing in flight, and a command stays in flight until its own host reports on that attempt.
 - The one active path is one of the volume's, and everything in flight is on it.
-- No command is in flight while an earlier barrier is unfinished, and no barrier while any earlier command is. The same goes for two commands that share a block, if either writes.
-- A command stays until its host reports it done or abandoned. It's only handed to that host, and never while it's already in flight.
 - A volume moves only to its pinned path, or if it has none, to a clearly better one. Nothing is handed out while such a path is waiting, and the change that ends the drain makes the move.
 
-And of the functions that those use:
+Commands:
 
-- Replanning returns a permutation of the queue, with each barrier where it was and the same commands ahead of it. Commands that share a written block keep their order (src/ordering.stet).
-- Decay never raises a score, lowers any that isn't zero, and takes every score to zero within 150 periods (src/scores.stet).
+- A submission that fits queues each of its commands, under a new id. No command appears in any other way.
+- A command stays until its host reports it done or abandoned, and then it's gone. After an error it's queued again. If a batch has several reports on one attempt, the first decides.
+- A command is only handed to its own host, and never while it's already in flight. Unless the volume is draining, a host gets all of its commands that are ready, up to its limit.
+- No command is in flight while an earlier barrier is unfinished, and no barrier while any earlier command is. The same goes for two commands that share a block, if either writes.
+
+The planned order:
+
+- The commands ahead of a barrier are just those that were submitted before it, and commands that share a written block are in the order that they were submitted. Every change keeps this true, and it's true of an empty queue.
+- New commands join the end, and the others keep their places until the volume moves. After a move, each command starts at no lower a block than the one before it, unless the two have to keep their order.
+
+Scores:
+
+- A report raises the score of the path that its command was on, by the amount in NOTES.md, and of no other. Nothing else raises a score, and only decay lowers one.
+- A decay takes an eighth off each score for every 10 seconds that have ended, and leaves the next one due at the end of the current 10 seconds. None is due only if all scores are zero.
+- A decay that runs 25 minutes after one was due leaves every score at zero, unless there has been a report since. That holds however late or often the others ran (src/volume_proofs.stet).
+
+And around that:
+
+- Replanning returns a permutation of the queue, with each barrier where it was and the same commands ahead of it (src/ordering.stet).
+- The list of commands that's made for an administrator has each unfinished command once, as it is, and none ahead of a barrier or an overlapping write that it has to follow. A host's list is the same, with only its own commands (src/views.stet).
+- No route submits, dispatches or reports in a host's name without first locking that host's key and looking up its attachment to the volume, in the same transaction (src/main.stet). That the lock and the lookup do their jobs is only tested.
+
+## Where the proofs stop
+
+- They're about one volume in memory, and about calls that return. They don't rule out a panic, which would fail that request and save nothing.
+- They don't cover SQL, the libraries or JSON, or that a route passes on what was asked and sends the right list.
+- They say what a decay does when it runs, and not that the job runs.
+- The planned order isn't checked as it's loaded, so another program's edit to the database could spoil it unnoticed. What's handed out would still be safe, since that goes by the order of submission.
+- Hosts are trusted to send a command only on the path that they were given, and to report it only once the controller can no longer carry it out.
 
 ## What's only tested or checked at run time
 
-- Tested: signing in, ending sessions, keys and who may call each route; retries; creating a volume; that a report scores the right path and removes a finished command; that replanning sorts by block and its order is saved; that decay runs on time; and what replies show.
-- The proofs are about one volume in memory. Locking, loading and saving it are tested, with simulated races and faults, and with two real servers in test/two_servers.py.
-- Checked on every change: that the volume keeps its rules as it's loaded and as it's saved. Foreign keys also make the database refuse a volume with no active path, or a move while a command is in flight.
-- Hosts are trusted to send a command only on the path that they were given, and to report it only once the controller can no longer carry it out.
+- Checked on every change, as the volume is loaded and as it's saved: that whatever is in flight is on its active path and has nothing to wait for, and that a decay is due if a score needs one. A volume that fails this gets 500 for every change. Foreign keys also make the database refuse a volume with no active path, or a move while a command is in flight.
+- Tested against a plain model (src/model.tests), with two volumes on the server: the routes, loading and saving, what replies show, which of several better paths is taken, and that commands are handed out in the planned order.
+- Tested with simulated races and faults, and with two real servers in test/two_servers.py: locking, retries, and that nothing is saved for a session or a key once its ending has been answered.
+- Tested with examples: signing in, a session's week and idle hours, keys, who may call each route, creating a volume, the pages of a list, and that decay runs on time.
+- Tested for leaks: a host can't tell that a volume exists unless it's attached, and no password, token or key is saved or logged. Hosts that share a volume can tell something of each other's commands, from the ids and from what's held back.
