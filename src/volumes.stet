@@ -378,6 +378,16 @@ pub fn Volume.apply(edit self, change: Change, now: Moment) -> List<Int> {
     (old self).queue.has(id) or (change is :submit(_, _) and ids.has(id))
   }
 
+  // A command is only back in the queue because of an error that counted, and so was charged.
+  prove every id, command in (old self).queue {
+    if command.in_flight_on is not none
+        and @queue.get(id) is some(kept)
+        and kept.in_flight_on is none {
+      change is :report(host_id, reports)
+        and any report in counted((old self).queue, host_id, reports) { report.outcome != :ok }
+    }
+  }
+
   prove if (old self).is_well_planned() { @is_well_planned() }
   @move_if_drained()
   ids
