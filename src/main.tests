@@ -611,6 +611,39 @@ test "a report and the decay job that wait for one volume each count once" {
   })
 }
 
+// The decay job passes over a volume that's locked, as a busy one always is. This makes a request
+// 11 seconds from now, on a volume that has been locked since before its next decay was due.
+fn when_too_busy_to_decay(request: fn() -> Reply) -> Reply {
+  wait(9s)
+  (_, reply) = tasks.all(
+    () => hold_volume(2500ms),
+    () => {
+      wait(2s)
+      request()
+    },
+  )
+
+  reply
+}
+
+test "a drain is called off on time, even if the volume is too busy for the decay job" {
+  with_server(() => {
+    db1 = set_up().db1
+    _ = (submit(db1, [write_to(1), write_to(2), write_to(3)]), dispatch(db1))
+    _ = (report(db1, 1, "error"), report(db1, 2, "error"))
+    expect ids_in(when_too_busy_to_decay(() => dispatch(db1))) == [1, 2]
+  })
+}
+
+test "lifting a busy volume's pin doesn't move it for errors that have decayed" {
+  with_server(() => {
+    Site { ann, db1, db2: _ } = set_up()
+    _ = (pin(ann, "a"), submit(db1, [write_to(1), write_to(2)]), dispatch(db1))
+    _ = (report(db1, 1, "error"), report(db1, 2, "error"))
+    expect when_too_busy_to_decay(() => ann.delete("/volumes/1/pin")).text_at("active_path") == "a"
+  })
+}
+
 test "hosts that submit at once get their own ids, and each batch stays together" {
   with_server(() => {
     Site { ann: _, db1, db2 } = set_up()

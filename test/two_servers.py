@@ -1,7 +1,7 @@
 #!/usr/bin/env python3
 """Runs two copies of the built server on one database. Hosts race on a volume while an administrator
 moves its pin, and keep their own record of what's in flight. Sessions and keys are ended on one
-server while they're used on the other. Then it sends the largest inputs."""
+server while they're used on the other. Then it sends the largest inputs, and keeps a volume busy."""
 import http.client
 import json
 import os
@@ -217,6 +217,29 @@ def largest_inputs(admin, hosts):
     assert ok(admin, "GET", volume)["commands"] == []
 
 
+def decay_while_busy(admin, hosts):
+    """A host polls a draining volume so hard that it's never unlocked."""
+    host_id, key = hosts[0]
+    body = {"name": "busy", "paths": ["a", "b"], "host_ids": [host_id]}
+    volume = f"/volumes/{ok(admin, 'POST', '/volumes', body)['id']}"
+    operations = [{"kind": "write", "block": n, "count": 1} for n in range(1000)]
+    ok(key, "POST", f"/host{volume}/commands", {"operations": operations})
+    sent = ok(key, "POST", f"/host{volume}/dispatch", {"limit": 1000})["commands"]
+    reports = [report_on(command, "error", 0) for command in sent[:2]]
+    assert ok(key, "POST", f"/host{volume}/reports", {"reports": reports})["volume"]["draining_to"] == "b"
+    decayed_by = time.time() + 10
+
+    def poll(_):
+        while True:
+            is_due = time.time() > decayed_by
+            if ok(key, "POST", f"/host{volume}/dispatch", {"limit": 1})["volume"]["draining_to"] is None:
+                return
+            assert not is_due, "it's still draining for errors that should have decayed"
+
+    with ThreadPoolExecutor(8) as pool:
+        list(pool.map(poll, range(8)))
+
+
 def main():
     settings = {**os.environ, "ADMIN_NAME": "ann", "ADMIN_PASSWORD": PASSWORD}
     servers = [subprocess.Popen([os.environ["PROGRAM"]], env={**settings, "PORT": str(port)}) for port in PORTS]
@@ -229,6 +252,7 @@ def main():
         revoke_key_in_use(admin)
         end_sessions_in_use(admin)
         largest_inputs(admin, hosts)
+        decay_while_busy(admin, hosts)
     finally:
         for server in servers:
             server.terminate()
