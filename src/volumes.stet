@@ -281,10 +281,10 @@ pub fn Volume.apply(edit self, change: Change, now: Moment) -> List<Int> {
     if succeeds { @paths.has(name) == (old self).paths.has(name) }
   }
 
-  // A decay takes an eighth off each score for every period that has ended.
+  // A change takes an eighth off each score for every period that has ended.
   claim every name, _ in (old self).paths {
-    if change is :decay {
-      succeeds and @paths[name].score == (old self).decayed_score(name, now)
+    if succeeds and change is not :report(_, _) {
+      @paths[name].score == (old self).decayed_score(name, now)
     }
   }
 
@@ -319,13 +319,13 @@ pub fn Volume.apply(edit self, change: Change, now: Moment) -> List<Int> {
   }
 
   // The next decay is due when the current period ends. None is due only if all scores are zero.
-  claim if succeeds and change is :decay | :report(_, _) and @header.decays_at is some(due) {
+  claim if succeeds and @header.decays_at is some(due) {
     some(due) == (old self).next_decay(now)
       or (change is :report(_, _) and (old self).has_decayed_away(now) and due == now + 10s)
   }
 
-  // So a decay that was due is never put off, or left due for the job to run again and again.
-  claim if succeeds and change is :decay | :report(_, _) and @header.decays_at is some(due) {
+  // So a decay that was due is never put off, or left to a job that may not get its turn.
+  claim if succeeds and @header.decays_at is some(due) {
     (now < due or is_end_of_time(now))
       and (due <= now + 10s or some(due) == (old self).header.decays_at)
   }
@@ -337,11 +337,6 @@ pub fn Volume.apply(edit self, change: Change, now: Moment) -> List<Int> {
         @decayed_score(name, later) <= (old self).decayed_score(name, later)
       }
     }
-  }
-
-  // Nothing else touches a score, or the time of the next decay.
-  claim if succeeds and change is not :decay | :report(_, _) {
-    @paths == (old self).paths and @header.decays_at == (old self).header.decays_at
   }
 
   ids = match change {
