@@ -1,5 +1,5 @@
-// Decays each volume's scores on time, by the database's clock. A volume whose scores are all zero
-// has no time set, so it costs nothing.
+// Decays each volume's scores on time, by the database's clock, unless another change does it
+// first. A volume whose scores are all zero has no time set, so it costs nothing.
 import server/db { Tx }
 import ./access
 import ./storage

@@ -98,6 +98,17 @@ spec fn Volume.should_leave(self) -> Bool {
   }
 }
 
+// The same, going by the scores as they'll have decayed by this time.
+spec fn Volume.should_leave_by(self, now: Moment) -> Bool {
+  active = @header.active_path
+  any name, _ in @paths {
+    name != active and match @header.pinned_path {
+      some(pinned) => name == pinned
+      none => @decayed_score(active, now) >= 2 * @decayed_score(name, now) + 100_000
+    }
+  }
+}
+
 // Returns the ids of the commands that were queued, sent or reported on.
 pub fn Volume.apply(edit self, change: Change, now: Moment) -> List<Int> {
   proved require @is_sound()
@@ -228,14 +239,14 @@ pub fn Volume.apply(edit self, change: Change, now: Moment) -> List<Int> {
   }
 
   // Nothing more is sent on a path that it should leave, and it moves as soon as that has drained.
-  claim if change is :dispatch(_, _) and (old self).should_leave() {
+  claim if change is :dispatch(_, _) and (old self).should_leave_by(now) {
     succeeds and result.is_empty()
   }
 
   claim if succeeds and @should_leave() { not queues.is_drained(@queue) }
 
   // Otherwise a host gets only its own commands that are ready, and all of those, up to its limit.
-  claim if change is :dispatch(host_id, limit) and not (old self).should_leave() {
+  claim if change is :dispatch(host_id, limit) and not (old self).should_leave_by(now) {
     succeeds and every id: Int {
       if result.has(id) {
         queues.is_ready((old self).queue, id, host_id) and @queue[id].in_flight_on is not none
@@ -258,7 +269,7 @@ pub fn Volume.apply(edit self, change: Change, now: Moment) -> List<Int> {
       succeeds
         and (result.has(id)
           or result.size == limit
-          or (old self).should_leave()
+          or (old self).should_leave_by(now)
           or any earlier_id, earlier in (old self).queue {
             earlier_id < id and ordering.conflict(earlier.operation.value, command.operation.value)
           })
@@ -339,29 +350,27 @@ pub fn Volume.apply(edit self, change: Change, now: Moment) -> List<Int> {
     }
   }
 
+  // The decay job passes over a volume that's locked, as a busy one always is. So each change
+  // catches up, before it uses a score or adds to one.
+  @decay(now)
+  prove every name, _ in (old self).paths {
+    every later: Moment {
+      if now <= later {
+        @decayed_score(name, later) <= (old self).decayed_score(name, later)
+      }
+    }
+  } by {
+    stays_on_course(old self, self, name, now)
+  }
+
   ids = match change {
     :submit(host_id, operations) => @submit(host_id, operations)
     :dispatch(host_id, limit) => @dispatch(host_id, limit)
     :report(host_id, reports) => {
-      // If the decay job is behind, the time that it missed mustn't count against these reports.
-      @decay(now)
       if @header.decays_at is none { @header.decays_at = now + scores.decay_period }
       @record_all(host_id, reports)
     }
-    :decay => {
-      @decay(now)
-      prove every name, _ in (old self).paths {
-        every later: Moment {
-          if now <= later {
-            @decayed_score(name, later) <= (old self).decayed_score(name, later)
-          }
-        }
-      } by {
-        stays_on_course(old self, self, name, now)
-      }
-
-      List<Int>()
-    }
+    :decay => List<Int>()
     :pin(path) => {
       @pin(path)
       List<Int>()
