@@ -581,11 +581,11 @@ test "when a pin races with dispatches, nothing is sent twice or left on the old
   })
 }
 
-// Locks the volume, as a slow change would.
+// Locks volume 1, as a slow change would.
 fn hold_volume(time: Duration) {
   with db.Pool = db.new_pool(), db.Db = test_db.of_scene() {
     db.transaction_no_retry(tx => {
-      _ = tx.all<Int>(db.unchecked("select id from volume for update"))
+      _ = tx.all<Int>(db.unchecked("select id from volume where id = 1 for update"))
       _ = tasks.sleep(time)
     })
   }
@@ -641,6 +641,45 @@ test "lifting a busy volume's pin doesn't move it for errors that have decayed" 
     _ = (pin(ann, "a"), submit(db1, [write_to(1), write_to(2)]), dispatch(db1))
     _ = (report(db1, 1, "error"), report(db1, 2, "error"))
     expect when_too_busy_to_decay(() => ann.delete("/volumes/1/pin")).text_at("active_path") == "a"
+  })
+}
+
+fn Site.change_volume(self, route: Int) -> Reply {
+  match route {
+    0 => pin(@ann, "a")
+    1 => @ann.delete("/volumes/1/pin")
+    else => submit_dispatch_or_report(@db1, route - 2)
+  }
+}
+
+// There are more of them than the server has connections to the database.
+test "changes that are waiting for one volume hold up no other" {
+  with_server(() => {
+    site = set_up()
+    host_id = add_host(site.ann, "db3")
+    _ = add_volume(site.ann, "logs", [host_id])
+    db3 = with_key("db3", add_key(site.ann, host_id))
+    route = each(0..5)
+    (_, replies, _) = tasks.all(
+      () => hold_volume(2500ms),
+      () => {
+        wait(100ms)
+        tasks.map_index(20, _ => site.change_volume(route))
+      },
+      () => {
+        wait(1s)
+        began = Clock.monotonic()
+        expect db3.post("/host/volumes/2/reports", `{"reports":[]}`).status() == 200
+        expect site.ann.put("/volumes/2/pin", `{"path":"b"}`).status() == 200
+        expect site.ann.get("/volumes/1").status() == 200
+
+        // Nor can a host that isn't attached tell that it's busy.
+        expect dispatch(db3).status() == 404
+        expect Clock.monotonic() - began < 500ms
+      },
+    )
+
+    expect replies.all(reply => reply.status() is 200 | 201)
   })
 }
 
