@@ -10,6 +10,7 @@ import server/http
 import server/members
 import server/session
 import server/session_sql
+import server/slots
 import ./access
 import ./admins
 import ./database
@@ -31,6 +32,10 @@ claim before storage.apply(_, key, change) inside db.change, decay.decay {
     :decay => true
   }
 }
+
+// A change holds a connection while it waits for its volume's lock, so it has to wait for a slot
+// first. The decay job doesn't wait for a volume that's locked.
+claim before storage.apply(_, _, _) inside slots.run_when_free, decay.decay { true }
 
 spec fn is_let_in(host_id: Int, key: access.VolumeKey) -> Bool {
   any access.host_for_change(_, _, _) returned host { host.id == host_id and host.key.id == key.id }
