@@ -7,6 +7,7 @@ import server/verbs { Verbs }
 import ./access
 import ./ordering { Operation }
 import ./storage
+import ./turns
 import ./views { CommandView, Routing }
 import ./volumes { Report, max_commands }
 
@@ -16,10 +17,21 @@ pub fn add_routes(edit router: http.Router<Text>) {
 
     // Without a key, a retry would queue a write twice, or put commands in flight that the host
     // never hears of. A repeated report is recognized by its attempt.
-    group.change("POST /host/volumes/:volume_id/commands", submit, key: :required)
-    group.change("POST /host/volumes/:volume_id/dispatch", dispatch, key: :required)
-    group.change("POST /host/volumes/:volume_id/reports", report, key: :ignored)
+    turns.change(edit group, "POST /host/volumes/:volume_id/commands", line, submit, key: :required)
+    turns.change(
+      edit group,
+      "POST /host/volumes/:volume_id/dispatch",
+      line,
+      dispatch,
+      key: :required,
+    )
+    turns.change(edit group, "POST /host/volumes/:volume_id/reports", line, report, key: :ignored)
   })
+}
+
+// A host that isn't attached is refused before it joins the line, so it can't tell if there is one.
+fn line(caller: SignedIn<Text>, volume_id: Int) -> turns.Line {
+  :hosts(access.host_for_read(caller, volume_id).key)
 }
 
 data Commands is Json { volume: Routing, commands: List<CommandView> }

@@ -64,7 +64,7 @@ fn main() {
   var opened = db.open_from_settings(db.all_read_committed())
   opened.migrate<database.Migrations>()
 
-  with Db = opened, session.Sessions = session_sql.in_db() {
+  with Db = opened, session.Sessions = session_sql.in_db(), slots.Slots = slots.SlotTable.new() {
     members.add_admin_from_env("ADMIN_NAME", "ADMIN_PASSWORD", admins.accounts, admins.role)
     cores.each(config.core_count(port), _ => {
       http.serve(

@@ -585,8 +585,11 @@ test "when a pin races with dispatches, nothing is sent twice or left on the old
 fn hold_volume(time: Duration) {
   with db.Pool = db.new_pool(), db.Db = test_db.of_scene() {
     db.transaction_no_retry(tx => {
-      _ = tx.all<Int>(db.unchecked("select id from volume where id = 1 for update"))
-      _ = tasks.sleep(time)
+      // The database would end a transaction that's idle for long.
+      for _ in 0..20 {
+        _ = tx.all<Int>(db.unchecked("select id from volume where id = 1 for update"))
+        _ = tasks.sleep(time / 20)
+      }
     })
   }
 }
@@ -680,6 +683,24 @@ test "changes that are waiting for one volume hold up no other" {
     )
 
     expect replies.all(reply => reply.status() is 200 | 201)
+  })
+}
+
+test "a change that gets no turn in 25 seconds is refused, and can be sent again" {
+  with_server(() => {
+    Site { ann, db1, db2: _ } = set_up()
+    (_, replies) = tasks.all(
+      () => hold_volume(27s),
+      () => {
+        wait(100ms)
+        tasks.map_index(3, i => submit(db1, [barrier], "{i}"))
+      },
+    )
+
+    expect replies.map(reply => reply.status()).sorted() == [201, 201, 503]
+    expect ids_in(ann.get("/volumes/1")) == [1, 2]
+    for i in 0..3 { expect submit(db1, [barrier], "{i}").status() == 201 }
+    expect ids_in(ann.get("/volumes/1")) == [1, 2, 3]
   })
 }
 

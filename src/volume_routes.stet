@@ -12,14 +12,15 @@ import ./access { Volumes }
 import ./admins { Admin }
 import ./names { Name }
 import ./storage
+import ./turns
 import ./views { CommandView, Routing }
 
 pub fn add_routes(edit router: http.Router<Text>) {
   router.change("POST /volumes", add)
   router.read("GET /volumes", list)
   router.query("GET /volumes/:id", show)
-  router.change("PUT /volumes/:id/pin", pin)
-  router.change("DELETE /volumes/:id/pin", unpin)
+  turns.change(edit router, "PUT /volumes/:volume_id/pin", pin_line, pin)
+  turns.change(edit router, "DELETE /volumes/:volume_id/pin", pin_line, unpin)
 }
 
 type PathNames = List<Name> where 1 <= it.size <= 64
@@ -101,15 +102,17 @@ fn show(admin: Admin, edit tx: Tx, id: Int) -> Details {
   }
 }
 
+fn pin_line(admin: Admin, volume_id: Int) -> turns.Line { :pins(access.volume(admin, volume_id)) }
+
 data Pin is Json { path: Text }
 
 // The volume may still have to drain, which the reply's `draining_to` shows.
-fn pin(admin: Admin, edit tx: Tx, id: Int, wanted: Pin) -> Routing {
-  (_, volume) = storage.apply(edit tx, access.volume(admin, id), :pin(wanted.path))
-  views.routing(id, volume)
+fn pin(admin: Admin, edit tx: Tx, volume_id: Int, wanted: Pin) -> Routing {
+  (_, volume) = storage.apply(edit tx, access.volume(admin, volume_id), :pin(wanted.path))
+  views.routing(volume_id, volume)
 }
 
-fn unpin(admin: Admin, edit tx: Tx, id: Int) -> Routing {
-  (_, volume) = storage.apply(edit tx, access.volume(admin, id), :pin(none))
-  views.routing(id, volume)
+fn unpin(admin: Admin, edit tx: Tx, volume_id: Int) -> Routing {
+  (_, volume) = storage.apply(edit tx, access.volume(admin, volume_id), :pin(none))
+  views.routing(volume_id, volume)
 }
