@@ -49,7 +49,7 @@ Administrators send the token from `/login`. Where a body has `password`, it's t
 
 The lists of hosts and volumes come in pages of 100, so pass a page's `next` as `?after=`.
 
-Hosts send their key, to routes under `/host/volumes/:id`. The first two need an `Idempotency-Key` header, which is new for each request and the same for its retries.
+Hosts send their key, to routes under `/host/volumes/:id`. The first two need an `Idempotency-Key` header, which is new for each request and the same for its retries. A retry is recognized for a day, if it's sent with the same host key or one that `replaces` it.
 
 | Route | Body | What it does |
 |-|-|-|
@@ -83,7 +83,7 @@ The planned order:
 Scores:
 
 - A report raises the score of the path that its command was on, by the amount in NOTES.md, and of no other. Nothing else raises a score, and only decay lowers one.
-- A decay takes an eighth off each score for every 10 seconds that have ended, and leaves the next one due at the end of the current 10 seconds. None is due only if all scores are zero.
+- Every change first takes an eighth off each score for every 10 seconds that have ended, so nothing is decided by a score that's out of date. It leaves the next decay due at the end of the current 10 seconds. None is due only if all scores are zero.
 - A decay that runs 25 minutes after one was due leaves every score at zero, unless there has been a report since. That holds however late or often the others ran (src/volume_proofs.stet).
 
 And around that:
@@ -91,12 +91,13 @@ And around that:
 - Replanning returns a permutation of the queue, with each barrier where it was and the same commands ahead of it (src/ordering.stet).
 - The list of commands that's made for an administrator has each unfinished command once, as it is, and none ahead of a barrier or an overlapping write that it has to follow. A host's list is the same, with only its own commands (src/views.stet).
 - No route submits, dispatches or reports in a host's name without first locking that host's key and looking up its attachment to the volume, in the same transaction (src/main.stet). That the lock and the lookup do their jobs is only tested.
+- No route changes a volume without first waiting in a line (src/main.stet). That each volume has its own lines, and that this keeps a busy one from holding up the others, is only tested.
 
 ## Where the proofs stop
 
 - They're about one volume in memory, and about calls that return. They don't rule out a panic, which would fail that request and save nothing.
 - They don't cover SQL, the libraries or JSON, or that a route passes on what was asked and sends the right list.
-- They say what a decay does when it runs, and not that the job runs.
+- They don't say that the decay job runs. It passes over a volume that's locked, so one that's kept locked by refused submissions alone may show old scores, until a change is accepted.
 - The planned order isn't checked as it's loaded, so another program's edit to the database could spoil it unnoticed. What's handed out would still be safe, since that goes by the order of submission.
 - Hosts are trusted to send a command only on the path that they were given, and to report it only once the controller can no longer carry it out.
 
@@ -104,6 +105,6 @@ And around that:
 
 - Checked on every change, as the volume is loaded and as it's saved: that whatever is in flight is on its active path and has nothing to wait for, and that a decay is due if a score needs one. A volume that fails this gets 500 for every change. Foreign keys also make the database refuse a volume with no active path, or a move while a command is in flight.
 - Tested against a plain model (src/model.tests), with two volumes on the server: the routes, loading and saving, what replies show, which of several better paths is taken, and that commands are handed out in the planned order.
-- Tested with simulated races and faults, and with two real servers in test/two_servers.py: locking, retries, and that nothing is saved for a session or a key once its ending has been answered.
+- Tested with simulated races and faults, and with two real servers in test/two_servers.py: locking, retries, that a busy volume's scores decay, and that nothing is saved for a session or a key once its ending has been answered.
 - Tested with examples: signing in, a session's week and idle hours, keys, who may call each route, creating a volume, the pages of a list, and that decay runs on time.
 - Tested for leaks: a host can't tell that a volume exists unless it's attached, and no password, token or key is saved or logged. Hosts that share a volume can tell something of each other's commands, from the ids and from what's held back.
