@@ -7,7 +7,8 @@ import tasks
 import server/access_test { Customer }
 import server/db { Schema }
 import server/scenarios {
-  Reply, TestClient, anonymous, as_user, becomes_true, checkpoint, kill, move_clock, start, wait,
+  Reply, TestClient, anonymous, as_user, becomes_true, checkpoint, kill, move_clock, set_peer,
+  start, wait,
 }
 import server/test_db
 import server/two_worlds
@@ -812,6 +813,20 @@ test "a volume that's stored broken takes no changes, and doesn't hold up anothe
     wait(18s)
     expect ann.get("/volumes/1").body == before
     expect ann.get("/volumes/2").int_at("paths.0.score") == 7_000
+  })
+}
+
+// ## Health
+
+fn health() -> Int { anonymous().get("/healthz").status() }
+
+test "the health check fails while the database is down, and passes once it's back" {
+  with_server(() => {
+    expect health() == 200 and anonymous().get("/healthz").body == "ok"
+    set_peer("sql", :down)
+    expect becomes_true(5s, () => health() == 503)
+    set_peer("sql", :ok)
+    expect becomes_true(5s, () => health() == 200)
   })
 }
 
