@@ -7,8 +7,8 @@ import tasks
 import server/access_test { Customer }
 import server/db { Schema }
 import server/scenarios {
-  Reply, TestClient, anonymous, as_user, becomes_true, checkpoint, kill, move_clock, set_peer,
-  start, wait,
+  PeerResponse, Reply, TestClient, anonymous, as_user, becomes_true, checkpoint, kill, move_clock,
+  set_peer, start, wait,
 }
 import server/test_db
 import server/two_worlds
@@ -827,6 +827,49 @@ test "the health check fails while the database is down, and passes once it's ba
     expect becomes_true(5s, () => health() == 503)
     set_peer("sql", :ok)
     expect becomes_true(5s, () => health() == 200)
+  })
+}
+
+// A load balancer is told, within five seconds, whether a host would be served.
+fn Site.expect_true_health(self, can_serve: Bool) {
+  began = Clock.monotonic()
+  wait(2s)
+  expect health() == if can_serve { 200 } else { 503 }
+  expect Clock.monotonic() - began <= 5s
+  expect (@db1.get("/host/volumes/1/commands").end is :status(200)) == can_serve
+}
+
+// A database may refuse connections, drop them, or go silent and leave them open.
+test "however the database is lost, the health check says whether hosts are served" {
+  with_server(() => {
+    site = set_up()
+    loss = each(PeerResponse.down, :drop, :stall)
+    lasts = each(0s, 1m)
+    for _ in 0..2 {
+      // This leaves several connections open, which may all go bad.
+      _ = tasks.map_index(8, _ => site.ann.get("/volumes/1"))
+      site.expect_true_health(true)
+      set_peer("sql", loss)
+      site.expect_true_health(false)
+      wait(lasts)
+      site.expect_true_health(false)
+      set_peer("sql", :ok)
+      site.expect_true_health(true)
+    }
+  })
+}
+
+test "the health check passes while changes are waiting for a volume" {
+  with_server(() => {
+    site = set_up()
+    _ = tasks.all(
+      () => hold_volume(10s),
+      () => {
+        wait(100ms)
+        tasks.map_index(40, i => site.change_volume(i % 5))
+      },
+      () => for _ in 0..4 { site.expect_true_health(true) },
+    )
   })
 }
 
