@@ -32,6 +32,8 @@ host $api/host/volumes/1/dispatch --json '{"limit":32}'  # the barrier, on path 
 
 ## Routes
 
+`GET /healthz` is for a load balancer, and needs no token. It answers 200 if this copy gets an answer from its database within two seconds, and otherwise 503.
+
 Administrators send the token from `/login`. Where a body has `password`, it's the caller's own.
 
 | Route | Body | What it does |
@@ -107,4 +109,5 @@ And around that:
 - Tested against a plain model (src/model.tests), with two volumes on the server: the routes, loading and saving, what replies show, which of several better paths is taken, and that commands are handed out in the planned order.
 - Tested with simulated races and faults, and with two real servers in test/two_servers.py: locking, retries, that a busy volume's scores decay, and that nothing is saved for a session or a key once its ending has been answered.
 - Tested with examples: signing in, a session's week and idle hours, keys, who may call each route, creating a volume, the pages of a list, and that decay runs on time.
+- Tested with simulated outages: that `/healthz` gets 503 within five seconds of the database refusing, dropping or ignoring connections, and 200 once it's back or while a volume is busy.
 - Tested for leaks: a host can't tell that a volume exists unless it's attached, and no password, token or key is saved or logged. Hosts that share a volume can tell something of each other's commands, from the ids and from what's held back.

@@ -4,6 +4,7 @@
 import cores
 import settings
 import system
+import tasks
 import server/config
 import server/db { Db }
 import server/http
@@ -47,7 +48,13 @@ fn add_routes(edit router: http.Router<Text>) {
   volume_routes.add_routes(edit router)
   host_routes.add_routes(edit router)
   router.background(decay.run)
-  router.health("/healthz", () => true)
+  router.health("/healthz", () => is_database_up())
+}
+
+// This reads no table and begins no transaction, so it waits for no volume's lock, and can use the
+// connections that are kept from transactions. A database that has gone silent runs out its time.
+fn is_database_up() -> Bool {
+  tasks.limit_waits(2s, () => db.one<Int>("select 1") is not none) catch _ { false }
 }
 
 fn main() {

@@ -218,7 +218,7 @@ def largest_inputs(admin, hosts):
 
 
 def decay_while_busy(admin, hosts):
-    """A host polls a draining volume so hard that it's never unlocked."""
+    """A host polls a draining volume so hard that it's never unlocked. The servers stay healthy."""
     host_id, key = hosts[0]
     body = {"name": "busy", "paths": ["a", "b"], "host_ids": [host_id]}
     volume = f"/volumes/{ok(admin, 'POST', '/volumes', body)['id']}"
@@ -229,7 +229,7 @@ def decay_while_busy(admin, hosts):
     assert ok(key, "POST", f"/host{volume}/reports", {"reports": reports})["volume"]["draining_to"] == "b"
     decayed_by = time.time() + 10
 
-    def poll(_):
+    def poll():
         while True:
             is_due = time.time() > decayed_by
             if ok(key, "POST", f"/host{volume}/dispatch", {"limit": 1})["volume"]["draining_to"] is None:
@@ -237,7 +237,12 @@ def decay_while_busy(admin, hosts):
             assert not is_due, "it's still draining for errors that should have decayed"
 
     with ThreadPoolExecutor(8) as pool:
-        list(pool.map(poll, range(8)))
+        workers = [pool.submit(poll) for _ in range(8)]
+        while not all(worker.done() for worker in workers):
+            assert call(None, "GET", "/healthz")[0] == 200
+            time.sleep(0.1)
+        for worker in workers:
+            worker.result()
 
 
 def main():
