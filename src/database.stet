@@ -68,5 +68,15 @@ pub Migrations is db.Schema {
     ),
     db_group.create_table,
     jobs_sql.create_calls_table,
+
+    // The check stops a build that doesn't know of this column from handing out a cleared barrier.
+    db.step(
+      "add_command_is_cleared",
+      """
+        alter table command
+          add column is_cleared boolean not null default false,
+          add constraint cleared_is_not_in_flight check (not is_cleared or in_flight_on is null)
+        """,
+    ),
   ]
 }

@@ -29,7 +29,7 @@ claim never uses Db.write except [storage.apply, volume_routes.add, hosts.add]
 claim before storage.apply(_, key, change) inside db.change, decay.decay {
   match change {
     :submit(host_id, _) | :dispatch(host_id, _) | :report(host_id, _) => is_let_in(host_id, key)
-    :pin(_) => any access.volume(_, _) returned admins_key { admins_key.id == key.id }
+    :clear(_) | :pin(_) => any access.volume(_, _) returned admins_key { admins_key.id == key.id }
     :decay => true
   }
 }

@@ -1,4 +1,5 @@
-// A volume's unfinished commands. Each is queued or in flight, and is removed once it's finished.
+// A volume's unfinished commands. Each is queued or in flight, and is removed once it's finished
+// or its host is cleared.
 import json
 import sql { Row }
 import ./ordering { Entry, Operation, conflict }
@@ -9,6 +10,7 @@ pub data Command {
   position: Int,               // Of the commands that are ready, the lowest is sent first.
   attempts: Size = 0,          // How many times it has been sent.
   in_flight_on: Text? = none,  // The path that it was sent on, or none while it's queued.
+  is_cleared: Bool = false,    // A barrier that's only kept to hold back what follows it.
 }
 
 pub Command is Row
@@ -38,6 +40,7 @@ pub fn is_ready(queue: Queue, id: Int, host_id: Int) -> Bool {
   queue.get(id) is some(command)
     and command.host_id == host_id
     and command.in_flight_on is none
+    and not command.is_cleared
     and is_clear_to_send(queue, id, command.operation.value)
 }
 
@@ -134,6 +137,28 @@ pub fn send(edit queue: Queue, host_id: Int, path: Str, limit: Size) -> List<Int
   }
 
   ids
+}
+
+// Removes a host's commands, and returns their ids in the planned order. Other hosts may be relying
+// on its queued barriers, so those are only marked, for `drop_spent_barriers`.
+pub fn clear(edit queue: Queue, host_id: Int) -> List<Int> {
+  ids = planned_ids(queue).filter(id => queue[id].host_id == host_id and not queue[id].is_cleared)
+  queue.retain((_, command) => command.host_id != host_id or command.is_queued_barrier())
+  for _, edit command in queue {
+    if command.host_id == host_id { command.is_cleared = true }
+  }
+
+  ids
+}
+
+pub fn Command.is_queued_barrier(self) -> Bool {
+  @operation.value is :barrier and @in_flight_on is none
+}
+
+// Removes the cleared barriers that have nothing ahead of them but each other.
+pub fn drop_spent_barriers(edit queue: Queue) {
+  first = queue.keys().filter(id => not queue[id].is_cleared).min()
+  queue.retain((id, _) => first is some(first_id) and first_id <= id)
 }
 
 pub fn replan(edit queue: Queue) {

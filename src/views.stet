@@ -18,7 +18,7 @@ pub fn routing(id: Int, volume: Volume) -> Routing {
   }
 }
 
-pub type State = queued | in_flight
+pub type State = queued | in_flight | cleared
 
 pub data CommandView is Json {
   id: Int,
@@ -34,6 +34,12 @@ spec fn is_true_of(view: CommandView, volume: Volume) -> Bool {
     and view.operation == command.operation.value
     and view.attempt == command.attempts
     and (view.state == :in_flight) == (command.in_flight_on is not none)
+    and (view.state == :cleared) == (command.is_cleared and command.in_flight_on is none)
+}
+
+fn state_of(command: queues.Command) -> State {
+  if command.in_flight_on is not none { return :in_flight }
+  if command.is_cleared { :cleared } else { :queued }
 }
 
 // No command is listed twice, or ahead of an earlier barrier or overlapping write.
@@ -58,7 +64,7 @@ pub fn commands(volume: Volume, ids: [Int]) -> List<CommandView> {
       id,
       host_id: command.host_id,
       operation: command.operation.value,
-      state: if command.in_flight_on is none { :queued } else { :in_flight },
+      state: state_of(command),
       attempt: command.attempts,
     }
   })

@@ -34,6 +34,7 @@ pub type Change =
   | submit(host_id: Int, operations: List<Operation>)
   | dispatch(host_id: Int, limit: Size)
   | report(host_id: Int, reports: List<Report>)
+  | clear(host_id: Int)
   | pin(path: Text?)
   | decay
 
@@ -45,6 +46,7 @@ pub fn Volume.is_sound(self) -> Bool {
   queues.is_in_order(@queue) and every id, command in @queue {
     id <= @header.last_command_id
       and (command.in_flight_on is none or command.in_flight_on == some(@header.active_path))
+      and (not command.is_cleared or command.is_queued_barrier())
   }
 }
 
@@ -109,7 +111,7 @@ spec fn Volume.should_leave_by(self, now: Moment) -> Bool {
   }
 }
 
-// Returns the ids of the commands that were queued, sent or reported on.
+// Returns the ids of the commands that were queued, sent, reported on or cleared.
 pub fn Volume.apply(edit self, change: Change, now: Moment) -> List<Int> {
   proved require @is_sound()
   claim if succeeds { @is_sound() }
@@ -370,6 +372,7 @@ pub fn Volume.apply(edit self, change: Change, now: Moment) -> List<Int> {
       if @header.decays_at is none { @header.decays_at = now + scores.decay_period }
       @record_all(host_id, reports)
     }
+    :clear(host_id) => queues.clear(edit @queue, host_id)
     :decay => List<Int>()
     :pin(path) => {
       @pin(path)
@@ -393,6 +396,7 @@ pub fn Volume.apply(edit self, change: Change, now: Moment) -> List<Int> {
   }
 
   prove if (old self).is_well_planned() { @is_well_planned() }
+  queues.drop_spent_barriers(edit @queue)
   @move_if_drained()
   ids
 }

@@ -115,6 +115,57 @@ test "a drain is called off when its pin is lifted" {
   expect volume.pin_to("z") fails error.Error { status: 400, .. }
 }
 
+const dead = host + 1
+
+fn Volume.add(edit self, by: Int, operations: [Operation]) {
+  _ = @apply(:submit(by, copy operations), start)
+}
+
+fn Volume.clear(edit self, host_id: Int) -> List<Int> { @apply(:clear(host_id), start) }
+
+test "a cleared barrier holds back what follows, until nothing is ahead of it" {
+  var volume = volume_with([writing(1)])
+  volume.add(dead, [:barrier, writing(2), :barrier])
+  volume.add(host, [writing(9)])
+  expect volume.clear(dead) == [2, 3, 4] and queues.planned_ids(volume.queue) == [1, 2, 4, 5]
+  expect volume.clear(dead).is_empty() and volume.queue.size == 4
+  expect volume.send() == [1] and volume.apply(:dispatch(dead, 9), start).is_empty()
+  expect not volume.tell(2, :ok, attempt: 0, by: dead)
+
+  expect volume.tell(1, each(Outcome.ok, :abandoned)) and volume.queue.keys() == [5]
+  expect volume.send() == [5]
+}
+
+test "a barrier in flight goes when its host is cleared" {
+  var volume = volume_with([:barrier])
+  volume.add(dead, [writing(1)])
+  expect volume.send() == [1] and volume.clear(host) == [1] and volume.queue.keys() == [2]
+}
+
+test "clearing a second host frees the first one's barrier" {
+  var volume = volume_with([writing(1)])
+  volume.add(dead, [:barrier])
+  expect volume.clear(dead) == [2] and volume.clear(host) == [1] and volume.queue.is_empty()
+}
+
+test "a cleared barrier keeps its segments when the volume moves" {
+  var volume = volume_with([writing(9), writing(8)])
+  volume.add(dead, [writing(7), :barrier])
+  volume.add(host, [writing(2), writing(1)])
+  expect volume.apply(:dispatch(dead, 9), start) == [3]
+  volume.pin_to("b")
+  expect volume.clear(dead) == [3, 4] and volume.header.active_path == "b"
+  expect queues.planned_ids(volume.queue) == [2, 1, 4, 6, 5] and volume.send() == [2, 1]
+  expect volume.has_only_zero_scores()
+}
+
+// An older build that shares the database can finish the command ahead, and leave the barrier.
+test "any change drops a cleared barrier that has been left at the front" {
+  var volume = volume_with([:barrier, writing(1)])
+  volume.queue[1].is_cleared = true
+  expect volume.is_sound() and volume.send().is_empty() and volume.send() == [2]
+}
+
 // Path a scores 50_000 at the start, and command 2 is in flight.
 fn after_one_error() -> Volume {
   var volume = volume_with([writing(1), writing(2)])
