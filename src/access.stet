@@ -85,27 +85,59 @@ pub fn host_for_change(edit tx: Tx, caller: http.SignedIn<Text>, volume_id: Int)
   }
 
   claim if succeeds {
-    any attached(_, _, id) returned host { id == volume_id and host.id == result.id }
+    any attached(_, _, volume) returned host { volume == volume_id and host.id == result.id }
   }
 
   device = api_keys_sql.lock_device(edit tx, caller)
-  attached(edit tx, device, volume_id)
+  attached(edit tx, host_id_of(device), volume_id)
 }
 
 pub fn host_for_read(caller: http.SignedIn<Text>, volume_id: Int) -> AttachedHost {
   device = api_keys_sql.device_of(caller)
-  db.snapshot(tx => attached(edit tx, device, volume_id))
+  db.snapshot(tx => attached(edit tx, host_id_of(device), volume_id))
 }
 
+fn host_id_of(device: Str) -> Int { device.to_int() else panic("a key's device is a host's id") }
+
 // To a host that isn't attached, the volume doesn't exist.
-fn attached(edit tx: Tx, device: Str, volume_id: Int) -> AttachedHost {
-  id = device.to_int() else panic("a key's device is a host's id")
+fn attached(edit tx: Tx, id: Int, volume_id: Int) -> AttachedHost {
   _ = error.found(
     tx.one<Int>(
       "select host_id from {Attachments.rows()} where volume_id = {volume_id} and host_id = {id}"
     )
   )
   AttachedHost { id, key: VolumeKey { id: volume_id } }
+}
+
+// A host that had no working key when this many had ever been made for it. The library can't list
+// keys inside a transaction, so the count is how one tells that it still has none.
+pub type KeylessHost { host: AttachedHost, keys_made: Int }
+
+pub fn count_key(edit tx: Tx, admin: Admin, id: Int) {
+  tx.must_change("update {hosts(admin)} set keys_made = keys_made + 1 where id = {id}")
+}
+
+pub fn keyless_host(admin: Admin, volume_id: Int, id: Int) -> KeylessHost {
+  // The count is read first, so a key that the list misses has changed it.
+  found = db.snapshot(tx => KeylessHost {
+    host: attached(edit tx, id, volume_id),
+    keys_made: error.found(tx.one<Int>("select keys_made from {hosts(admin)} where id = {id}")),
+  })
+
+  if api_keys_sql.list_device_keys("{id}").any(key => key.active) { fail host_has_keys() }
+  found
+}
+
+// Making a key for the host waits until `tx` has ended.
+pub fn host_to_clear(edit tx: Tx, keyless: KeylessHost) -> AttachedHost {
+  id = keyless.host.id
+  keys_made = tx.one<Int>("select keys_made from {Hosts.rows()} where id = {id} for share")
+  if keys_made != some(keyless.keys_made) { fail host_has_keys() }
+  keyless.host
+}
+
+fn host_has_keys() -> error.Error {
+  error.conflict("The host has a key that works.", code: "host_has_keys")
 }
 
 pub fn VolumeKey.header(self) -> sql.Writable<Volumes, sql.Everyone> {

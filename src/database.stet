@@ -78,5 +78,9 @@ pub Migrations is db.Schema {
           add constraint cleared_is_not_in_flight check (not is_cleared or in_flight_on is null)
         """,
     ),
+    db.step(
+      "add_host_keys_made",
+      "alter table host add column keys_made bigint not null default 0",
+    ),
   ]
 }

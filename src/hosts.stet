@@ -49,6 +49,7 @@ fn add_key(admin: Admin, request: Request, id: Int, new: NewKey) -> Response {
   members.confirm_password(request, caller, new.password, admins.accounts)
   idempotency_sql.write(request, caller, tx => {
     _ = error.found(tx.find<Host>(access.hosts(admin), id))
+    access.count_key(edit tx, admin, id)
     token = auth.new_prefixed_token(access.key_prefix)
     options = api_keys_sql.Options { sessions: admins.accounts.sessions() }
     rights = api_keys_sql.device_key_rights("{id}")

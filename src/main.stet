@@ -5,9 +5,11 @@ import cores
 import settings
 import system
 import tasks
+import server/api_keys_sql
 import server/config
 import server/db { Db }
 import server/http
+import server/idempotency_sql
 import server/members
 import server/session
 import server/session_sql
@@ -22,16 +24,23 @@ import ./storage
 import ./volume_routes
 
 // Once a volume has been added, only `storage.apply` changes it. Keep that true of this list.
-claim never uses Db.write except [storage.apply, volume_routes.add, hosts.add]
+claim never uses Db.write except [storage.apply, volume_routes.add, hosts.add, access.count_key]
 
 // A change in a host's name is only made after that host's key was locked, and it was found to be
-// attached to that volume, in the same transaction. A pin takes an administrator.
+// attached to that volume, in the same transaction. A pin takes an administrator. So does clearing
+// a host, which also has to be found to have no key.
 claim before storage.apply(_, key, change) inside db.change, decay.decay {
   match change {
     :submit(host_id, _) | :dispatch(host_id, _) | :report(host_id, _) => is_let_in(host_id, key)
-    :clear(_) | :pin(_) => any access.volume(_, _) returned admins_key { admins_key.id == key.id }
+    :clear(host_id) => is_keyless(host_id, key)
+    :pin(_) => any access.volume(_, _) returned admins_key { admins_key.id == key.id }
     :decay => true
   }
+}
+
+// Clearing a host goes by this count, so no key is made without it.
+claim before api_keys_sql.add(_, _, _, _, _, _) inside idempotency_sql.write {
+  access.count_key returned _
 }
 
 // A change holds a connection while it waits for its volume's lock, so it has to wait for a slot
@@ -40,6 +49,10 @@ claim before storage.apply(_, _, _) inside slots.run_when_free, decay.decay { tr
 
 spec fn is_let_in(host_id: Int, key: access.VolumeKey) -> Bool {
   any access.host_for_change(_, _, _) returned host { host.id == host_id and host.key.id == key.id }
+}
+
+spec fn is_keyless(host_id: Int, key: access.VolumeKey) -> Bool {
+  any access.host_to_clear(_, _) returned host { host.id == host_id and host.key.id == key.id }
 }
 
 fn add_routes(edit router: http.Router<Text>) {

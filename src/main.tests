@@ -405,6 +405,132 @@ test "only an administrator pins, and only to one of the volume's paths" {
   })
 }
 
+// ## Clearing a host
+
+fn clear(ann: TestClient, host_id: Int, volume_id: Int = 1) -> Reply {
+  ann.post("/volumes/{volume_id}/hosts/{host_id}/clear", "")
+}
+
+fn revoke_oldest_key(ann: TestClient, host_id: Int) {
+  key_id = ann.get("/hosts/{host_id}/keys").text_at("items.0.id")
+  expect ann.delete("/hosts/{host_id}/keys/{key_id}").status() == 204
+}
+
+// As in "1 in_flight, 2 queued".
+fn states_in(reply: Reply, list: Str = "commands") -> Text {
+  read_at<List<model.Command>>(reply, list)
+    .map(command => "{command.id} {command.state.name}")
+    .join(", ")
+}
+
+test "a host with no key is cleared at no cost to any path, and can work again" {
+  with_server(() => {
+    Site { ann, db1: live, db2: dead } = set_up()
+    _ = add_volume(ann, "logs", [2])
+    _ = dead.with_header("idempotency-key", "1")
+      .post("/host/volumes/2/commands", `{"operations":[{"kind":"barrier"}]}`)
+    logs = ann.get("/volumes/2")
+    expect states_in(logs) == "1 queued"
+
+    _ = submit(dead, [write_to(1), write_to(2), barrier, write_to(3), barrier])
+    expect ids_in(dispatch(dead)) == [1, 2]
+    _ = submit(live, [write_to(50)])
+    (before, listed) = (ann.get("/volumes/1"), dead.get("/host/volumes/1/commands"))
+    refused = clear(ann, 2)
+    expect refused.status() == 409 and refused.contains("host_has_keys")
+    expect ann.get("/volumes/1").body == before.body and ids_in(before).size == 6
+
+    revoke_oldest_key(ann, 2)
+    reply = clear(ann, 2)
+    expect reply.status() == 200 and reply.json_at("cleared") == listed.json_at("commands")
+    expect states_in(reply, "cleared") == "1 in_flight, 2 in_flight, 3 queued, 4 queued, 5 queued"
+    expect reply.int_at("cleared.0.attempt") == 1 and reply.int_at("cleared.1.attempt") == 1
+    expect reply.json_at("volume") == listed.json_at("volume")
+    after = ann.get("/volumes/1")
+    expect after.text_at("active_path") == "a" and ids_in(after) == [6]
+    expect after.int_at("paths.0.score") == 0 and after.int_at("paths.1.score") == 0
+    expect ids_in(dispatch(live)) == [6] and clear(ann, 2).json_at("cleared") == "[]"
+
+    expect ann.get("/volumes/2").body == logs.body
+    revived = with_key("db2", add_key(ann, 2))
+    expect report(revived, 1, "ok").json_at("recorded") == "[]"
+    expect submit(revived, [barrier]).json_at("ids") == "[7]"
+  })
+}
+
+test "only an administrator clears a host, and only one that's attached" {
+  with_server(() => {
+    Site { ann, db1, db2: _ } = set_up()
+    revoke_oldest_key(ann, 2)
+    expect clear(db1, 2).status() == 401 and clear(anonymous(), 2).status() == 401
+    expect clear(ann, 2, volume_id: 2).status() == 404 and clear(ann, 3).status() == 404
+    expect clear(ann, add_host(ann, "db3")).status() == 404
+    _ = add_key(ann, 3)
+    expect clear(ann, 3).status() == 404
+  })
+}
+
+test "a host isn't cleared until its last key is revoked" {
+  with_server(() => {
+    ann = set_up().ann
+    old_id = ann.get("/hosts/2/keys").text_at("items.0.id")
+    body = json.object().put("replaces", old_id).put("password", password_of("ann")).finish()
+    new_id = ann.post("/hosts/2/keys", body).text_at("id")
+    (first, last) = each((copy old_id, copy new_id), (copy new_id, copy old_id))
+    expect ann.delete("/hosts/2/keys/{first}").status() == 204 and clear(ann, 2).status() == 409
+    expect ann.delete("/hosts/2/keys/{last}").status() == 204 and clear(ann, 2).status() == 200
+  })
+}
+
+test "clearing a host that ends a drain moves the volume" {
+  with_server(() => {
+    Site { ann, db1: live, db2: dead } = set_up()
+    _ = (submit(dead, [write_to(1)]), dispatch(dead), submit(live, [write_to(90), write_to(20)]))
+    expect pin(ann, "b").text_at("draining_to") == "b"
+    revoke_oldest_key(ann, 2)
+    reply = clear(ann, 2)
+    expect reply.text_at("volume.active_path") == "b"
+    expect reply.json_at("volume.draining_to") == "null"
+    expect ids_in(ann.get("/volumes/1")) == [3, 2]
+  })
+}
+
+test "a cleared barrier holds through a restart and a retry, and then goes by itself" {
+  with_server(() => {
+    Site { ann, db1: live, db2: dead } = set_up()
+    _ = (submit(live, [write_to(1)]), dispatch(live))
+    _ = (submit(dead, [barrier, write_to(2)]), submit(live, [write_to(9)]))
+    revoke_oldest_key(ann, 2)
+    expect states_in(clear(ann, 2), "cleared") == "2 queued, 3 queued"
+    expect states_in(ann.get("/volumes/1")) == "1 in_flight, 2 cleared, 4 queued"
+    expect clear(ann, 2).json_at("cleared") == "[]"
+
+    kill()
+    start([])
+    expect states_in(ann.get("/volumes/1")) == "1 in_flight, 2 cleared, 4 queued"
+    expect ann.get("/volumes").int_at("items.0.queued") == 2
+    expect ids_in(dispatch(live)).is_empty()
+    revived = with_key("db2", add_key(ann, 2))
+    expect states_in(revived.get("/host/volumes/1/commands")) == "2 cleared"
+
+    _ = report(live, 1, "error")
+    retried = dispatch(live)
+    expect ids_in(retried) == [1] and retried.int_at("commands.0.attempt") == 2
+    _ = report(live, 1, "ok", 2)
+    expect states_in(ann.get("/volumes/1")) == "4 queued" and ids_in(dispatch(live)) == [4]
+  })
+}
+
+test "a clear that's sent again under its idempotency key still shows the writes in doubt" {
+  with_server(() => {
+    Site { ann, db1: _, db2: dead } = set_up()
+    _ = (submit(dead, [write_to(1)]), dispatch(dead))
+    revoke_oldest_key(ann, 2)
+    once = ann.with_header("idempotency-key", "once")
+    for _ in 0..2 { expect states_in(clear(once, 2), "cleared") == "1 in_flight" }
+  })
+}
+
 // ## Decay
 
 fn score_of_a(ann: TestClient) -> Int { ann.get("/volumes/1").int_at("paths.0.score") }
@@ -648,11 +774,13 @@ test "lifting a busy volume's pin doesn't move it for errors that have decayed" 
   })
 }
 
+// Clearing needs db2 to have no key.
 fn Site.change_volume(self, route: Int) -> Reply {
   match route {
     0 => pin(@ann, "a")
     1 => @ann.delete("/volumes/1/pin")
-    else => submit_dispatch_or_report(@db1, route - 2)
+    2 => clear(@ann, 2)
+    else => submit_dispatch_or_report(@db1, route - 3)
   }
 }
 
@@ -663,7 +791,8 @@ test "changes that are waiting for one volume hold up no other" {
     host_id = add_host(site.ann, "db3")
     _ = add_volume(site.ann, "logs", [host_id])
     db3 = with_key("db3", add_key(site.ann, host_id))
-    route = each(0..5)
+    revoke_oldest_key(site.ann, 2)
+    route = each(0..6)
     (_, replies, _) = tasks.all(
       () => hold_volume(2500ms),
       () => {
@@ -862,11 +991,12 @@ test "however the database is lost, the health check says whether hosts are serv
 test "the health check passes while changes are waiting for a volume" {
   with_server(() => {
     site = set_up()
+    revoke_oldest_key(site.ann, 2)
     _ = tasks.all(
       () => hold_volume(10s),
       () => {
         wait(100ms)
-        tasks.map_index(40, i => site.change_volume(i % 5))
+        tasks.map_index(40, i => site.change_volume(i % 6))
       },
       () => for _ in 0..4 { site.expect_true_health(true) },
     )

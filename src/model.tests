@@ -4,7 +4,7 @@ import json { Json }
 
 pub type Kind = read | write | barrier
 pub data Operation is Json { kind: Kind, block: Int? = none, count: Int? = none }
-pub type State = queued | in_flight
+pub type State = queued | in_flight | cleared
 
 pub data Command is Json {
   id: Int,

@@ -18,7 +18,7 @@ fn tables_of(edit volume: Volume, edit tables: db_group.Tables) {
 pub fn apply(edit tx: Tx, key: VolumeKey, change: Change) -> (List<Int>, Volume) {
   // The decay job has locked the volume's row by now. So everyone takes that before the group's
   // lock, or they could deadlock with it.
-  now = error.found(tx.one<Moment>("select now() from {key.header()} for no key update"))
+  now = lock(edit tx, key)
   empty = Volume { header: Header { active_path: "" } }
   db_group.update(
     edit tx,
@@ -36,10 +36,15 @@ pub fn apply(edit tx: Tx, key: VolumeKey, change: Change) -> (List<Int>, Volume)
   )
 }
 
+// Keeps others from changing the volume until `tx` has ended, and returns the database's time.
+pub fn lock(edit tx: Tx, key: VolumeKey) -> Moment {
+  error.found(tx.one<Moment>("select now() from {key.header()} for no key update"))
+}
+
 data PathRow is Row { controller: Text, path: Path }
 data CommandRow is Row { id: Int, command: Command }
 
-// Reads a volume without locking it, so `tx` has to be a snapshot.
+// Reads a volume without locking it, so `tx` has to be a snapshot, or have called `lock`.
 pub fn load(edit tx: Tx, key: VolumeKey) -> Volume {
   header = error.found(tx.one<Header>("select * from {key.header()}"))
   paths = tx.all<PathRow>("select * from {key.paths()} order by controller")

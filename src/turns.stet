@@ -12,14 +12,14 @@ import server/slots
 import server/verbs { Caller, Outcome }
 import ./access { VolumeKey }
 
-// Pins have a line of their own, so that an administrator doesn't wait behind all of the hosts.
-pub type Line = hosts(VolumeKey) | pins(VolumeKey)
+// Administrators have a line of their own, so that they don't wait behind all of the hosts.
+pub type Line = hosts(VolumeKey) | admins(VolumeKey)
 
 // One change has the lock, and the next is ready for it.
 const at_once = 2
 
 // With a time limit, the requests that are waiting don't use up the server's slots for short ones.
-const options = http.Options { time_limit: 30s }
+pub const options = http.Options { time_limit: 30s }
 
 // Like `router.change`, for a route that changes the volume in its path's `:volume_id`.
 pub inline fn change<W: Caller<Text>, A: record of Input, O: row_ids.Searchable + Outcome of db.Recorded>(
@@ -35,20 +35,26 @@ pub inline fn change<W: Caller<Text>, A: record of Input, O: row_ids.Searchable 
   router.with(options, group => group.writes(route.planned, call => {
     W.enter(call.verified(), call.request)
     sent_key = repeats.key_sent(call, use)
-    name = match line_of(call.verified(), call.sent().read<Int>("volume_id")) {
-      :hosts(volume) => "hosts of volume {volume.id}"
-      :pins(volume) => "pins of volume {volume.id}"
-    }
-
-    slots.run_when_free(name, () => at_once, 25s, () => {
+    wait_in(line_of(call.verified(), call.sent().read<Int>("volume_id")), () => {
       verbs.change_once<http.Router<Text>, W, A, O, json.Error>(
         call,
         sent_key,
         use,
         (caller, tx) => handler(caller, edit tx, ..call.inputs<A>()),
       )
-    }) else fail error.with_retry_after(error.unavailable("a volume is busy", code: "busy"), 1s)
+    })
   }))
+}
+
+// Runs `f` when its turn comes. A route that calls this itself has to be added with `options`.
+pub inline fn wait_in<R, E>(line: Line, f: fn() -> R fails E) -> R {
+  name = match line {
+    :hosts(volume) => "hosts of volume {volume.id}"
+    :admins(volume) => "administrators of volume {volume.id}"
+  }
+
+  slots.run_when_free(name, () => at_once, 25s, f)
+    else fail error.with_retry_after(error.unavailable("a volume is busy", code: "busy"), 1s)
 }
 
 // A method and a path, which are checked against the handler as a `router.change`'s are.

@@ -4,7 +4,8 @@ import format
 import json { Json }
 import sql { Row }
 import server/db { Page, Tx }
-import server/http { Created }
+import server/http { Created, Request, Response }
+import server/idempotency_sql
 import server/owned
 import server/row_ids { Id }
 import server/verbs { Verbs }
@@ -19,8 +20,11 @@ pub fn add_routes(edit router: http.Router<Text>) {
   router.change("POST /volumes", add)
   router.read("GET /volumes", list)
   router.query("GET /volumes/:id", show)
-  turns.change(edit router, "PUT /volumes/:volume_id/pin", pin_line, pin)
-  turns.change(edit router, "DELETE /volumes/:volume_id/pin", pin_line, unpin)
+  turns.change(edit router, "PUT /volumes/:volume_id/pin", line, pin)
+  turns.change(edit router, "DELETE /volumes/:volume_id/pin", line, unpin)
+  router.with(turns.options, group => {
+    group.write("POST /volumes/:volume_id/hosts/:host_id/clear", clear)
+  })
 }
 
 type PathNames = List<Name> where 1 <= it.size <= 64
@@ -102,7 +106,7 @@ fn show(admin: Admin, edit tx: Tx, id: Int) -> Details {
   }
 }
 
-fn pin_line(admin: Admin, volume_id: Int) -> turns.Line { :pins(access.volume(admin, volume_id)) }
+fn line(admin: Admin, volume_id: Int) -> turns.Line { :admins(access.volume(admin, volume_id)) }
 
 data Pin is Json { path: Text }
 
@@ -115,4 +119,26 @@ fn pin(admin: Admin, edit tx: Tx, volume_id: Int, wanted: Pin) -> Routing {
 fn unpin(admin: Admin, edit tx: Tx, volume_id: Int) -> Routing {
   (_, volume) = storage.apply(edit tx, access.volume(admin, volume_id), :pin(none))
   views.routing(volume_id, volume)
+}
+
+data Cleared is Json { volume: Routing, cleared: List<CommandView> }
+
+// The administrator vouches that the host is fenced. The reply has its commands as they were, which
+// shows which writes are in doubt.
+fn clear(admin: Admin, request: Request, volume_id: Int, host_id: Int) -> Response {
+  keyless = access.keyless_host(admin, volume_id, host_id)
+  turns.wait_in(line(admin, volume_id), () => {
+    idempotency_sql.write(request, http.caller_of_staff(admin), tx => {
+      host = access.host_to_clear(edit tx, keyless)
+      _ = storage.lock(edit tx, host.key)
+      before = storage.load(edit tx, host.key)
+      (ids, volume) = storage.apply(edit tx, host.key, :clear(host.id))
+      reply = Cleared {
+        volume: views.routing(volume_id, volume),
+        cleared: views.commands(before, ids),
+      }
+
+      http.json(200, json.encode(reply)).any_repeat()
+    })
+  })
 }
