@@ -3,6 +3,7 @@ import error
 import json
 import keys { FakeKeys }
 import random
+import sql
 import tasks
 import server/access_test { Customer }
 import server/db { Schema }
@@ -597,12 +598,12 @@ fn read_at<T: json.Json + Owned>(reply: Reply, field: Str) -> T {
 }
 
 // Takes one step on the server and in the model, and compares their answers.
-fn Site.take_random_step(self, id: Int, edit volume: Model, edit rng: random.Rng) {
+fn Site.take_random_step(edit self, id: Int, edit volume: Model, edit rng: random.Rng) {
   host_id = 1 + rng.below(2)
   client = if host_id == 1 { @db1 } else { @db2 }
   host = client.with_header("idempotency-key", "{Random.below(1 << 60)}")
   routes = "/host/volumes/{id}"
-  match rng.below(12) {
+  match rng.below(13) {
     0..=2 => {
       operations = List.filled_by(rng.below(6), _ => random_operation(edit rng))
       reply = host.post("{routes}/commands", json.object().put("operations", operations).finish())
@@ -619,6 +620,14 @@ fn Site.take_random_step(self, id: Int, edit volume: Model, edit rng: random.Rng
       reply = host.post("{routes}/reports", json.object().put("reports", reports).finish())
       expect read_at<List<Int>>(reply, "recorded") == volume.report(host_id, reports)
       expect read_at<model.Routing>(reply, "volume") == volume.routing()
+    }
+    10 => {
+      revoke_oldest_key(@ann, host_id)
+      reply = clear(@ann, host_id, id)
+      expect read_at<List<model.Command>>(reply, "cleared") == volume.clear(host_id)
+      expect read_at<model.Routing>(reply, "volume") == volume.routing()
+      revived = with_key("db{host_id}", add_key(@ann, host_id))
+      if host_id == 1 { @db1 = revived } else { @db2 = revived }
     }
     else => {
       reply = if volume.pinned_path is none {
@@ -659,7 +668,7 @@ test "two volumes on the server each agree with a plain model" {
   set_time_limit(120s)
   seed = each(0..30)
   with_server(() => {
-    site = set_up()
+    var site = set_up()
     _ = add_volume(site.ann, "logs", [1, 2], ["z", "c", "a", "B"])
     var volumes = [Model(["a", "b"]), Model(["z", "c", "a", "B"])], rng = random.new(seed)
     for round in 0..2 {
@@ -671,7 +680,7 @@ test "two volumes on the server each agree with a plain model" {
         for edit volume in volumes { volume.forgive_all() }
       }
 
-      for _ in 0..30 {
+      for _ in 0..33 {
         at = rng.below(2)
         site.take_random_step(at + 1, edit volumes[at], edit rng)
         site.expect_to_show(at + 1, volumes[at])
@@ -831,6 +840,91 @@ test "a change that gets no turn in 25 seconds is refused, and can be sent again
     expect ids_in(ann.get("/volumes/1")) == [1, 2]
     for i in 0..3 { expect submit(db1, [barrier], "{i}").status() == 201 }
     expect ids_in(ann.get("/volumes/1")) == [1, 2, 3]
+  })
+}
+
+// Clears db2 while it's being given a key, with which it goes straight back to work.
+fn Site.race_clear_with_new_key(self, delay: Duration) {
+  (cleared, (listed, ids)) = tasks.all(
+    () => clear(@ann, 2),
+    () => {
+      wait(delay)
+      revived = with_key("db2", add_key(@ann, 2))
+      (revived.get("/host/volumes/1/commands"), submit(revived, [write_to(2)]).json_at("ids"))
+    },
+  )
+
+  // Nothing that the host has seen or sent under a working key is then taken from it.
+  expect ids == "[2]" and ids_in(@ann.get("/volumes/1")) == ids_in(listed) + [2]
+  expect cleared.status() == if ids_in(listed).is_empty() { 200 } else { 409 }
+}
+
+fn with_db2_dead() -> Site {
+  site = set_up()
+  _ = (submit(site.db2, [write_to(1)]), dispatch(site.db2))
+  revoke_oldest_key(site.ann, 2)
+  site
+}
+
+test "a clear that races with a new key comes before it, or is refused" {
+  with_server(() => {
+    site = with_db2_dead()
+    simulate(only: [], () => site.race_clear_with_new_key(0s))
+  })
+}
+
+// With no pins ahead of it the clear waits for the volume's lock, and with two it waits in line.
+test "a host that gets a key while its clear is waiting isn't cleared afterward" {
+  with_server(() => {
+    site = with_db2_dead()
+    pins = each(0, 2)
+    _ = tasks.all(
+      () => hold_volume(2500ms),
+      () => {
+        wait(100ms)
+        tasks.map_index(pins, _ => pin(site.ann, "a"))
+      },
+      () => {
+        wait(500ms)
+        site.race_clear_with_new_key(500ms)
+      },
+    )
+  })
+}
+
+test "clears that race with another host's report list each command once, and leave no barrier" {
+  with_server(() => {
+    Site { ann, db1: live, db2: dead } = set_up()
+    _ = (submit(live, [write_to(1)]), dispatch(live))
+    _ = (submit(dead, [barrier, write_to(2)]), submit(live, [write_to(9)]))
+    revoke_oldest_key(ann, 2)
+    (lists, _) = simulate(
+      only: [],
+      () => tasks.all(
+        () => tasks.map_index(2, _ => states_in(clear(ann, 2), "cleared")),
+        () => report(live, 1, "ok"),
+      ),
+    )
+
+    expect lists.sorted() == ["", "2 queued, 3 queued"]
+    expect states_in(ann.get("/volumes/1")) == "4 queued"
+  })
+}
+
+test "a queue from before hosts could be cleared still opens, and can be cleared" {
+  settings: [Str; 2] = ["ADMIN_NAME=ann", "ADMIN_PASSWORD=the password of ann"]
+  rows: [Sql; 1] = [
+    """
+      insert into host (name) values ('db1');
+      with added as (insert into path values (1, 'a', 0))
+        insert into volume (name, active_path, last_command_id) values ('data', 'a', 1);
+      insert into attachment values (1, 1);
+      insert into command values (1, 1, 1, jsonb_build_object('kind', 'barrier'), 1, 1, 'a')
+      """,
+  ]
+
+  test_db.run(main, database.Migrations.steps[..9], settings: settings, inserts: rows, () => {
+    expect states_in(clear(log_in("ann"), 1), "cleared") == "1 in_flight"
   })
 }
 

@@ -118,8 +118,25 @@ pub fn Model.report(edit self, host_id: Int, reports: [Report]) -> List<Int> {
     recorded.push(report.id)
   }
 
+  @drop_cleared_at_front()
   @move_if_drained()
   recorded
+}
+
+fn Model.drop_cleared_at_front(edit self) {
+  while @commands.first()?.state == some(:cleared) { _ = @commands.remove(0) }
+}
+
+pub fn Model.clear(edit self, host_id: Int) -> List<Command> {
+  cleared = @commands.filter(command => command.host_id == host_id and command.state != :cleared)
+  @commands.retain(command => command.host_id != host_id or command.operation.kind == :barrier)
+  for edit command in @commands {
+    if command.host_id == host_id { command.state = :cleared }
+  }
+
+  @drop_cleared_at_front()
+  @move_if_drained()
+  cleared
 }
 
 pub fn Model.pin(edit self, path: Text?) {
