@@ -41,6 +41,7 @@ Administrators send the token from `/login`. Where a body has `password`, it's t
 | `POST /login`, `POST /logout` | `name`, `password` to log in | Begins or ends a session |
 | `PUT /password` | `password`, `new_password` | Ends the caller's sessions, and returns a new token |
 | `GET /admins`, `POST /admins` | `name`, `initial_password`, `password` | Lists or adds administrators |
+| `POST /admins/:id/remove` | `password` | Removes a colleague, and ends their sessions |
 | `DELETE /admins/:id/sessions` | | Ends all of a colleague's sessions |
 | `GET /hosts`, `POST /hosts` | `name` | Lists or adds hosts |
 | `GET /hosts/:id/keys`, `POST /hosts/:id/keys` | `password`, and optionally `label` and the id of a key that it `replaces` | Lists keys, or makes one, which is shown once |

@@ -1,4 +1,5 @@
 // Storage administrators and their sessions. They're all peers, and nobody else has an account.
+import error
 import json { Json }
 import server/account { Password }
 import server/db { Tx }
@@ -21,6 +22,7 @@ pub fn add_routes(edit router: http.Router<Text>) {
     group.write("POST /login", log_in)
     group.write("PUT /password", change_password)
     group.write("POST /admins", add_colleague)
+    group.write("POST /admins/:id/remove", remove_colleague)
   })
 
   router.write("POST /logout", log_out)
@@ -71,6 +73,22 @@ fn add_colleague(admin: Admin, request: Request, new: NewColleague) -> Response 
     added = members.add_account(edit tx, new.name, hash, accounts)
     members.set_role(edit tx, added.id, role, members.as_staff(admin), accounts)
     http.json(201, json.encode(Colleague { id: added.id, name: added.name }))
+  })
+}
+
+data Removal is Json { password: Password }
+
+// The transaction holds the caller's own account, so of two who remove each other, one remains.
+fn remove_colleague(admin: Admin, request: Request, id: Str, removal: Removal) -> Response {
+  caller = http.caller_of_staff(admin)
+  members.confirm_password(request, caller, removal.password, accounts)
+  if id == caller.id {
+    fail error.conflict("You can't remove yourself.", code: "own_account")
+  }
+
+  idempotency_sql.write(request, caller, tx => {
+    members.remove_account(edit tx, id, members.allowed_by_app(), accounts)
+    http.empty(204)
   })
 }
 

@@ -151,6 +151,42 @@ test "a colleague who was added has every right, and what they did outlasts thei
   })
 }
 
+// The caller is ann, unless the password says otherwise.
+fn remove(admin: TestClient, id: Str, password: Str = "the password of ann") -> Reply {
+  admin.post("/admins/{id}/remove", json.object().put("password", password).finish())
+}
+
+fn names_in(admins: Reply) -> List<Text> {
+  List.filled_by(admins.int_at("items.size"), at => admins.text_at("items.{at}.name"))
+}
+
+test "a removed colleague can't sign in, and their pins and host keys keep working" {
+  with_server(() => {
+    Site { ann, db1, db2: _ } = set_up()
+    bo_id = add_colleague(ann, "bo").text_at("id")
+    bo = log_in("bo")
+    _ = pin(bo, "b")
+    key = bo.post("/hosts/2/keys", `{"password":"the password of bo"}`)
+    revoke_oldest_key(ann, 2)
+
+    refused = remove(ann, bo_id, "a wrong guess")
+    expect refused.status() == 403 and refused.contains("bad_password")
+    expect remove(anonymous(), bo_id).status() == 401 and remove(db1, bo_id).status() == 401
+    expect bo.get("/admins").status() == 200
+
+    expect remove(ann, bo_id).status() == 204
+    expect bo.get("/admins").status() == 401 and names_in(ann.get("/admins")) == ["ann"]
+    (login, strangers) = (try_password("bo", password_of("bo")), try_password("cy", "a guess"))
+    expect login.status() == 401 and login.body == strangers.body
+    expect dispatch(with_key("db2", key)).text_at("volume.pinned_path") == "b"
+    expect clear(ann, 2).status() == 409
+
+    expect remove(ann, bo_id).status() == 404
+    own = remove(ann, ann.get("/admins").text_at("items.0.id"))
+    expect own.status() == 409 and own.contains("own_account")
+  })
+}
+
 // ## Hosts
 
 fn add_host(ann: TestClient, name: Str) -> Int {
@@ -1111,7 +1147,7 @@ fn saved_rows() -> List<List<Text?>> {
     """)
 }
 
-type Ending = by_colleague | by_logout | by_new_password | by_revoking
+type Ending = by_colleague | by_logout | by_new_password | by_removal | by_revoking
 
 // Ann is the one who loses her session, or db1 its key. Command 1 is in flight, and 2 is queued.
 data Handover { site: Site, bo: TestClient, anns_phone: TestClient, ann_id: Text, key_id: Text }
@@ -1137,6 +1173,7 @@ fn Handover.end(self, ending: Ending) {
       "/password",
       `{"password":"the password of ann","new_password":"one that's newer"}`,
     )
+    :by_removal => remove(@bo, @ann_id, password_of("bo"))
     :by_revoking => @bo.delete("/hosts/1/keys/{@key_id}")
   }
 
@@ -1166,10 +1203,14 @@ test "a request that's still arriving when its session ends changes nothing" {
     handover = before_handover()
     (ann, bo_id) =
       (handover.site.ann.with_slow_body(2s), handover.bo.get("/admins").text_at("items.1.id"))
-    ending = each(Ending.by_colleague, :by_logout, :by_new_password)
-    before = saved_rows()
+    ending = each(Ending.by_colleague, :by_logout, :by_new_password, :by_removal)
+    revoke_oldest_key(handover.bo, 2)
+
+    // A removal takes away ann's own row, and no other.
+    before =
+      saved_rows().filter(row => ending != :by_removal or row != [some(copy handover.ann_id)])
     (replies, _) = tasks.all(
-      () => tasks.map_index(9, i => match i {
+      () => tasks.map_index(11, i => match i {
         0 => pin(ann, "b")
         1 => ann.call("DELETE", "/volumes/1/pin", "\{}")
         2 => ann.post("/hosts", `{"name":"db3"}`)
@@ -1178,6 +1219,8 @@ test "a request that's still arriving when its session ends changes nothing" {
         5 => ann.call("DELETE", "/hosts/1/keys/{handover.key_id}", "\{}")
         6 => add_colleague(ann, "cy")
         7 => ann.call("DELETE", "/admins/{bo_id}/sessions", "\{}")
+        8 => ann.post("/volumes/1/hosts/2/clear", "\{}")
+        9 => remove(ann, bo_id)
         else => ann.put(
           "/password",
           `{"password":"the password of ann","new_password":"a thief chose this"}`,
@@ -1190,7 +1233,8 @@ test "a request that's still arriving when its session ends changes nothing" {
     )
 
     // The library confirms no password for a session that has ended, which is 403.
-    expect replies.map(reply => reply.status()) == [401, 401, 401, 401, 403, 401, 403, 401, 401]
+    expect replies.map(reply => reply.status())
+      == [401, 401, 401, 401, 403, 401, 403, 401, 401, 403, 401]
     expect saved_rows() == before and handover.bo.get("/admins").status() == 200
     expect try_password("ann", "a thief chose this").status() == 401
   })
@@ -1248,7 +1292,7 @@ test "a change that's waiting for its volume isn't saved after its session or ke
 test "a change that races with the end of its session or key is saved before it, or not at all" {
   with_server(() => {
     handover = before_handover()
-    ending = each(Ending.by_colleague, :by_revoking)
+    ending = each(Ending.by_colleague, :by_removal, :by_revoking)
     simulate(only: [], () => handover.race(ending, 0s))
   })
 }
@@ -1269,6 +1313,41 @@ test "when two colleagues end each other's sessions at once, just one of them do
     expect (anns, bos) is (204, 401) | (401, 204)
     expect (ann.get("/admins").status() == 200) == (anns == 204)
     expect (bo.get("/admins").status() == 200) == (bos == 204)
+  })
+}
+
+test "when colleagues remove each other at once, one remains and can sign in" {
+  with_server(() => {
+    handover = before_handover()
+    bo_id = handover.bo.get("/admins").text_at("items.1.id")
+    (anns, bos) = simulate(
+      only: [],
+      () => tasks.all(
+        () => remove(handover.site.ann, bo_id).status(),
+        () => remove(handover.bo, handover.ann_id, password_of("bo")).status(),
+      ),
+    )
+
+    // The loser gets 403 if they were removed before their password was confirmed.
+    expect (anns, bos) is (204, 401 | 403) | (401 | 403, 204)
+    (winner, loser) = if anns == 204 { ("ann", "bo") } else { ("bo", "ann") }
+    expect names_in(log_in(winner).get("/admins")) == [copy winner]
+    expect try_password(loser, password_of(loser)).status() == 401
+  })
+}
+
+test "a login that races with its administrator's removal gives no session that works" {
+  with_server(() => {
+    handover = before_handover()
+    (login, _) = simulate(
+      only: [],
+      () => tasks.all(
+        () => try_password("ann", password_of("ann")),
+        () => handover.end(:by_removal),
+      ),
+    )
+
+    expect login.status() == 401 or as_user("ann").with_login(login).get("/admins").status() == 401
   })
 }
 
