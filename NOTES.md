@@ -31,9 +31,10 @@ None.
 - Clearing a host removes its unfinished commands on that volume, queued or in flight, and raises no score. If that ends a drain, the volume moves in the same change. The host stays attached, and its reports on those commands are ignored.
 - A cleared barrier stays while any command is ahead of it. It counts as queued, also toward the queue's limit, holds back what follows, and is never handed out. It goes in the change that leaves nothing ahead of it.
 - A volume has up to 64 paths, 256 hosts and 1,000 unfinished commands. A batch that doesn't fit is refused whole, with 409 `queue_full`. Its paths and hosts are fixed when it's made.
+- A clear also gets 409 `host_has_keys` if the host is given a key while the clear waits for its turn. Once it has its turn, making a key waits for it.
 - Hosts have no quota, so one can fill a shared volume's queue.
 - A volume's changes take turns. One that has had no turn after 25 seconds gets 503 `busy`, saves nothing, and can be sent again.
 - All administrators have the same rights. A session lasts a week, or 12 hours if it's idle, and a 21st session ends the least recently used. A colleague whose sessions were ended can sign in again, and the pins and host keys that they made stay.
-- An administrator can remove any colleague, but not themselves. The colleague's login is then refused like an unknown name's, even after a restart with that name in `ADMIN_NAME`. The pins and host keys that they made stay.
+- An administrator can remove any colleague, but not themselves. The colleague's login is then refused like an unknown name's, even after a restart with that name in `ADMIN_NAME`. The pins and host keys that they made stay, and a colleague can give the name to a new account.
 - A change that's under way when its session or key is ended is either saved before the ending is answered, or refused.
 - A replaced host key works until it's revoked.

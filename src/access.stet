@@ -1,6 +1,7 @@
 // Who is calling, and which rows they may reach. A statement takes each table from a function here.
 import error
 import sql
+import unicode
 import server/api_keys_sql
 import server/auth
 import server/db { Tx }
@@ -27,6 +28,19 @@ pub fn sign_in(request: http.SignInRequest) -> auth.SignIn<Text> {
 }
 
 // ## Tables
+
+pub type RemovedAdmins {}
+RemovedAdmins is tables.Shared { name = "removed_admin" }
+
+pub fn remember_removed(edit tx: Tx, _: Admin, name: Str) {
+  key = unicode.name_key(name)
+  tx.execute("insert into {RemovedAdmins.rows()} (name_key) values ({key}) on conflict do nothing")
+}
+
+pub fn was_removed(edit tx: Tx, name: Str) -> Bool {
+  key = unicode.name_key(name)
+  tx.one<Text>("select name_key from {RemovedAdmins.rows()} where name_key = {key}") is not none
+}
 
 pub type Hosts {}
 Hosts is tables.Shared { name = "host" }

@@ -8,6 +8,7 @@ import server/idempotency_sql
 import server/members
 import server/members_sql
 import server/verbs { Verbs }
+import ./access
 
 pub type Admin = Staff<Text>
 
@@ -15,6 +16,16 @@ pub const role = 1
 
 pub const accounts = members_sql.Accounts {
   options: members.Options { lifetime: 168h, idle_timeout: 12h },
+}
+
+// The library uses each name from the settings only once, but it would add back someone who was
+// first added by a colleague. A refusal is logged, and the server still starts.
+pub fn add_from_settings() {
+  members.add_admin_from_env_with("ADMIN_NAME", "ADMIN_PASSWORD", accounts, role, (tx, added) => {
+    if access.was_removed(edit tx, added.name) {
+      fail error.conflict("That administrator was removed.", code: "removed")
+    }
+  })
 }
 
 pub fn add_routes(edit router: http.Router<Text>) {
@@ -86,8 +97,10 @@ fn remove_colleague(admin: Admin, request: Request, id: Str, removal: Removal) -
     fail error.conflict("You can't remove yourself.", code: "own_account")
   }
 
+  colleague = error.found(members_sql.get(id))
   idempotency_sql.write(request, caller, tx => {
     members.remove_account(edit tx, id, members.allowed_by_app(), accounts)
+    access.remember_removed(edit tx, admin, colleague.name)
     http.empty(204)
   })
 }

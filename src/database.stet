@@ -82,5 +82,6 @@ pub Migrations is db.Schema {
       "add_host_keys_made",
       "alter table host add column keys_made bigint not null default 0",
     ),
+    db.step("create_removed_admin", "create table removed_admin (name_key text primary key)"),
   ]
 }

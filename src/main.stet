@@ -10,7 +10,6 @@ import server/config
 import server/db { Db }
 import server/http
 import server/idempotency_sql
-import server/members
 import server/session
 import server/session_sql
 import server/slots
@@ -24,7 +23,13 @@ import ./storage
 import ./volume_routes
 
 // Once a volume has been added, only `storage.apply` changes it. Keep that true of this list.
-claim never uses Db.write except [storage.apply, volume_routes.add, hosts.add, access.count_key]
+claim never uses Db.write except [
+  storage.apply,
+  volume_routes.add,
+  hosts.add,
+  access.count_key,
+  access.remember_removed,
+]
 
 // A change in a host's name is only made after that host's key was locked, and it was found to be
 // attached to that volume, in the same transaction. A pin takes an administrator. So does clearing
@@ -85,7 +90,7 @@ fn main() {
   opened.migrate<database.Migrations>()
 
   with Db = opened, session.Sessions = session_sql.in_db(), slots.Slots = slots.SlotTable.new() {
-    members.add_admin_from_env("ADMIN_NAME", "ADMIN_PASSWORD", admins.accounts, admins.role)
+    admins.add_from_settings()
     cores.each(config.core_count(port), _ => {
       http.serve(
         host,

@@ -187,6 +187,42 @@ test "a removed colleague can't sign in, and their pins and host keys keep worki
   })
 }
 
+fn restart_with_admin(name: Str) {
+  start(["ADMIN_NAME={name}", "ADMIN_PASSWORD={password_of(name)}"])
+}
+
+// Ann came from the settings, and Zoë was added by a colleague.
+test "a restart with a removed administrator's name in the settings doesn't bring them back" {
+  with_server(() => {
+    ann = log_in("ann")
+    ids = [ann.get("/admins").text_at("items.0.id"), add_colleague(ann, "Zoë").text_at("id")]
+    _ = add_colleague(ann, "bo")
+    bo = log_in("bo")
+    for id in ids { expect remove(bo, id, password_of("bo")).status() == 204 }
+
+    for name in ["ann", "ANN", "Zoë", "ZOË", "zoe\u{308}"] {
+      restart_with_admin(name)
+      expect try_password(name, password_of(name)).status() == 401
+      expect names_in(bo.get("/admins")) == ["bo"]
+    }
+
+    restart_with_admin("cy")
+    expect names_in(log_in("cy").get("/admins")) == ["bo", "cy"]
+  })
+}
+
+test "a colleague can give out a removed name again, and its old sessions stay ended" {
+  with_server(() => {
+    ann = log_in("ann")
+    first_id = add_colleague(ann, "bo").text_at("id")
+    first = log_in("bo")
+    expect remove(ann, first_id).status() == 204
+    second_id = add_colleague(ann, "bo").text_at("id")
+    expect log_in("bo").get("/admins").status() == 200 and first.get("/admins").status() == 401
+    expect remove(ann, second_id).status() == 204
+  })
+}
+
 // ## Hosts
 
 fn add_host(ann: TestClient, name: Str) -> Int {
