@@ -1,7 +1,8 @@
 #!/usr/bin/env python3
 """Runs two copies of the built server on one database. Hosts race on a volume while an administrator
 moves its pin, and keep their own record of what's in flight. Sessions and keys are ended on one
-server while they're used on the other. Then it sends the largest inputs, and keeps a volume busy."""
+server while they're used on the other. Then it sends the largest inputs, keeps a volume busy, and
+has administrators remove each other."""
 import http.client
 import json
 import os
@@ -184,6 +185,27 @@ def end_sessions_in_use(admin):
         )
 
 
+def remove_each_other(admin):
+    """Leaves one administrator, who may not be ann."""
+    for colleague in ok(admin, "GET", "/admins")["items"][1:]:
+        ok(admin, "POST", f"/admins/{colleague['id']}/remove", {"password": PASSWORD})
+    for n in range(4):
+        ok(admin, "POST", "/admins", {"name": f"rival{n}", "initial_password": PASSWORD, "password": PASSWORD})
+        both = ok(admin, "GET", "/admins")["items"]
+        logins = [{"name": each["name"], "password": PASSWORD} for each in both]
+        tokens = [ok(None, "POST", "/login", login)["token"] for login in logins]
+
+        def remove_other(at):
+            return call(tokens[at], "POST", f"/admins/{both[1 - at]['id']}/remove", {"password": PASSWORD}, PORTS[at])[0]
+
+        with ThreadPoolExecutor(2) as pool:
+            statuses = list(pool.map(remove_other, range(2)))
+        assert sorted(statuses) in ([204, 401], [204, 403]), statuses
+        winner = statuses.index(204)
+        admin = ok(None, "POST", "/login", logins[winner])["token"]
+        assert ok(admin, "GET", "/admins")["items"] == [both[winner]]
+
+
 def timed(label, *request):
     began = time.time()
     reply = ok(*request)
@@ -215,6 +237,36 @@ def largest_inputs(admin, hosts):
     assert [command["operation"] for command in sent] == operations[::-1]
     timed("finish", key, "POST", f"/host{volume}/reports", {"reports": [report_on(each, "ok") for each in sent]})
     assert ok(admin, "GET", volume)["commands"] == []
+
+
+def largest_clears(admin):
+    hosts = [add_host(admin, "dead1"), add_host(admin, "dead2")]
+    body = {"name": "cleared", "paths": ["a", "b"], "host_ids": [host_id for host_id, _ in hosts]}
+    volume = f"/volumes/{ok(admin, 'POST', '/volumes', body)['id']}"
+    writes = [{"kind": "write", "block": 2**52 - 1 - n * 2**32, "count": 2**32} for n in range(999)]
+
+    def clear(label, at):
+        host_id = hosts[at][0]
+        key_id = ok(admin, "GET", f"/hosts/{host_id}/keys")["items"][0]["id"]
+        ok(admin, "DELETE", f"/hosts/{host_id}/keys/{key_id}")
+        reply = timed(label, admin, "POST", f"{volume}/hosts/{host_id}/clear")
+        hosts[at] = host_id, ok(admin, "POST", f"/hosts/{host_id}/keys", {"password": PASSWORD})["key"]
+        return reply
+
+    ok(hosts[0][1], "POST", f"/host{volume}/commands", {"operations": writes[:1]})
+    ok(hosts[0][1], "POST", f"/host{volume}/dispatch", {"limit": 1})
+    ok(hosts[1][1], "POST", f"/host{volume}/commands", {"operations": writes})
+    ok(admin, "PUT", f"{volume}/pin", {"path": "b"})
+    assert clear("clear and move", 0)["volume"]["active_path"] == "b"
+
+    sent = ok(hosts[1][1], "POST", f"/host{volume}/dispatch", {"limit": 1000})["commands"]
+    assert len(sent) == 999 and clear("clear in flight", 1)["cleared"] == sent
+
+    ok(hosts[0][1], "POST", f"/host{volume}/commands", {"operations": writes[:1]})
+    ok(hosts[1][1], "POST", f"/host{volume}/commands", {"operations": [{"kind": "barrier"}] * 999})
+    assert len(clear("clear barriers", 1)["cleared"]) == 999
+    assert [command["state"] for command in ok(admin, "GET", volume)["commands"]] == ["queued"] + ["cleared"] * 999
+    assert len(clear("drop barriers", 0)["cleared"]) == 1 and ok(admin, "GET", volume)["commands"] == []
 
 
 def decay_while_busy(admin, hosts):
@@ -257,7 +309,9 @@ def main():
         revoke_key_in_use(admin)
         end_sessions_in_use(admin)
         largest_inputs(admin, hosts)
+        largest_clears(admin)
         decay_while_busy(admin, hosts)
+        remove_each_other(admin)
     finally:
         for server in servers:
             server.terminate()
