@@ -132,6 +132,11 @@ pub fn count_key(edit tx: Tx, admin: Admin, id: Int) {
 }
 
 pub fn keyless_host(admin: Admin, volume_id: Int, id: Int) -> KeylessHost {
+  claim if succeeds { result.host.id == id and result.host.key.id == volume_id }
+  claim if succeeds {
+    any api_keys_sql.list_device_keys(_) returned keys { keys.all(key => not key.active) }
+  }
+
   // The count is read first, so a key that the list misses has changed it.
   found = db.snapshot(tx => KeylessHost {
     host: attached(edit tx, id, volume_id),

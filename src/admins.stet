@@ -91,6 +91,10 @@ data Removal is Json { password: Password }
 
 // The transaction holds the caller's own account, so of two who remove each other, one remains.
 fn remove_colleague(admin: Admin, request: Request, id: Str, removal: Removal) -> Response {
+  claim before members.remove_account(_, removed, _, _) {
+    any members.confirm_password(_, by, _, _) returned _ { by.id != removed }
+  }
+
   caller = http.caller_of_staff(admin)
   members.confirm_password(request, caller, removal.password, accounts)
   if id == caller.id {

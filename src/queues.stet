@@ -139,9 +139,39 @@ pub fn send(edit queue: Queue, host_id: Int, path: Str, limit: Size) -> List<Int
   ids
 }
 
+// These are just the host's commands that haven't been cleared, once each, in the planned order.
+pub spec fn lists_uncleared(ids: [Int], queue: Queue, host_id: Int) -> Bool {
+  (every id in ids {
+    queue.get(id) is some(command) and command.host_id == host_id and not command.is_cleared
+  })
+    and (every id, command in queue {
+      if command.host_id == host_id and not command.is_cleared { ids.has(id) }
+    })
+    and every later in 0..ids.size {
+      every earlier in 0..later {
+        ids[earlier] != ids[later] and queue[ids[earlier]].position <= queue[ids[later]].position
+      }
+    }
+}
+
 // Removes a host's commands, and returns their ids in the planned order. Other hosts may be relying
 // on its queued barriers, so those are only marked, for `drop_spent_barriers`.
 pub fn clear(edit queue: Queue, host_id: Int) -> List<Int> {
+  claim lists_uncleared(result, old queue, host_id)
+  claim every id, _ in queue { (old queue).has(id) }
+  claim every id, command in old queue {
+    if command.host_id != host_id {
+      queue.get(id) == some(command)
+    } else if command.is_queued_barrier() {
+      queue.get(id) is some(kept) and kept == Command { ..command, is_cleared: true }
+    } else {
+      not queue.has(id)
+    }
+  }
+
+  claim if is_in_order(old queue) { is_in_order(queue) }
+  claim if is_well_planned(old queue) { is_well_planned(queue) }
+
   ids = planned_ids(queue).filter(id => queue[id].host_id == host_id and not queue[id].is_cleared)
   queue.retain((_, command) => command.host_id != host_id or command.is_queued_barrier())
   for _, edit command in queue {
@@ -155,8 +185,21 @@ pub fn Command.is_queued_barrier(self) -> Bool {
   @operation.value is :barrier and @in_flight_on is none
 }
 
+pub spec fn has_work_ahead(queue: Queue, id: Int) -> Bool {
+  any earlier_id, earlier in queue { earlier_id < id and not earlier.is_cleared }
+}
+
 // Removes the cleared barriers that have nothing ahead of them but each other.
 pub fn drop_spent_barriers(edit queue: Queue) {
+  claim every id, command in queue { (old queue).get(id) == some(command) }
+  claim every id, command in old queue { command.is_cleared or queue.get(id) == some(command) }
+  claim every id, command in old queue {
+    if command.is_cleared { queue.has(id) == has_work_ahead(queue, id) }
+  }
+
+  claim if is_in_order(old queue) { is_in_order(queue) }
+  claim if is_well_planned(old queue) { is_well_planned(queue) }
+
   first = queue.keys().filter(id => not queue[id].is_cleared).min()
   queue.retain((id, _) => first is some(first_id) and first_id <= id)
 }

@@ -121,16 +121,48 @@ pub fn Volume.apply(edit self, change: Change, now: Moment) -> List<Int> {
     else => false
   }
 
-  // A command that's in flight stays as it is, until its own host reports on that attempt.
+  // A command that's in flight stays as it is, until its own host reports on that attempt or is
+  // cleared.
   claim every id, command in (old self).queue {
-    if succeeds and command.in_flight_on is not none and not change.reports_on(id, command) {
+    if succeeds
+        and command.in_flight_on is not none
+        and not change.reports_on(id, command)
+        and not change.clears(command) {
       @queue.get(id) == some(command)
     }
   }
 
-  // No command is lost or altered.
+  // No command is lost, altered or marked as cleared, unless its own host is cleared.
   claim every id, command in (old self).queue {
-    if succeeds and not change.finishes(id, command) { still_has(@queue, id, command) }
+    if succeeds and not change.finishes(id, command) and not change.leaves_cleared(command) {
+      still_has(@queue, id, command)
+    }
+  }
+
+  // A cleared host's commands all go, except for a barrier with a command ahead of it. That stays,
+  // marked, until the change that leaves nothing ahead.
+  claim every id, command in (old self).queue {
+    if succeeds and change.leaves_cleared(command) {
+      @queue.has(id) == (command.operation.value is :barrier and queues.has_work_ahead(@queue, id))
+    }
+  }
+
+  claim every id, command in (old self).queue {
+    if succeeds and change.leaves_cleared(command) and @queue.get(id) is some(kept) {
+      kept == Command { ..command, is_cleared: true, position: kept.position }
+    }
+  }
+
+  // A clear returns each command that it cleared, in the order that they had been planned.
+  claim if change is :clear(host_id) {
+    succeeds and queues.lists_uncleared(result, (old self).queue, host_id)
+  }
+
+  // The harm that clearing could do: a barrier only ever goes once all that was ahead of it has.
+  claim every barrier_id, barrier in (old self).queue {
+    if succeeds and barrier.operation.value is :barrier and not @queue.has(barrier_id) {
+      every id, _ in @queue { id > barrier_id }
+    }
   }
 
   // A submission queues each of its commands, under ids that have never been used.
@@ -153,7 +185,7 @@ pub fn Volume.apply(edit self, change: Change, now: Moment) -> List<Int> {
 
   // A queued command waits until it's handed out, which counts as a new attempt.
   claim every id, command in (old self).queue {
-    if succeeds and command.in_flight_on is none {
+    if succeeds and command.in_flight_on is none and not change.leaves_cleared(command) {
       @queue.get(id) is some(kept)
         and if change is :dispatch(_, _) and result.has(id) {
           kept.in_flight_on == some(@header.active_path) and kept.attempts == command.attempts + 1
@@ -196,13 +228,14 @@ pub fn Volume.apply(edit self, change: Change, now: Moment) -> List<Int> {
     }
   }
 
-  // No host is sent another's command, or one that's already in flight.
+  // No host is sent another's command, or one that's already in flight or was cleared.
   claim if change is :dispatch(host_id, _) {
     succeeds and every id in result {
       result.count_of(id) == 1
         and (old self).queue.get(id) is some(command)
         and command.host_id == host_id
         and command.in_flight_on is none
+        and not command.is_cleared
     }
   }
 
@@ -267,7 +300,8 @@ pub fn Volume.apply(edit self, change: Change, now: Moment) -> List<Int> {
   claim every id, command in (old self).queue {
     if change is :dispatch(host_id, limit)
         and command.host_id == host_id
-        and command.in_flight_on is none {
+        and command.in_flight_on is none
+        and not command.is_cleared {
       succeeds
         and (result.has(id)
           or result.size == limit
@@ -396,8 +430,58 @@ pub fn Volume.apply(edit self, change: Change, now: Moment) -> List<Int> {
   }
 
   prove if (old self).is_well_planned() { @is_well_planned() }
-  queues.drop_spent_barriers(edit @queue)
-  @move_if_drained()
+  prove every id, command in (old self).queue {
+    if change.leaves_cleared(command) {
+      if command.is_queued_barrier() {
+        @queue.get(id) is some(kept) and kept == Command { ..command, is_cleared: true }
+      } else {
+        not @queue.has(id)
+      }
+    } else {
+      change.finishes(id, command) or still_has(@queue, id, command)
+    }
+  }
+
+  prove every id, barrier in (old self).queue {
+    if barrier.operation.value is :barrier and not @queue.has(id) {
+      every other_id, _ in @queue { other_id > id }
+    }
+  }
+
+  prove every id, command in (old self).queue {
+    if not change.reports_on(id, command)
+        and not change.clears(command)
+        and not (change is :dispatch(_, _) and ids.has(id)) {
+      @queue.get(id) == some(command)
+    }
+  }
+
+  prove every id, command in @queue {
+    if (old self).queue.get(id) is some(was) {
+      command.position == was.position
+    } else {
+      id > (old self).header.last_command_id and command.position == id
+    }
+  }
+
+  prove if change is :report(host_id, reports) {
+    every report in counted((old self).queue, host_id, reports) {
+      is_settled(@queue, report) and if @queue.get(report.id) is some(kept) { not kept.is_cleared }
+    }
+  }
+
+  prove if change is :dispatch(host_id, _) {
+    every id in ids { queues.is_ready((old self).queue, id, host_id) }
+  }
+
+  prove if change is :dispatch(host_id, limit) and not (old self).should_leave_by(now) {
+    every id: Int {
+      ids.has(id) or ids.size == limit or not queues.is_ready((old self).queue, id, host_id)
+    }
+  }
+
+  @settle()
+  prove queues.is_in_order(@queue)
   ids
 }
 
@@ -425,6 +509,7 @@ spec fn still_has(queue: Queue, id: Int, command: Command) -> Bool {
   queue.get(id) is some(kept)
     and kept.operation == command.operation
     and kept.host_id == command.host_id
+    and kept.is_cleared == command.is_cleared
 }
 
 spec fn is_about(report: Report, host_id: Int, id: Int, command: Command) -> Bool {
@@ -445,6 +530,14 @@ spec fn Change.finishes(self, id: Int, command: Command) -> Bool {
   }
 }
 
+spec fn Change.clears(self, command: Command) -> Bool {
+  self is :clear(host_id) and host_id == command.host_id
+}
+
+spec fn Change.leaves_cleared(self, command: Command) -> Bool {
+  command.is_cleared or @clears(command)
+}
+
 spec fn Change.retries(self, id: Int, command: Command) -> Bool {
   self is :report(host_id, reports) and any report in reports {
     is_about(report, host_id, id, command) and report.outcome == :error
@@ -453,6 +546,10 @@ spec fn Change.retries(self, id: Int, command: Command) -> Bool {
 
 // Of a host's batch, the first report on each attempt that it has in flight.
 spec fn counted(queue: Queue, host_id: Int, reports: [Report]) -> [Report] {
+  claim every report in result {
+    queue.get(report.id) is some(command) and is_about(report, host_id, report.id, command)
+  }
+
   last = reports.last() else return []
   earlier = counted(queue, host_id, reports[..reports.size - 1])
   is_counted = queue.get(last.id) is some(command)
@@ -490,6 +587,7 @@ spec fn is_new(queue: Queue, id: Int, host_id: Int, operation: Operation) -> Boo
     and command.operation.value == operation
     and command.in_flight_on is none
     and command.attempts == 0
+    and not command.is_cleared
 }
 
 fn Volume.submit(edit self, host_id: Int, operations: [Operation]) -> List<Int> {
@@ -681,6 +779,43 @@ fn Volume.decay(edit self, now: Moment) {
   } else {
     due + scores.decay_period * periods
   }
+}
+
+// Does whatever was waiting for commands to finish: cleared barriers go, and the volume moves.
+fn Volume.settle(edit self) {
+  proved require @is_sound()
+  claim @is_sound()
+  claim if (old self).is_well_planned() { @is_well_planned() }
+
+  spec was_on = (old self).header.active_path
+  claim every id, command in @queue {
+    (old self).queue.get(id) is some(was)
+      and command == Command { ..was, position: command.position }
+      and (@header.active_path != was_on or command == was)
+  }
+
+  claim every id, command in (old self).queue {
+    @queue.has(id) == (not command.is_cleared or queues.has_work_ahead(@queue, id))
+  }
+
+  claim every id, _ in (old self).queue {
+    @queue.has(id) or every other_id, _ in @queue { other_id > id }
+  }
+
+  claim if @header.active_path != was_on {
+    queues.is_drained((old self).queue)
+      and queues.is_drained(@queue)
+      and @may_move(was_on, @header.active_path)
+      and queues.is_sorted_by_block(@queue)
+      and every _, command in @queue { 0 <= command.position < @queue.size }
+  }
+
+  claim if @should_leave() { not queues.is_drained(@queue) }
+
+  queues.drop_spent_barriers(edit @queue)
+  prove @is_sound()
+  prove if (old self).is_well_planned() { @is_well_planned() }
+  @move_if_drained()
 }
 
 fn Volume.move_if_drained(edit self) {
