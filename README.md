@@ -30,6 +30,10 @@ host $api/host/volumes/1/reports --json '{"reports":[{"id":1,"attempt":1,"outcom
 host $api/host/volumes/1/dispatch --json '{"limit":32}'  # the barrier, on path b
 ```
 
+Hosts have no quota, so allow disk space for their polling. Each submission or dispatch, even an empty one, keeps about 600 bytes in the database for a day, and a command that's submitted and handed out adds about 130. That's 0.5 GB for a host that polls ten times a second.
+
+If you're upgrading from a build that can't clear a host, replace every copy before you clear one or remove an administrator.
+
 ## Routes
 
 `GET /healthz` is for a load balancer, and needs no token. It answers 200 if this copy gets an answer from its database within two seconds, and otherwise 503.
@@ -66,20 +70,27 @@ Hosts send their key, to routes under `/host/volumes/:id`. The first two need an
 
 ## What's proved
 
-These hold for every submission, dispatch, report, pin and decay, on any volume (`Volume.apply` in src/volumes.stet).
+These hold for every submission, dispatch, report, pin, clear and decay, on any volume (`Volume.apply` in src/volumes.stet).
 
 Paths:
 
-- A volume changes path only when it has nothing in flight, and a command stays in flight until its own host reports on that attempt.
+- A volume changes path only when it has nothing in flight, and a command stays in flight until its own host reports on that attempt or is cleared.
 - The one active path is one of the volume's, and everything in flight is on it.
 - A volume moves only to its pinned path, or if it has none, to a clearly better one. Nothing is handed out while such a path is waiting, and the change that ends the drain makes the move.
 
 Commands:
 
 - A submission that fits queues each of its commands, under a new id. No command appears in any other way.
-- A command stays until its host reports it done or abandoned, and then it's gone. After an error it's queued again. If a batch has several reports on one attempt, the first decides.
+- Unless its host is cleared, a command stays until that host reports it done or abandoned, and then it's gone. After an error it's queued again. If a batch has several reports on one attempt, the first decides.
 - A command is only handed to its own host, and never while it's already in flight. Unless the volume is draining, a host gets all of its commands that are ready, up to its limit.
 - No command is in flight while an earlier barrier is unfinished, and no barrier while any earlier command is. The same goes for two commands that share a block, if either writes.
+
+Clearing a host:
+
+- All of that host's commands go, except a barrier that still has a command ahead of it. That's marked as cleared, is never handed out, and goes in the change that leaves only cleared barriers ahead of it.
+- Other hosts keep their commands, apart from barriers that were already cleared, and those in flight stay in flight. No score rises.
+- No barrier goes while a command that was submitted before it remains. Until then a cleared one holds back what follows, like any other.
+- The ids that it returns are the host's commands, once each and in the planned order, without barriers that were already cleared. That the reply shows them as they were before is only tested.
 
 The planned order:
 
@@ -97,6 +108,8 @@ And around that:
 - Replanning returns a permutation of the queue, with each barrier where it was and the same commands ahead of it (src/ordering.stet).
 - The list of commands that's made for an administrator has each unfinished command once, as it is, and none ahead of a barrier or an overlapping write that it has to follow. A host's list is the same, with only its own commands (src/views.stet).
 - No route submits, dispatches or reports in a host's name without first locking that host's key and looking up its attachment to the volume, in the same transaction (src/main.stet). That the lock and the lookup do their jobs is only tested.
+- No route clears a host without looking up its attachment, finding no working key in a list, and then rechecking the host in the transaction that clears it (src/main.stet, src/access.stet). That the list is that host's, and that the recheck notices a new key, are only tested.
+- The route that removes an administrator only does so after confirming the password of a different one (src/admins.stet). That one always remains, when they remove each other at once, is only tested.
 - No route changes a volume without first waiting in a line (src/main.stet). That each volume has its own lines, and that this keeps a busy one from holding up the others, is only tested.
 
 ## Where the proofs stop
@@ -105,13 +118,15 @@ And around that:
 - They don't cover SQL, the libraries or JSON, or that a route passes on what was asked and sends the right list.
 - They don't say that the decay job runs. It passes over a volume that's locked, so one that's kept locked by refused submissions alone may show old scores, until a change is accepted.
 - The planned order isn't checked as it's loaded, so another program's edit to the database could spoil it unnoticed. What's handed out would still be safe, since that goes by the order of submission.
+- An administrator who clears a host is trusted to have fenced it.
 - Hosts are trusted to send a command only on the path that they were given, and to report it only once the controller can no longer carry it out.
 
 ## What's only tested or checked at run time
 
-- Checked on every change, as the volume is loaded and as it's saved: that whatever is in flight is on its active path and has nothing to wait for, and that a decay is due if a score needs one. A volume that fails this gets 500 for every change. Foreign keys also make the database refuse a volume with no active path, or a move while a command is in flight.
+- Checked on every change, as the volume is loaded and as it's saved: that whatever is in flight is on its active path and has nothing to wait for, that only queued barriers are marked as cleared, and that a decay is due if a score needs one. A volume that fails this gets 500 for every change. Foreign keys also make the database refuse a volume with no active path, a move while a command is in flight, or a cleared barrier in flight.
 - Tested against a plain model (src/model.tests), with two volumes on the server: the routes, loading and saving, what replies show, which of several better paths is taken, and that commands are handed out in the planned order.
-- Tested with simulated races and faults, and with two real servers in test/two_servers.py: locking, retries, that a busy volume's scores decay, and that nothing is saved for a session or a key once its ending has been answered.
-- Tested with examples: signing in, a session's week and idle hours, keys, who may call each route, creating a volume, the pages of a list, and that decay runs on time.
+- Tested with simulated races and faults, and with two real servers in test/two_servers.py: locking, retries, that a busy volume's scores decay, that administrators who remove each other leave one, and that nothing is saved for a session or a key once its ending has been answered.
+- Tested with simulated races alone: a clear against a new key, a report or another clear, and a removal against that administrator's own requests and logins.
+- Tested with examples: signing in, a session's week and idle hours, keys, who may call each route, that a removed administrator stays out after a restart, creating a volume, the pages of a list, and that decay runs on time.
 - Tested with simulated outages: that `/healthz` gets 503 within five seconds of the database refusing, dropping or ignoring connections, and 200 once it's back or while a volume is busy.
 - Tested for leaks: a host can't tell that a volume exists unless it's attached, and no password, token or key is saved or logged. Hosts that share a volume can tell something of each other's commands, from the ids and from what's held back.

@@ -123,8 +123,8 @@ fn attached(edit tx: Tx, id: Int, volume_id: Int) -> AttachedHost {
   AttachedHost { id, key: VolumeKey { id: volume_id } }
 }
 
-// A host that had no working key when this many had ever been made for it. The library can't list
-// keys inside a transaction, so the count is how one tells that it still has none.
+// A host that had no working key when its count was `keys_made`. The library can't list keys inside
+// a transaction, so there an unchanged count is what shows that it still has none.
 pub type KeylessHost { host: AttachedHost, keys_made: Int }
 
 pub fn count_key(edit tx: Tx, admin: Admin, id: Int) {
@@ -133,6 +133,7 @@ pub fn count_key(edit tx: Tx, admin: Admin, id: Int) {
 
 pub fn keyless_host(admin: Admin, volume_id: Int, id: Int) -> KeylessHost {
   claim if succeeds { result.host.id == id and result.host.key.id == volume_id }
+  claim if succeeds { attached returned _ }
   claim if succeeds {
     any api_keys_sql.list_device_keys(_) returned keys { keys.all(key => not key.active) }
   }

@@ -138,6 +138,7 @@ fn clear(admin: Admin, request: Request, volume_id: Int, host_id: Int) -> Respon
         cleared: views.commands(before, ids),
       }
 
+      // A retry may be shown this, since no volume is ever deleted or hidden from an administrator.
       http.json(200, json.encode(reply)).any_repeat()
     })
   })

@@ -430,6 +430,8 @@ pub fn Volume.apply(edit self, change: Change, now: Moment) -> List<Int> {
   }
 
   prove if (old self).is_well_planned() { @is_well_planned() }
+
+  // What the change itself did to the queue, which `settle` has to carry through to the claims.
   prove every id, command in (old self).queue {
     if change.leaves_cleared(command) {
       if command.is_queued_barrier() {
