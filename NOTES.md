@@ -9,26 +9,35 @@ None.
 3. No command passes a barrier or an overlapping write. Replanning returns a permutation of the queue in which every command stays in the same segment.
 4. No command is lost or in flight twice: it stays until its own host reports that it's finished, or an administrator clears that host while it has no working key.
 5. Decay never increases a score, and eventually takes it to zero, however busy the volume is.
-6. A volume leaves its path only for a pinned path or a clearly better one, and never leaves a pinned path.
+6. A volume leaves its path only once drained, and only for its pinned path, a clearly better one, or because its own isn't up. It never leaves a pinned path.
 7. An ended session or a revoked key stops working at once, and a host reaches only its own volumes and commands.
 8. Changes that are waiting for one volume don't hold up another volume.
 9. Clearing a host never loses another host's command, or lets one pass a barrier, even a cleared one.
 10. A removed administrator can do nothing more, and at least one administrator always remains.
+11. A volume never moves to a path that's down or disabled, and nothing is handed out on a disabled one.
+12. Only the host that marked a path down, or an administrator, can lift that mark.
 
 ## Other rules
-- A score is a penalty, so lower is better. It's in thousandths of a millisecond, up to 1,000,000,000. A command that took longer than the score raises it by an eighth of the difference, an error adds 50,000 more, and no report lowers it.
+- A score is a penalty, so lower is better. It's in thousandths of a millisecond, up to 1,000,000,000. A command that took longer than the score raises it by an eighth of the difference, an error adds 50,000 more, and no report lowers it. A probe charges the path that it names in the same way, whatever that path's state.
 - A score loses an eighth, rounded toward zero, every 10 seconds, including while the service is down.
-- A path is clearly better if the active one scores at least twice as much, plus the cost of two errors.
-- An idle path is trusted, for now: its score decays to zero whether or not it works. So a volume whose commands take 100 ms or more keeps trying its other paths, and at 150 ms it can move to a dead one every 270 seconds. A pin stops that.
+- A path is clearly better if it's up, and the active one scores at least twice as much, plus the cost of two errors.
+- A path is `disabled` if an administrator has disabled it, else `down` if any host has marked it, else `up`. A path that nobody probes stays up, and its score decays to zero whether or not it works, so a volume can still move to a dead one.
+- Three `error` probes in a row from one host on one path mark it down for that host, and three `ok`s in a row from that host lift the mark. Other hosts' probes, command reports and time affect neither the mark nor the count.
+- A request's probes count in order, and any move is decided after the last. If one names an unknown path, none counts.
+- An unpinned volume whose path isn't up drains to the up path with the lowest score, and then the first name, with no margin.
+- A volume with nowhere to go stays, and isn't draining. It goes on handing out commands if its path is down, and hands out none if it's disabled.
+- Only a path that's up can be pinned, even if it's pinned already. The pin stays if that path goes down. A volume that's on it stays there, and one that isn't yet has nowhere to go until it's up again, even if its own path is disabled and a third is up.
+- The pinned path can't be disabled, and another can only be while some other path is up. Disabling a disabled path is always accepted, and changes nothing.
+- Enabling works on any path. It ends a disabling, and forgets every host's marks and counts on that path. The score stays.
 - A volume starts on the first path listed. Of several clearly better paths it takes the lowest score, and then the first name. It doesn't go back to a recovered path unless that's clearly better.
 - There's no timeout and no forced move, since the old controller could still carry out a write. A command that's never reported stays in flight, and holds up the drain.
-- A drain is called off if its reason goes away first, because the scores have decayed or the pin was lifted.
+- A drain is called off if its reason goes away first, because the scores have decayed, the pin was lifted or a path's state changed. Decay can't call off a drain from a path that isn't up, though it can change which path is best.
 - The queue is replanned when the volume moves: each segment is sorted by block, as far as overlaps allow. Otherwise commands keep their places, even after an error.
 - Commands that share a block keep their order, unless both are reads.
 - A volume's hosts share one queue, so one host's barrier holds back the others' commands.
 - A failed command is retried for as long as its host reports `error`. An abandoned one counts as finished, so what follows it goes ahead.
 - A report that isn't about an attempt of that host's in flight is ignored, and left out of the reply's `recorded`. Finished commands aren't kept.
-- Clearing a host removes its unfinished commands on that volume, queued or in flight, and raises no score. If that ends a drain, the volume moves in the same change. The host stays attached, and its reports on those commands are ignored.
+- Clearing a host removes its unfinished commands on that volume, queued or in flight, forgets its marks and counts there, and raises no score. If that allows a move, the volume moves in the same change. The host stays attached, and its reports on those commands are ignored.
 - A cleared barrier stays while any command is ahead of it. It counts as queued, also toward the queue's limit, holds back what follows, and is never handed out. It goes in the change that leaves nothing ahead of it.
 - A volume has up to 64 paths, 256 hosts and 1,000 unfinished commands. A batch that doesn't fit is refused whole, with 409 `queue_full`. Its paths and hosts are fixed when it's made.
 - A clear also gets 409 `host_has_keys` if the host is given a key while the clear waits for its turn. Once it has its turn, making a key waits for it.
