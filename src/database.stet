@@ -83,5 +83,9 @@ pub Migrations is db.Schema {
       "alter table host add column keys_made bigint not null default 0",
     ),
     db.step("create_removed_admin", "create table removed_admin (name_key text primary key)"),
+    db.step(
+      "add_path_is_disabled",
+      "alter table path add column is_disabled boolean not null default false",
+    ),
   ]
 }

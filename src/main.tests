@@ -278,7 +278,8 @@ test "a new volume starts on its first path, with nothing queued" {
     id = add_volume(ann, "data", [add_host(ann, "db1")], ["b", "a"]).int_at("id")
     expect ann.get("/volumes/{id}").body
       == `{"id":1,"active_path":"b","pinned_path":null,"draining_to":null,"name":"data",`
-        + `"host_ids":[1],"paths":[{"name":"a","score":0},{"name":"b","score":0}],"commands":[]}`
+        + `"host_ids":[1],"paths":[{"name":"a","score":0,"state":"up"},`
+        + `{"name":"b","score":0,"state":"up"}],"commands":[]}`
     expect ann.get("/volumes").text_at("items.0.active_path") == "b"
     expect ann.get("/volumes/{id + 1}").status() == 404
     expect anonymous().get("/volumes/{id}").status() == 401
@@ -328,13 +329,13 @@ test "the pages of a list have each host or volume once, 100 at a time" {
 
 // ## Commands
 
-// Volume 1 has the paths a and b, and the hosts db1 and db2, whose ids are 1 and 2.
+// Volume 1 starts on the path a, and has the hosts db1 and db2, whose ids are 1 and 2.
 data Site { ann: TestClient, db1: TestClient, db2: TestClient }
 
-fn set_up() -> Site {
+fn set_up(paths: [Str] = ["a", "b"]) -> Site {
   ann = log_in("ann")
   ids = [add_host(ann, "db1"), add_host(ann, "db2")]
-  _ = add_volume(ann, "data", ids)
+  _ = add_volume(ann, "data", ids, paths)
   Site {
     db1: with_key("db1", add_key(ann, ids[0])),
     db2: with_key("db2", add_key(ann, ids[1])),
@@ -601,6 +602,75 @@ test "a clear that's sent again under its idempotency key still shows the writes
     revoke_oldest_key(ann, 2)
     once = ann.with_header("idempotency-key", "once")
     for _ in 0..2 { expect states_in(clear(once, 2), "cleared") == "1 in_flight" }
+  })
+}
+
+// ## Disabling a path
+
+const three_paths: [Str; 3] = ["a", "b", "c"]
+
+fn disable(ann: TestClient, path: Str) -> Reply {
+  ann.post("/volumes/1/disable", json.object().put("path", path).finish())
+}
+
+fn enable(ann: TestClient, path: Str) -> Reply {
+  ann.post("/volumes/1/enable", json.object().put("path", path).finish())
+}
+
+fn is_refused(reply: Reply, status: Int, code: Str) -> Bool {
+  reply.status() == status and reply.contains(code)
+}
+
+// As in "a up 0, b disabled 50000".
+fn paths_in(reply: Reply) -> Text {
+  List
+    .filled_by(reply.int_at("paths.size"), at => {
+      ["name", "state", "score"].map(field => reply.text_at("paths.{at}.{field}")).join(" ")
+    })
+    .join(", ")
+}
+
+fn paths_up(ann: TestClient) -> Int { ann.get("/volumes").int_at("items.0.paths_up") }
+
+test "a disabled path is drained and left, and isn't used again until it's enabled" {
+  with_server(() => {
+    Site { ann, db1, db2: _ } = set_up()
+    _ = (submit(db1, [write_to(1), write_to(90), write_to(20)]), dispatch(db1, 1))
+    expect disable(ann, "a").body
+      == `{"id":1,"active_path":"a","pinned_path":null,"draining_to":"b"}`
+    kill()
+    start([])
+    expect ids_in(dispatch(db1)).is_empty() and paths_up(ann) == 1
+    expect report(db1, 1, "ok").text_at("volume.active_path") == "b"
+    expect ids_in(dispatch(db1)) == [3, 2]
+
+    _ = (report(db1, 2, "error"), report(db1, 3, "error"))
+    expect paths_in(ann.get("/volumes/1")) == "a disabled 0, b up 100000"
+    expect is_refused(pin(ann, "a"), 409, "path_not_up")
+    expect enable(ann, "a").text_at("active_path") == "a" and paths_up(ann) == 2
+  })
+}
+
+test "neither the pinned path nor the last one that's up can be disabled" {
+  with_server(() => {
+    ann = set_up().ann
+    expect disable(ann, "b").status() == 200 and is_refused(disable(ann, "a"), 409, "last_path")
+    _ = pin(ann, "a")
+    before = ann.get("/volumes/1").body
+    expect is_refused(disable(ann, "a"), 409, "path_pinned")
+    expect disable(ann, "b").status() == 200 and enable(ann, "a").status() == 200
+    expect ann.get("/volumes/1").body == before
+  })
+}
+
+test "only an administrator disables or enables, and only one of the volume's paths" {
+  with_server(() => {
+    Site { ann, db1, db2: _ } = set_up(three_paths)
+    expect is_refused(disable(ann, "z"), 400, "unknown_path")
+    expect is_refused(enable(ann, "z"), 400, "unknown_path")
+    expect disable(db1, "b").status() == 401 and enable(db1, "b").status() == 401
+    expect ann.post("/volumes/2/{each("disable", "enable")}", `{"path":"a"}`).status() == 404
+    expect paths_in(ann.get("/volumes/1")) == "a up 0, b up 0, c up 0"
   })
 }
 

@@ -15,6 +15,7 @@ import ./names { Name }
 import ./storage
 import ./turns
 import ./views { CommandView, Routing }
+import ./volumes { PathState }
 
 pub fn add_routes(edit router: http.Router<Text>) {
   router.change("POST /volumes", add)
@@ -22,6 +23,8 @@ pub fn add_routes(edit router: http.Router<Text>) {
   router.query("GET /volumes/:id", show)
   turns.change(edit router, "PUT /volumes/:volume_id/pin", line, pin)
   turns.change(edit router, "DELETE /volumes/:volume_id/pin", line, unpin)
+  turns.change(edit router, "POST /volumes/:volume_id/disable", line, disable)
+  turns.change(edit router, "POST /volumes/:volume_id/enable", line, enable)
   router.with(turns.options, group => {
     group.write("POST /volumes/:volume_id/hosts/:host_id/clear", clear)
   })
@@ -67,6 +70,7 @@ data Summary is Row {
   pinned_path: Text?,
   queued: Int,
   in_flight: Int,
+  paths_up: Int,
 }
 
 Summary is Json { writes_null = true }
@@ -76,13 +80,15 @@ fn list(admin: Admin, paging: owned.Wanted<100>) -> Page<Summary> {
   summaries: sql.Rows<Summary> = """
     select id, name, active_path, pinned_path,
       (select count(*) from {commands} where command.volume_id = volume.id and in_flight_on is null) as queued,
-      (select count(in_flight_on) from {commands} where command.volume_id = volume.id) as in_flight
+      (select count(in_flight_on) from {commands} where command.volume_id = volume.id) as in_flight,
+      (select count(*) from {access.paths(admin)}
+        where path.volume_id = volume.id and not is_disabled) as paths_up
     from {access.volumes(admin)}
     """
   db.page<Summary>(summaries, "id", paging.page())
 }
 
-data PathView is Json { name: Text, score: Int }
+data PathView is Json { name: Text, score: Int, state: PathState }
 
 data Details is Json {
   routing: format.Flat<Routing>,
@@ -101,23 +107,38 @@ fn show(admin: Admin, edit tx: Tx, id: Int) -> Details {
     host_ids: tx.all<Int>(
       "select host_id from {access.attachments(admin)} where volume_id = {id} order by host_id"
     ),
-    paths: volume.paths.map((name, path) => PathView { name, score: path.score }),
+    paths: volume.paths.map((name, path) => PathView {
+      name,
+      score: path.score,
+      state: path.state(),
+    }),
     commands: views.queue(volume),
   }
 }
 
 fn line(admin: Admin, volume_id: Int) -> turns.Line { :admins(access.volume(admin, volume_id)) }
 
-data Pin is Json { path: Text }
+data OnePath is Json { path: Text }
 
 // The volume may still have to drain, which the reply's `draining_to` shows.
-fn pin(admin: Admin, edit tx: Tx, volume_id: Int, wanted: Pin) -> Routing {
+fn pin(admin: Admin, edit tx: Tx, volume_id: Int, wanted: OnePath) -> Routing {
   (_, volume) = storage.apply(edit tx, access.volume(admin, volume_id), :pin(wanted.path))
   views.routing(volume_id, volume)
 }
 
 fn unpin(admin: Admin, edit tx: Tx, volume_id: Int) -> Routing {
   (_, volume) = storage.apply(edit tx, access.volume(admin, volume_id), :pin(none))
+  views.routing(volume_id, volume)
+}
+
+// The volume stays on a disabled path until that has drained.
+fn disable(admin: Admin, edit tx: Tx, volume_id: Int, wanted: OnePath) -> Routing {
+  (_, volume) = storage.apply(edit tx, access.volume(admin, volume_id), :disable(wanted.path))
+  views.routing(volume_id, volume)
+}
+
+fn enable(admin: Admin, edit tx: Tx, volume_id: Int, wanted: OnePath) -> Routing {
+  (_, volume) = storage.apply(edit tx, access.volume(admin, volume_id), :enable(wanted.path))
   views.routing(volume_id, volume)
 }
 

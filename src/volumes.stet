@@ -19,7 +19,14 @@ pub data Header is Row {
   decays_at: Moment? = none,
 }
 
-pub data Path is Row { score: Score = 0 }
+pub data Path is Row { score: Score = 0, is_disabled: Bool = false }
+pub type PathState = up | disabled
+
+pub fn Path.state(self) -> PathState {
+  if @is_disabled { :disabled } else { :up }
+}
+
+fn Path.is_up(self) -> Bool { @state() == :up }
 
 // A path is known by its controller's name.
 pub data Volume { header: Header, paths: Map<Text, Path> = Map(), queue: Queue = Map() }
@@ -36,6 +43,8 @@ pub type Change =
   | report(host_id: Int, reports: List<Report>)
   | clear(host_id: Int)
   | pin(path: Text?)
+  | disable(path: Text)
+  | enable(path: Text)
   | decay
 
 // What's true of every stored volume.
@@ -75,12 +84,13 @@ pub fn Volume.draining_to(self) -> Text? {
   }
 
   if @header.pinned_path is some(pinned) {
-    return if pinned == @header.active_path { none } else { pinned }
+    return if pinned != @header.active_path and @paths[pinned].is_up() { pinned } else { none }
   }
 
-  names = @paths.keys()
+  names = @paths.keys().filter(name => @paths[name].is_up())
   best = try names.min_by(name => @paths[name].score)
-  if scores.is_clearly_better(@paths[best].score, @paths[@header.active_path].score) {
+  active = @paths[@header.active_path]
+  if not active.is_up() or scores.is_clearly_better(@paths[best].score, active.score) {
     best
   } else {
     none
@@ -412,6 +422,14 @@ pub fn Volume.apply(edit self, change: Change, now: Moment) -> List<Int> {
       @pin(path)
       List<Int>()
     }
+    :disable(path) => {
+      @disable(path)
+      List<Int>()
+    }
+    :enable(path) => {
+      @enable(path)
+      List<Int>()
+    }
   }
 
   prove @is_sound()
@@ -635,7 +653,7 @@ fn Volume.submit(edit self, host_id: Int, operations: [Operation]) -> List<Int> 
 }
 
 fn Volume.dispatch(edit self, host_id: Int, limit: Size) -> List<Int> {
-  if @draining_to() is not none { return [] }
+  if @draining_to() is not none or @paths[@header.active_path].is_disabled { return [] }
   queues.send(edit @queue, host_id, @header.active_path, limit)
 }
 
@@ -745,12 +763,40 @@ fn Volume.record(edit self, host_id: Int, report: Report) -> Bool {
   true
 }
 
-fn Volume.pin(edit self, path: Text?) {
-  if path is some(name) and not @paths.has(name) {
+fn Volume.check_has_path(self, name: Text) {
+  if not @paths.has(name) {
     fail error.bad_request("The volume has no such path.", code: "unknown_path")
+  }
+}
+
+fn Volume.pin(edit self, path: Text?) {
+  if path is some(name) {
+    @check_has_path(name)
+    if not @paths[name].is_up() {
+      fail error.conflict("The path is down or disabled.", code: "path_not_up")
+    }
   }
 
   @header.pinned_path = path
+}
+
+fn Volume.disable(edit self, name: Text) {
+  @check_has_path(name)
+  if @paths[name].is_disabled { return }
+  if @header.pinned_path == some(name) {
+    fail error.conflict("The volume is pinned to that path.", code: "path_pinned")
+  }
+
+  if not @paths.any((other, path) => other != name and path.is_up()) {
+    fail error.conflict("No other path is up.", code: "last_path")
+  }
+
+  @paths[name].is_disabled = true
+}
+
+fn Volume.enable(edit self, name: Text) {
+  @check_has_path(name)
+  @paths[name].is_disabled = false
 }
 
 // Decays the scores by each period that has ended. Once they're all zero, no more decay is due.
