@@ -87,5 +87,11 @@ pub Migrations is db.Schema {
       "add_path_is_disabled",
       "alter table path add column is_disabled boolean not null default false",
     ),
+    db.step(
+      "add_path_marks",
+      """
+        alter table path add column marks jsonb not null default '\{"down_for":[],"streaks":[]\}'
+        """,
+    ),
   ]
 }

@@ -1,22 +1,23 @@
 // What a host does with a volume: it queues commands, takes those that may be sent, and reports on
-// them.
+// them. It also says how its probes of the paths went.
 import json { Json }
 import server/db { Tx }
 import server/http { Created, SignedIn }
+import server/row_ids
 import server/verbs { Verbs }
 import ./access
 import ./ordering { Operation }
 import ./storage
 import ./turns
 import ./views { CommandView, Routing }
-import ./volumes { Report, max_commands }
+import ./volumes { PathState, Probe, Report, max_commands }
 
 pub fn add_routes(edit router: http.Router<Text>) {
   router.with(access.host_routes, group => {
     group.read("GET /host/volumes/:volume_id/commands", list)
 
-    // Without a key, a retry would queue a write twice, or put commands in flight that the host
-    // never hears of. A repeated report is recognized by its attempt.
+    // Without a key, a retry would queue a write twice, put commands in flight that the host never
+    // hears of, or count a probe twice. A repeated report is recognized by its attempt.
     turns.change(edit group, "POST /host/volumes/:volume_id/commands", line, submit, key: :required)
     turns.change(
       edit group,
@@ -26,6 +27,7 @@ pub fn add_routes(edit router: http.Router<Text>) {
       key: :required,
     )
     turns.change(edit group, "POST /host/volumes/:volume_id/reports", line, report, key: :ignored)
+    turns.change(edit group, "POST /host/volumes/:volume_id/probes", line, probe, key: :required)
   })
 }
 
@@ -78,4 +80,27 @@ fn report(caller: SignedIn<Text>, edit tx: Tx, volume_id: Int, body: Reports) ->
   host = access.host_for_change(edit tx, caller, volume_id)
   (recorded, volume) = storage.apply(edit tx, host.key, :report(host.id, body.reports))
   Recorded { volume: views.routing(host.key.id, volume), recorded }
+}
+
+type ProbeList = List<Probe> where it.size <= 256
+data Probes is Json { probes: ProbeList }
+
+// A host isn't told which other hosts have marked a path.
+data ProbedPath is Json { name: Text, score: Int, state: PathState }
+data Probed is Json { volume: Routing, paths: List<ProbedPath> }
+
+// The paths are part of the volume, whose id is in the reply.
+Probed is row_ids.Searchable { skip paths }
+
+fn probe(caller: SignedIn<Text>, edit tx: Tx, volume_id: Int, body: Probes) -> Probed {
+  host = access.host_for_change(edit tx, caller, volume_id)
+  (_, volume) = storage.apply(edit tx, host.key, :probe(host.id, body.probes))
+  Probed {
+    volume: views.routing(host.key.id, volume),
+    paths: volume.paths.map((name, path) => ProbedPath {
+      name,
+      score: path.score,
+      state: path.state(),
+    }),
+  }
 }

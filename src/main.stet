@@ -36,7 +36,8 @@ claim never uses Db.write except [
 // administrator. So does clearing a host, which also has to be found to have no key.
 claim before storage.apply(_, key, change) inside db.change, decay.decay {
   match change {
-    :submit(host_id, _) | :dispatch(host_id, _) | :report(host_id, _) => is_let_in(host_id, key)
+    :submit(host_id, _) | :dispatch(host_id, _) | :report(host_id, _) | :probe(host_id, _) =>
+      is_let_in(host_id, key)
     :clear(host_id) => is_keyless(host_id, key)
     :pin(_) | :disable(_) | :enable(_) => any access.volume(_, _) returned admins_key {
       admins_key.id == key.id

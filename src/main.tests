@@ -278,8 +278,8 @@ test "a new volume starts on its first path, with nothing queued" {
     id = add_volume(ann, "data", [add_host(ann, "db1")], ["b", "a"]).int_at("id")
     expect ann.get("/volumes/{id}").body
       == `{"id":1,"active_path":"b","pinned_path":null,"draining_to":null,"name":"data",`
-        + `"host_ids":[1],"paths":[{"name":"a","score":0,"state":"up"},`
-        + `{"name":"b","score":0,"state":"up"}],"commands":[]}`
+        + `"host_ids":[1],"paths":[{"name":"a","score":0,"state":"up","down_for":[]},`
+        + `{"name":"b","score":0,"state":"up","down_for":[]}],"commands":[]}`
     expect ann.get("/volumes").text_at("items.0.active_path") == "b"
     expect ann.get("/volumes/{id + 1}").status() == 404
     expect anonymous().get("/volumes/{id}").status() == 401
@@ -416,6 +416,7 @@ test "a host reaches only its own volumes and commands, and only until its key i
       expect client.get("/host/volumes/1/commands").status() == status
       expect submit(client, [barrier]).status() == status and dispatch(client).status() == status
       expect report(client, 1, "ok").status() == status
+      expect probe(client, probes_of("a", "error")).status() == status
     }
 
     // A host's key outlasts the sessions of whoever made it.
@@ -671,6 +672,83 @@ test "only an administrator disables or enables, and only one of the volume's pa
     expect disable(db1, "b").status() == 401 and enable(db1, "b").status() == 401
     expect ann.post("/volumes/2/{each("disable", "enable")}", `{"path":"a"}`).status() == 404
     expect paths_in(ann.get("/volumes/1")) == "a up 0, b up 0, c up 0"
+  })
+}
+
+// ## Probes
+
+// One probe for each word of `outcomes`.
+fn probes_of(path: Str, outcomes: Str, latency_us: Int = 0) -> List<Text> {
+  outcomes.words().map(outcome => {
+    json.object().put("path", path).put("outcome", outcome).put("latency_us", latency_us).finish()
+  })
+}
+
+fn three_errors(path: Str) -> List<Text> { probes_of(path, "error error error") }
+
+fn probe(host: TestClient, probes: [Text], key: Str? = none) -> Reply {
+  post_once(host, "probes", `{"probes":[` + probes.join(",") + "]\}", key)
+}
+
+// Which hosts have marked each path.
+fn marks_on(ann: TestClient) -> List<List<Int>> {
+  shown = ann.get("/volumes/1")
+  List.filled_by(shown.int_at("paths.size"), at => read_at<List<Int>>(shown, "paths.{at}.down_for"))
+}
+
+test "a host's three errors in a row mark a path, and only its three oks lift that" {
+  with_server(() => {
+    Site { ann, db1, db2 } = set_up(three_paths)
+    expect paths_in(probe(db1, probes_of("b", "error error ok error error")))
+      == "a up 0, b up 200000, c up 0"
+    expect paths_in(probe(db2, probes_of("b", "error"))) == "a up 0, b up 250000, c up 0"
+    for _ in 0..2 {
+      expect paths_in(probe(db1, probes_of("b", "error"), "once"))
+        == "a up 0, b down 300000, c up 0"
+      expect paths_in(ann.get("/volumes/1")) == "a up 0, b down 300000, c up 0"
+      expect marks_on(ann) == [[], [1], []] and paths_up(ann) == 2
+    }
+
+    expect probe(db2, probes_of("b", "ok ok ok")).text_at("paths.1.state") == "down"
+    expect probe(db1, probes_of("b", "ok ok error ok ok")).text_at("paths.1.state") == "down"
+    kill()
+    start([])
+    expect probe(db1, probes_of("b", "ok")).text_at("paths.1.state") == "up"
+  })
+}
+
+test "a path is down until every host has lifted its mark, and hosts aren't told whose those are" {
+  with_server(() => {
+    Site { ann, db1, db2 } = set_up()
+    _ = probe(db2, three_errors("b"))
+    expect probe(db1, three_errors("b")).body
+      == `{"volume":{"id":1,"active_path":"a","pinned_path":null,"draining_to":null},"paths":[`
+        + `{"name":"a","score":0,"state":"up"},{"name":"b","score":300000,"state":"down"}]}`
+    expect marks_on(ann) == [[], [1, 2]]
+    expect probe(db1, probes_of("b", "ok ok ok")).text_at("paths.1.state") == "down"
+    expect probe(db2, probes_of("b", "ok ok ok")).text_at("paths.1.state") == "up"
+  })
+}
+
+test "a bad request of probes saves nothing, and an empty one shows the paths" {
+  with_server(() => {
+    Site { ann, db1, db2: _ } = set_up(three_paths)
+    expect is_refused(
+      probe(db1, probes_of("a", "error") + probes_of("z", "error")),
+      400,
+      "unknown_path",
+    )
+    expect probe(db1, probes_of("a", "abandoned")).status() == 400
+    expect probe(db1, probes_of("a", "error", latency_us: -1)).status() == 400
+    expect probe(db1, probes_of("a", "error ".repeat(257))).status() == 400
+    expect db1.post("/host/volumes/1/probes", `{"probes":[]}`).status() == 400
+    empty = probe(db1, [])
+    expect empty.status() == 200 and paths_in(empty) == "a up 0, b up 0, c up 0"
+
+    // The error on a wasn't counted.
+    expect probe(db1, probes_of("a", "error error")).text_at("paths.0.state") == "up"
+    expect probe(db1, probes_of("a", "ok ".repeat(256))).status() == 200
+    expect marks_on(ann) == [[], [], []]
   })
 }
 

@@ -1,6 +1,5 @@
 // Which hosts have marked one path as down, going by their own probes of it.
-import json
-import sql { Row }
+import json { Json }
 
 pub type ProbeOutcome = ok | error
 
@@ -11,18 +10,16 @@ pub type Streak = Int where 1 <= it < in_a_row
 
 // A host's streak is how many of its latest probes go against its verdict: errors if it hasn't
 // marked the path, and `ok`s if it has. So a host that always agrees takes no room there.
-pub data Marks is Row {
-  down_for: Set<Int> = Set(),
-  streaks: json.AsText<Map<Int, Streak>> = json.AsText(Map()),
-}
+pub data Marks { down_for: Set<Int> = Set(), streaks: Map<Int, Streak> = Map() }
+pub Marks is Json { is_saved = true }
 
 pub fn Marks.count(edit self, host_id: Int, outcome: ProbeOutcome) {
   has_failed = outcome == :error
-  streak = (@streaks.value.swap_remove(host_id) else 0) + 1
+  streak = (@streaks.swap_remove(host_id) else 0) + 1
   if has_failed == @down_for.has(host_id) { return }
 
   if streak < in_a_row {
-    @streaks.value[host_id] = streak
+    @streaks[host_id] = streak
   } else if has_failed {
     _ = @down_for.add(host_id)
   } else {
@@ -32,5 +29,5 @@ pub fn Marks.count(edit self, host_id: Int, outcome: ProbeOutcome) {
 
 pub fn Marks.forget(edit self, host_id: Int) {
   _ = @down_for.swap_remove(host_id)
-  _ = @streaks.value.swap_remove(host_id)
+  _ = @streaks.swap_remove(host_id)
 }

@@ -51,7 +51,7 @@ pub fn load(edit tx: Tx, key: VolumeKey) -> Volume {
   commands = tx.all<CommandRow>("select * from {key.commands()} order by id")
   Volume {
     header,
-    paths: Map.of(paths, row => (copy row.controller, row.path)),
+    paths: Map.of(paths, row => (copy row.controller, copy row.path)),
     queue: Map.of(commands, row => (row.id, copy row.command)),
   }
 }

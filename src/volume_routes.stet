@@ -82,13 +82,13 @@ fn list(admin: Admin, paging: owned.Wanted<100>) -> Page<Summary> {
       (select count(*) from {commands} where command.volume_id = volume.id and in_flight_on is null) as queued,
       (select count(in_flight_on) from {commands} where command.volume_id = volume.id) as in_flight,
       (select count(*) from {access.paths(admin)}
-        where path.volume_id = volume.id and not is_disabled) as paths_up
+        where path.volume_id = volume.id and not is_disabled and marks->'down_for' = '[]') as paths_up
     from {access.volumes(admin)}
     """
   db.page<Summary>(summaries, "id", paging.page())
 }
 
-data PathView is Json { name: Text, score: Int, state: PathState }
+data PathView is Json { name: Text, score: Int, state: PathState, down_for: List<Int> }
 
 data Details is Json {
   routing: format.Flat<Routing>,
@@ -111,6 +111,7 @@ fn show(admin: Admin, edit tx: Tx, id: Int) -> Details {
       name,
       score: path.score,
       state: path.state(),
+      down_for: path.marks.value.down_for.keys().sorted(),
     }),
     commands: views.queue(volume),
   }

@@ -4,6 +4,7 @@ part volume_proofs
 import error
 import json { Json }
 import sql { Row }
+import ./marks { Marks, ProbeOutcome }
 import ./ordering { Operation }
 import ./queues { Command, Queue }
 import ./scores { Latency, Score }
@@ -19,11 +20,17 @@ pub data Header is Row {
   decays_at: Moment? = none,
 }
 
-pub data Path is Row { score: Score = 0, is_disabled: Bool = false }
-pub type PathState = up | disabled
+pub data Path is Row {
+  score: Score = 0,
+  is_disabled: Bool = false,
+  marks: json.AsText<Marks> = json.AsText(Marks {}),
+}
+
+pub type PathState = up | down | disabled
 
 pub fn Path.state(self) -> PathState {
-  if @is_disabled { :disabled } else { :up }
+  if @is_disabled { return :disabled }
+  if @marks.value.down_for.is_empty() { :up } else { :down }
 }
 
 fn Path.is_up(self) -> Bool { @state() == :up }
@@ -37,10 +44,14 @@ pub type Outcome = ok | error | abandoned
 // `attempt` keeps a late or repeated report from being taken for the result of a retry.
 pub data Report is Json { id: Int, attempt: Int, outcome: Outcome, latency_us: Latency }
 
+// The result of a host's own test of a path, outside the queue.
+pub data Probe is Json { path: Text, outcome: ProbeOutcome, latency_us: Latency }
+
 pub type Change =
   | submit(host_id: Int, operations: List<Operation>)
   | dispatch(host_id: Int, limit: Size)
   | report(host_id: Int, reports: List<Report>)
+  | probe(host_id: Int, probes: List<Probe>)
   | clear(host_id: Int)
   | pin(path: Text?)
   | disable(path: Text)
@@ -416,7 +427,15 @@ pub fn Volume.apply(edit self, change: Change, now: Moment) -> List<Int> {
       if @header.decays_at is none { @header.decays_at = now + scores.decay_period }
       @record_all(host_id, reports)
     }
-    :clear(host_id) => queues.clear(edit @queue, host_id)
+    :probe(host_id, probes) => {
+      if @header.decays_at is none { @header.decays_at = now + scores.decay_period }
+      @count_probes(host_id, probes)
+      List<Int>()
+    }
+    :clear(host_id) => {
+      @forget_marks(host_id)
+      queues.clear(edit @queue, host_id)
+    }
     :decay => List<Int>()
     :pin(path) => {
       @pin(path)
@@ -763,6 +782,22 @@ fn Volume.record(edit self, host_id: Int, report: Report) -> Bool {
   true
 }
 
+fn Volume.count_probes(edit self, host_id: Int, probes: [Probe]) {
+  for probe in probes {
+    @check_has_path(probe.path)
+    edit path = @paths[probe.path]
+    path.marks.value.count(host_id, probe.outcome)
+    path.score = match probe.outcome {
+      :ok => scores.after_completion(path.score, probe.latency_us)
+      :error => scores.after_error(path.score, probe.latency_us)
+    }
+  }
+}
+
+fn Volume.forget_marks(edit self, host_id: Int) {
+  for _, edit path in @paths { path.marks.value.forget(host_id) }
+}
+
 fn Volume.check_has_path(self, name: Text) {
   if not @paths.has(name) {
     fail error.bad_request("The volume has no such path.", code: "unknown_path")
@@ -796,7 +831,7 @@ fn Volume.disable(edit self, name: Text) {
 
 fn Volume.enable(edit self, name: Text) {
   @check_has_path(name)
-  @paths[name].is_disabled = false
+  @paths[name] = Path { score: @paths[name].score }
 }
 
 // Decays the scores by each period that has ended. Once they're all zero, no more decay is due.
