@@ -923,6 +923,21 @@ fn random_reports(edit rng: random.Rng, volume: Model) -> List<model.Report> {
   reports
 }
 
+fn random_path(edit rng: random.Rng, volume: Model) -> Text {
+  volume.paths[rng.below(volume.paths.size)].name
+}
+
+// They come in short runs that are alike, so that marks are often made and lifted.
+fn random_probes(edit rng: random.Rng, volume: Model) -> List<model.Probe> {
+  List
+    .filled_by(rng.below(4), _ => model.Probe {
+      path: random_path(edit rng, volume),
+      outcome: if rng.below(2) == 0 { :ok } else { :error },
+      latency_us: [0, 900, 30_000, 900_000][rng.below(4)],
+    })
+    .flat_map(run => List.filled(1 + rng.below(4), run))
+}
+
 fn read_at<T: json.Json + Owned>(reply: Reply, field: Str) -> T {
   json.decode<T>(reply.json_at(field))
 }
@@ -960,16 +975,47 @@ fn Site.take_random_step(edit self, id: Int, edit volume: Model, edit rng: rando
       if host_id == 1 { @db1 = revived } else { @db2 = revived }
     }
     else => {
-      reply = if volume.pinned_path is none {
-        path = copy volume.paths[rng.below(volume.paths.size)].name
-        volume.pin(path)
-        @ann.put("/volumes/{id}/pin", json.object().put("path", path).finish())
-      } else {
-        volume.pin(none)
-        @ann.delete("/volumes/{id}/pin")
+      path: Text? = if volume.pinned_path is none { random_path(edit rng, volume) } else { none }
+      refusal = volume.pin(path)
+      reply = match path {
+        some(name) => @ann.put("/volumes/{id}/pin", json.object().put("path", name).finish())
+        none => @ann.delete("/volumes/{id}/pin")
       }
 
-      expect json.decode<model.Routing>(reply.body) == volume.routing()
+      expect_routing_or(refusal, reply, volume)
+    }
+  }
+}
+
+fn expect_routing_or(refusal: Text?, reply: Reply, volume: Model) {
+  match refusal {
+    some(code) => expect is_refused(reply, 409, code)
+    none => expect json.decode<model.Routing>(reply.body) == volume.routing()
+  }
+}
+
+// Like `take_random_step`, for the routes that change a path's state.
+fn Site.take_random_path_step(self, id: Int, edit volume: Model, edit rng: random.Rng) {
+  path = random_path(edit rng, volume)
+  body = json.object().put("path", path).finish()
+  match rng.below(6) {
+    0 => {
+      refusal = volume.disable(path)
+      expect_routing_or(refusal, @ann.post("/volumes/{id}/disable", body), volume)
+    }
+    1 => {
+      volume.enable(path)
+      expect_routing_or(none, @ann.post("/volumes/{id}/enable", body), volume)
+    }
+    else => {
+      (host_id, probes) = (1 + rng.below(2), random_probes(edit rng, volume))
+      client = if host_id == 1 { @db1 } else { @db2 }
+      reply = client.with_header("idempotency-key", "{Random.below(1 << 60)}")
+        .post("/host/volumes/{id}/probes", json.object().put("probes", probes).finish())
+      volume.probe(host_id, probes)
+      expect read_at<model.Routing>(reply, "volume") == volume.routing()
+      expect read_at<List<model.Path>>(reply, "paths")
+        == volume.paths.map(shown => model.Path { ..shown, down_for: [] })
     }
   }
 }
@@ -989,14 +1035,13 @@ fn Site.expect_to_show(self, id: Int, volume: Model) {
   expect summary.at("queued").int() == volume.commands.size - in_flight
   expect summary.at("active_path").text() == volume.active_path
   expect summary.at("pinned_path").opt_text() == volume.pinned_path
+  expect summary.at("paths_up").int() == volume.paths.count(path => path.state == :up)
 }
 
 // The proofs stop at one volume in memory, so this covers the routes, saving and loading. The
 // volumes share their hosts, their commands' ids and a path's name, so that any mix-up between them
 // shows.
-test "two volumes on the server each agree with a plain model" {
-  set_time_limit(120s)
-  seed = each(0..30)
+fn compare_with_model(seed: Int, changes_paths: Bool) {
   with_server(() => {
     var site = set_up()
     _ = add_volume(site.ann, "logs", [1, 2], ["z", "c", "a", "B"])
@@ -1012,13 +1057,28 @@ test "two volumes on the server each agree with a plain model" {
 
       for _ in 0..33 {
         at = rng.below(2)
-        site.take_random_step(at + 1, edit volumes[at], edit rng)
+        if changes_paths and rng.below(5) < 2 {
+          site.take_random_path_step(at + 1, edit volumes[at], edit rng)
+        } else {
+          site.take_random_step(at + 1, edit volumes[at], edit rng)
+        }
+
         site.expect_to_show(at + 1, volumes[at])
       }
 
       for at, volume in volumes { site.expect_to_show(at + 1, volume) }
     }
   })
+}
+
+test "two volumes on the server each agree with a plain model" {
+  set_time_limit(120s)
+  compare_with_model(each(0..30), changes_paths: false)
+}
+
+test "they also agree with it while paths are probed, disabled and enabled" {
+  set_time_limit(120s)
+  compare_with_model(each(0..20), changes_paths: true)
 }
 
 // ## Races and failures

@@ -14,10 +14,19 @@ pub data Command is Json {
   attempt: Int = 0,
 }
 
-pub data Path is Json { name: Text, score: Int = 0 }
+pub type PathState = up | down | disabled
+
+pub data Path is Json {
+  name: Text,
+  score: Int = 0,
+  state: PathState = :up,
+  down_for: List<Int> = [],
+}
+
 pub data Routing is Json { active_path: Text, pinned_path: Text?, draining_to: Text? }
 pub type Outcome = ok | error | abandoned
 pub data Report is Json { id: Int, attempt: Int, outcome: Outcome, latency_us: Int }
+pub data Probe is Json { path: Text, outcome: Outcome, latency_us: Int }
 
 // The paths are in the order of their names, and the commands in the planned order.
 pub data Model {
@@ -26,6 +35,7 @@ pub data Model {
   pinned_path: Text? = none,
   commands: List<Command> = [],
   last_id: Int = 0,
+  probes: List<(Int, Probe)> = [],  // All that haven't been forgotten, each with its host's id.
 }
 
 pub fn Model.new(names: [Str]) -> Model {
@@ -39,16 +49,33 @@ fn keep_order(a: Operation, b: Operation) -> Bool {
   (a.kind == :write or b.kind == :write) and a.blocks().any(block => b.blocks().has(block))
 }
 
-fn Model.active(self) -> edit Path {
-  @paths.first_where(path => path.name == @active_path) else panic("the active path is listed")
+fn Model.path(self, name: Str) -> edit Path {
+  @paths.first_where(path => path.name == name) else panic("the path is listed")
+}
+
+fn Path.charge(edit self, outcome: Outcome, latency_us: Int) {
+  if latency_us > @score { @score += (latency_us - @score + 7) / 8 }
+  if outcome != :ok { @score += 50_000 }
+  @score = min(@score, 1_000_000_000)
+}
+
+fn Path.set_marks(edit self, down_for: [Int]) {
+  @down_for = down_for.sorted()
+  if @state != :disabled {
+    @state = if down_for.is_empty() { :up } else { :down }
+  }
 }
 
 fn Model.draining_to(self) -> Text? {
   if @pinned_path is some(pinned) {
-    return if pinned == @active_path { none } else { pinned }
+    return if pinned == @active_path or @path(pinned).state != :up { none } else { pinned }
   }
 
-  better = @paths.filter(path => @active().score >= 2 * path.score + 100_000)
+  active = @path(@active_path)
+  better = @paths.filter(path => {
+    path.state == :up and (active.state != :up or active.score >= 2 * path.score + 100_000)
+  })
+
   better.min_by(path => (path.score, path.name[..]))?.name
 }
 
@@ -82,7 +109,7 @@ pub fn Model.submit(edit self, host_id: Int, operations: [Operation]) -> List<In
 }
 
 pub fn Model.dispatch(edit self, host_id: Int, limit: Int) -> List<Command> {
-  if @draining_to() is not none { return [] }
+  if @draining_to() is not none or @path(@active_path).state == :disabled { return [] }
   var sent = List<Command>()
   unfinished = copy @commands
   for edit command in @commands {
@@ -111,10 +138,7 @@ pub fn Model.report(edit self, host_id: Int, reports: [Report]) -> List<Int> {
     }
 
     if report.outcome == :error { @commands[at].state = :queued } else { _ = @commands.remove(at) }
-    edit path = @active()
-    if report.latency_us > path.score { path.score += (report.latency_us - path.score + 7) / 8 }
-    if report.outcome != :ok { path.score += 50_000 }
-    path.score = min(path.score, 1_000_000_000)
+    @path(@active_path).charge(report.outcome, report.latency_us)
     recorded.push(report.id)
   }
 
@@ -134,13 +158,50 @@ pub fn Model.clear(edit self, host_id: Int) -> List<Command> {
     if command.host_id == host_id { command.state = :cleared }
   }
 
+  @probes.retain(((by, _)) => by != host_id)
+  for edit path in @paths { path.set_marks(path.down_for.filter(id => id != host_id)) }
   @drop_cleared_at_front()
   @move_if_drained()
   cleared
 }
 
-pub fn Model.pin(edit self, path: Text?) {
+pub fn Model.probe(edit self, host_id: Int, probes: [Probe]) {
+  for probe in probes {
+    @probes.push((host_id, probe))
+    alike = @probes.filter(((by, earlier)) => by == host_id and earlier.path == probe.path)
+    latest = alike.last_items(3).map(((_, earlier)) => earlier.outcome)
+    edit path = @path(probe.path)
+    path.charge(probe.outcome, probe.latency_us)
+    others = path.down_for.filter(id => id != host_id)
+    if latest == [:error, :error, :error] { path.set_marks(others + [host_id]) }
+    if latest == [:ok, :ok, :ok] { path.set_marks(others) }
+  }
+
+  @move_if_drained()
+}
+
+// This and the next return the code of their 409, if they're refused.
+pub fn Model.pin(edit self, path: Text?) -> Text? {
+  if path is some(name) and @path(name).state != :up { return "path_not_up" }
   @pinned_path = path
+  @move_if_drained()
+  none
+}
+
+pub fn Model.disable(edit self, name: Text) -> Text? {
+  if @path(name).state == :disabled { return none }
+  if @pinned_path == some(name) { return "path_pinned" }
+  if @paths.all(path => path.name == name or path.state != :up) { return "last_path" }
+  @path(name).state = :disabled
+  @move_if_drained()
+  none
+}
+
+pub fn Model.enable(edit self, name: Text) {
+  @probes.retain(((_, probe)) => probe.path != name)
+  edit path = @path(name)
+  path.state = :up
+  path.down_for = []
   @move_if_drained()
 }
 
