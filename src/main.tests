@@ -885,6 +885,15 @@ test "a score decays on schedule, and catches up on time that the server was dow
   })
 }
 
+test "what a probe charged decays too, and its mark doesn't" {
+  with_server(() => {
+    Site { ann, db1, db2: _ } = set_up()
+    _ = probe(db1, three_errors("b"))
+    wait(12s)
+    expect paths_in(ann.get("/volumes/1")) == "a up 0, b down 131250"
+  })
+}
+
 test "a drain is called off once the errors that began it have decayed" {
   with_server(() => {
     db1 = set_up().db1
@@ -1179,7 +1188,9 @@ fn Site.change_volume(self, route: Int) -> Reply {
     0 => pin(@ann, "a")
     1 => @ann.delete("/volumes/1/pin")
     2 => clear(@ann, 2)
-    else => submit_dispatch_or_report(@db1, route - 3)
+    3 => disable(@ann, "b")
+    4 => enable(@ann, "b")
+    else => change_as_host(@db1, route - 5)
   }
 }
 
@@ -1191,7 +1202,7 @@ test "changes that are waiting for one volume hold up no other" {
     _ = add_volume(site.ann, "logs", [host_id])
     db3 = with_key("db3", add_key(site.ann, host_id))
     revoke_oldest_key(site.ann, 2)
-    route = each(0..6)
+    route = each(0..9)
     (_, replies, _) = tasks.all(
       () => hold_volume(2500ms),
       () => {
@@ -1315,6 +1326,72 @@ test "a queue from before hosts could be cleared still opens, and can be cleared
 
   test_db.run(main, database.Migrations.steps[..9], settings: settings, inserts: rows, () => {
     expect states_in(clear(log_in("ann"), 1), "cleared") == "1 in_flight"
+  })
+}
+
+test "paths from before they had states start up, and can be probed and disabled" {
+  settings: [Str; 2] = ["ADMIN_NAME=ann", "ADMIN_PASSWORD=the password of ann"]
+  rows: [Sql; 1] = [
+    """
+      insert into host (name) values ('db1');
+      with added as (insert into path values (1, 'a', 0), (1, 'b', 0), (1, 'c', 0))
+        insert into volume (name, active_path) values ('data', 'a');
+      insert into attachment values (1, 1)
+      """,
+  ]
+
+  test_db.run(main, database.Migrations.steps[..12], settings: settings, inserts: rows, () => {
+    ann = log_in("ann")
+    expect paths_in(ann.get("/volumes/1")) == "a up 0, b up 0, c up 0" and paths_up(ann) == 3
+    _ = probe(with_key("db1", add_key(ann, 1)), three_errors("b"))
+    expect disable(ann, "a").text_at("active_path") == "c" and paths_up(ann) == 1
+  })
+}
+
+test "probes that arrive at once each count, for their own host" {
+  with_server(() => {
+    Site { ann, db1, db2 } = set_up()
+    _ = probe(db1, probes_of("b", "error"))
+    _ = simulate(
+      only: [],
+      () => tasks.map_index(3, i => probe(if i < 2 { db1 } else { db2 }, probes_of("b", "error"))),
+    )
+
+    expect paths_in(ann.get("/volumes/1")) == "a up 0, b down 200000" and marks_on(ann) == [[], [1]]
+  })
+}
+
+test "when both paths are disabled at once, one is refused, and the volume is on that one" {
+  with_server(() => {
+    ann = set_up().ann
+    (a, b) = simulate(only: [], () => tasks.all(() => disable(ann, "a"), () => disable(ann, "b")))
+    (accepted, refused, kept) = if a.status() == 200 { (a, b, "b") } else { (b, a, "a") }
+    expect accepted.status() == 200 and is_refused(refused, 409, "last_path")
+    expect ann.get("/volumes/1").text_at("active_path") == kept and paths_up(ann) == 1
+  })
+}
+
+test "a pin that races with a disabling never leaves the volume on a disabled path" {
+  with_server(() => {
+    ann = set_up().ann
+    (pinned, disabled) =
+      simulate(only: [], () => tasks.all(() => pin(ann, "b"), () => disable(ann, "b")))
+    if pinned.status() == 200 {
+      expect is_refused(disabled, 409, "path_pinned") and routing_of(ann) == ("b", none)
+    } else {
+      expect is_refused(pinned, 409, "path_not_up") and routing_of(ann) == ("a", none)
+      expect disabled.status() == 200
+    }
+  })
+}
+
+test "a probe whose reply is lost counts once" {
+  with_server(() => {
+    Site { ann, db1, db2: _ } = set_up()
+    twice = probes_of("b", "error error")
+    _ = simulate(only: [:lost_reply], () => probe(db1, twice, "once"))
+    expect paths_in(probe(db1, twice, "once")) == "a up 0, b up 100000"
+    expect marks_on(ann) == [[], []]
   })
 }
 
@@ -1480,7 +1557,7 @@ test "the health check passes while changes are waiting for a volume" {
       () => hold_volume(10s),
       () => {
         wait(100ms)
-        tasks.map_index(40, i => site.change_volume(i % 6))
+        tasks.map_index(40, i => site.change_volume(i % 9))
       },
       () => for _ in 0..4 { site.expect_true_health(true) },
     )
@@ -1493,6 +1570,7 @@ test "the health check passes while changes are waiting for a volume" {
 fn saved_rows() -> List<List<Text?>> {
   test_db.rows("""
     select volume::text from (select id, active_path, pinned_path, last_command_id from volume) volume
+    union all select path::text from (select volume_id, controller, is_disabled, marks from path) path
     union all select command::text from command
     union all select host::text from host
     union all select id from st_key
@@ -1534,11 +1612,12 @@ fn Handover.end(self, ending: Ending) {
   expect reply.status() is 200 | 204
 }
 
-fn submit_dispatch_or_report(host: TestClient, which: Int) -> Reply {
+fn change_as_host(host: TestClient, which: Int) -> Reply {
   match which {
     0 => submit(host, [barrier])
     1 => dispatch(host)
-    else => report(host, 1, "ok")
+    2 => report(host, 1, "ok")
+    else => probe(host, three_errors("b"))
   }
 }
 
@@ -1564,7 +1643,7 @@ test "a request that's still arriving when its session ends changes nothing" {
     before =
       saved_rows().filter(row => ending != :by_removal or row != [some(copy handover.ann_id)])
     (replies, _) = tasks.all(
-      () => tasks.map_index(11, i => match i {
+      () => tasks.map_index(13, i => match i {
         0 => pin(ann, "b")
         1 => ann.call("DELETE", "/volumes/1/pin", "\{}")
         2 => ann.post("/hosts", `{"name":"db3"}`)
@@ -1575,6 +1654,8 @@ test "a request that's still arriving when its session ends changes nothing" {
         7 => ann.call("DELETE", "/admins/{bo_id}/sessions", "\{}")
         8 => ann.post("/volumes/1/hosts/2/clear", "\{}")
         9 => remove(ann, bo_id)
+        10 => disable(ann, "b")
+        11 => enable(ann, "b")
         else => ann.put(
           "/password",
           `{"password":"the password of ann","new_password":"a thief chose this"}`,
@@ -1588,7 +1669,7 @@ test "a request that's still arriving when its session ends changes nothing" {
 
     // The library confirms no password for a session that has ended, which is 403.
     expect replies.map(reply => reply.status())
-      == [401, 401, 401, 401, 403, 401, 403, 401, 401, 403, 401]
+      == [401, 401, 401, 401, 403, 401, 403, 401, 401, 403, 401, 401, 401]
     expect saved_rows() == before and handover.bo.get("/admins").status() == 200
     expect try_password("ann", "a thief chose this").status() == 401
   })
@@ -1599,7 +1680,7 @@ test "a request that's still arriving when its key is revoked changes nothing" {
     handover = before_handover()
     db1 = handover.site.db1.with_slow_body(2s)
     (replies, before) = tasks.all(
-      () => tasks.map_index(3, i => submit_dispatch_or_report(db1, i)),
+      () => tasks.map_index(4, i => change_as_host(db1, i)),
       () => {
         wait(1s)
         handover.end(:by_revoking)
@@ -1745,6 +1826,7 @@ test "a host can't tell that another's volume exists, or what's queued on it" {
       ("commands", `{"operations":[]}`),
       ("dispatch", `{"limit":1}`),
       ("reports", `{"reports":[]}`),
+      ("probes", `{"probes":[{"path":"x","outcome":"error","latency_us":0}]}`),
     ] {
       _ = db1.with_header("idempotency-key", route).post("/host/volumes/2/{route}", body)
     }
