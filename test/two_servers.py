@@ -1,8 +1,8 @@
 #!/usr/bin/env python3
 """Runs two copies of the built server on one database. Hosts race on a volume while an administrator
-moves its pin, and keep their own record of what's in flight. Sessions and keys are ended on one
-server while they're used on the other. Then it sends the largest inputs, keeps a volume busy, and
-has administrators remove each other."""
+moves its pin and disables its paths, and keep their own record of what's in flight. Sessions and
+keys are ended on one server while they're used on the other. Then it sends the largest inputs, keeps
+a volume busy, and has administrators remove each other."""
 import http.client
 import json
 import os
@@ -76,6 +76,7 @@ def race(admin, hosts):
     volume = f"/volumes/{ok(admin, 'POST', '/volumes', body)['id']}"
     unfinished, in_flight, paths_used = {}, {}, set()
     lock, deadline = threading.Lock(), time.time() + 120
+    disabling = None  # Its reply, from when that arrives until the path is about to be enabled.
 
     for _, key in hosts * 10:
         operations = [random_operation() for _ in range(10)]
@@ -84,8 +85,11 @@ def race(admin, hosts):
 
     def work(key):
         while unfinished and time.time() < deadline:
+            before = disabling
             sent = ok(key, "POST", f"/host{volume}/dispatch", {"limit": 3})
             path, reports = sent["volume"]["active_path"], []
+            if before and before is disabling and sent["commands"]:
+                assert path != before["disabled"], "a command was handed out on a disabled path"
             with lock:
                 for command in sent["commands"]:
                     number, operation = command["id"], command["operation"]
@@ -111,8 +115,12 @@ def race(admin, hosts):
         while not any(worker.done() for worker in workers):
             ok(admin, "PUT", f"{volume}/pin", {"path": random.choice("abc")})
             time.sleep(0.05)
-            ok(admin, "DELETE", f"{volume}/pin")
+            active = ok(admin, "DELETE", f"{volume}/pin")["active_path"]
             time.sleep(0.05)
+            disabling = {**ok(admin, "POST", f"{volume}/disable", {"path": active}), "disabled": active}
+            time.sleep(0.05)
+            disabling = None
+            ok(admin, "POST", f"{volume}/enable", {"path": active})
         deadline = 0
         for worker in workers:
             worker.result()
@@ -269,6 +277,38 @@ def largest_clears(admin):
     assert len(clear("drop barriers", 0)["cleared"]) == 1 and ok(admin, "GET", volume)["commands"] == []
 
 
+def largest_marks(admin):
+    """Each of 256 hosts marks each of 64 paths, and is part of the way to lifting its mark."""
+    hosts = [add_host(admin, f"prober{n}") for n in range(256)]
+    host_ids, key = [host_id for host_id, _ in hosts], hosts[0][1]
+    paths = [f"{n:0223}" for n in range(64)]
+    volume = f"/volumes/{ok(admin, 'POST', '/volumes', {'name': 'probed', 'paths': paths, 'host_ids': host_ids})['id']}"
+    ok(admin, "PUT", f"{volume}/pin", {"path": paths[0]})
+
+    outcomes = ["error", "error", "error", "ok"]
+    body = {"probes": [{"path": path, "outcome": each, "latency_us": 2**63 - 1} for each in outcomes for path in paths]}
+    with ThreadPoolExecutor(4) as pool:
+        list(pool.map(lambda host: ok(host[1], "POST", f"/host{volume}/probes", body), hosts[1:]))
+
+    writes = [{"kind": "write", "block": 2**52 - 1 - n * 2**32, "count": 2**32} for n in range(1000)]
+    timed("submit with marks", key, "POST", f"/host{volume}/commands", {"operations": writes})
+    timed("probe", key, "POST", f"/host{volume}/probes", body)
+    shown = timed("watch with marks", admin, "GET", volume)["paths"]
+    assert [(path["state"], path["down_for"]) for path in shown] == [("down", host_ids)] * 64
+    assert timed("count paths", admin, "GET", "/volumes")["items"][-1]["paths_up"] == 0
+
+    ok(admin, "DELETE", f"{volume}/pin")
+    assert timed("enable and move", admin, "POST", f"{volume}/enable", {"path": paths[1]})["active_path"] == paths[1]
+    ok(admin, "POST", f"{volume}/enable", {"path": paths[2]})
+    assert timed("disable and move", admin, "POST", f"{volume}/disable", {"path": paths[1]})["active_path"] == paths[2]
+    assert len(timed("dispatch with marks", key, "POST", f"/host{volume}/dispatch", {"limit": 1000})["commands"]) == 1000
+
+    key_id = ok(admin, "GET", f"/hosts/{host_ids[0]}/keys")["items"][0]["id"]
+    ok(admin, "DELETE", f"/hosts/{host_ids[0]}/keys/{key_id}")
+    timed("clear marks", admin, "POST", f"{volume}/hosts/{host_ids[0]}/clear")
+    assert ok(admin, "GET", volume)["paths"][0]["down_for"] == host_ids[1:]
+
+
 def decay_while_busy(admin, hosts):
     """A host polls a draining volume so hard that it's never unlocked. The servers stay healthy."""
     host_id, key = hosts[0]
@@ -310,6 +350,7 @@ def main():
         end_sessions_in_use(admin)
         largest_inputs(admin, hosts)
         largest_clears(admin)
+        largest_marks(admin)
         decay_while_busy(admin, hosts)
         remove_each_other(admin)
     finally:
