@@ -2,7 +2,8 @@
 part of volumes
 
 // A decay that runs 25 minutes after one was due leaves every score at zero, unless there has been
-// a report since. It doesn't matter what else has happened, or how late or often the job has run.
+// a report or a probe since. It doesn't matter what else has happened, or how late or often the job
+// has run.
 pub fn forgives_in_time(take volume: Volume, changes: [(Change, Moment)], now: Moment) -> Bool {
   proved require volume.is_sound()
   claim if succeeds { result }
@@ -15,7 +16,7 @@ pub fn forgives_in_time(take volume: Volume, changes: [(Change, Moment)], now: M
   for (change, at) in changes {
     invariant volume.is_sound() and volume.has_decayed_away(now)
 
-    if change is not :report(_, _) and at <= now { _ = volume.apply(change, at) }
+    if not (change is :report(_, _) | :probe(_, _)) and at <= now { _ = volume.apply(change, at) }
   }
 
   _ = volume.apply(:decay, now)

@@ -4,7 +4,7 @@ part volume_proofs
 import error
 import json { Json }
 import sql { Row }
-import ./marks { Marks, ProbeOutcome }
+import ./marks { Marks, ProbeOutcome, Standing }
 import ./ordering { Operation }
 import ./queues { Command, Queue }
 import ./scores { Latency, Score }
@@ -29,11 +29,17 @@ pub data Path is Row {
 pub type PathState = up | down | disabled
 
 pub fn Path.state(self) -> PathState {
+  claim (result == :disabled) == @is_disabled
+  claim (result == :down)
+    == (not @is_disabled and any host_id: Int { @standing(host_id).has_marked })
+
   if @is_disabled { return :disabled }
   if @marks.value.down_for.is_empty() { :up } else { :down }
 }
 
 fn Path.is_up(self) -> Bool { @state() == :up }
+
+spec fn Path.standing(self, host_id: Int) -> Standing { @marks.value.standing(host_id) }
 
 // A path is known by its controller's name.
 pub data Volume { header: Header, paths: Map<Text, Path> = Map(), queue: Queue = Map() }
@@ -90,9 +96,7 @@ pub fn Volume.draining_to(self) -> Text? {
     path != @header.active_path and @may_move(@header.active_path, path)
   }
 
-  claim if result is some(path) and @header.pinned_path is none {
-    every _, other in @paths { @paths[path].score <= other.score }
-  }
+  claim if result is some(path) and @header.pinned_path is none { @is_best(path) }
 
   if @header.pinned_path is some(pinned) {
     return if pinned != @header.active_path and @paths[pinned].is_up() { pinned } else { none }
@@ -109,10 +113,17 @@ pub fn Volume.draining_to(self) -> Text? {
 }
 
 spec fn Volume.may_move(self, from: Text, to: Text) -> Bool {
-  @paths.has(from) and @paths.has(to) and match @header.pinned_path {
+  @paths.has(from) and @paths.has(to) and @paths[to].is_up() and match @header.pinned_path {
     some(pinned) => to == pinned
-    none => scores.is_clearly_better(@paths[to].score, @paths[from].score)
+    none =>
+      not @paths[from].is_up() or scores.is_clearly_better(@paths[to].score, @paths[from].score)
   }
+}
+
+// No path that's up scores lower.
+spec fn Volume.is_best(self, name: Text) -> Bool {
+  @paths.get(name) is some(path)
+    and every _, other in @paths { not other.is_up() or path.score <= other.score }
 }
 
 spec fn Volume.should_leave(self) -> Bool {
@@ -124,12 +135,27 @@ spec fn Volume.should_leave(self) -> Bool {
 // The same, going by the scores as they'll have decayed by this time.
 spec fn Volume.should_leave_by(self, now: Moment) -> Bool {
   active = @header.active_path
-  any name, _ in @paths {
-    name != active and match @header.pinned_path {
+  any name, path in @paths {
+    name != active and path.is_up() and match @header.pinned_path {
       some(pinned) => name == pinned
-      none => @decayed_score(active, now) >= 2 * @decayed_score(name, now) + 100_000
+      none => not @has_up(active)
+        or @decayed_score(active, now) >= 2 * @decayed_score(name, now) + 100_000
     }
   }
+}
+
+spec fn Volume.has_up(self, name: Text) -> Bool { @paths.get(name) is some(path) and path.is_up() }
+
+// Whether nothing may be handed out at this time.
+spec fn Volume.is_halted(self, now: Moment) -> Bool {
+  @should_leave_by(now) or (@paths.get(@header.active_path) is some(path) and path.is_disabled)
+}
+
+spec fn Volume.may_disable(self, name: Text) -> Bool {
+  @paths.get(name) is some(path)
+    and (path.is_disabled
+      or (@header.pinned_path != some(name)
+        and any other_name, other in @paths { other_name != name and other.is_up() }))
 }
 
 // Returns the ids of the commands that were queued, sent, reported on or cleared.
@@ -138,7 +164,10 @@ pub fn Volume.apply(edit self, change: Change, now: Moment) -> List<Int> {
   claim if succeeds { @is_sound() }
   claim fails == match change {
     :submit(_, operations) => (old self).queue.size + operations.size > max_commands
-    :pin(some(path)) => not (old self).paths.has(path)
+    :probe(_, probes) => any probe in probes { not (old self).paths.has(probe.path) }
+    :pin(some(path)) => not (old self).has_up(path)
+    :disable(path) => not (old self).may_disable(path)
+    :enable(path) => not (old self).paths.has(path)
     else => false
   }
 
@@ -260,9 +289,28 @@ pub fn Volume.apply(edit self, change: Change, now: Moment) -> List<Int> {
     }
   }
 
-  // It only moves once the old path has drained, and only to a pinned or a clearly better path.
+  // It only moves once the old path has drained, and only to a path that's up. That's the pinned
+  // one, or else the best, which has to be clearly better unless the old one isn't up.
   claim if succeeds and @header.active_path != (old self).header.active_path {
-    queues.is_drained(@queue) and @may_move((old self).header.active_path, @header.active_path)
+    queues.is_drained(@queue)
+      and @may_move((old self).header.active_path, @header.active_path)
+      and (@header.pinned_path is not none or @is_best(@header.active_path))
+  }
+
+  // The harms, in words that don't use a path's state: it never moves to a path that's disabled or
+  // that any host has marked, never leaves its pinned path, and sends nothing on a disabled one.
+  claim if succeeds and @header.active_path != (old self).header.active_path {
+    @header.pinned_path != some((old self).header.active_path)
+      and not @paths[@header.active_path].is_disabled
+      and every host_id: Int {
+        not @paths[@header.active_path].marks.value.down_for.has(host_id)
+      }
+  }
+
+  claim every id, command in @queue {
+    if succeeds and command.in_flight_on is some(name) and @paths[name].is_disabled {
+      (old self).queue.get(id) == some(command)
+    }
   }
 
   // The plan never puts a command ahead of one that it has to follow.
@@ -294,15 +342,16 @@ pub fn Volume.apply(edit self, change: Change, now: Moment) -> List<Int> {
     }
   }
 
-  // Nothing more is sent on a path that it should leave, and it moves as soon as that has drained.
-  claim if change is :dispatch(_, _) and (old self).should_leave_by(now) {
+  // Nothing more is sent on a path that's disabled or that it should leave, and it moves as soon as
+  // that has drained.
+  claim if change is :dispatch(_, _) and (old self).is_halted(now) {
     succeeds and result.is_empty()
   }
 
   claim if succeeds and @should_leave() { not queues.is_drained(@queue) }
 
   // Otherwise a host gets only its own commands that are ready, and all of those, up to its limit.
-  claim if change is :dispatch(host_id, limit) and not (old self).should_leave_by(now) {
+  claim if change is :dispatch(host_id, limit) and not (old self).is_halted(now) {
     succeeds and every id: Int {
       if result.has(id) {
         queues.is_ready((old self).queue, id, host_id) and @queue[id].in_flight_on is not none
@@ -313,7 +362,8 @@ pub fn Volume.apply(edit self, change: Change, now: Moment) -> List<Int> {
   }
 
   // Nothing stalls, in words that share nothing with `queues`: a drain waits only for a command in
-  // flight, and a host's command only for a drain, its limit or one that it has to follow.
+  // flight, and a host's command only for a drain, a disabled path, its limit or one that it has to
+  // follow.
   claim if succeeds and @should_leave() {
     any _, command in @queue { command.in_flight_on is not none }
   }
@@ -326,7 +376,7 @@ pub fn Volume.apply(edit self, change: Change, now: Moment) -> List<Int> {
       succeeds
         and (result.has(id)
           or result.size == limit
-          or (old self).should_leave_by(now)
+          or (old self).is_halted(now)
           or any earlier_id, earlier in (old self).queue {
             earlier_id < id and ordering.conflict(earlier.operation.value, command.operation.value)
           })
@@ -337,11 +387,41 @@ pub fn Volume.apply(edit self, change: Change, now: Moment) -> List<Int> {
     @header.pinned_path == if change is :pin(path) { path } else { (old self).header.pinned_path }
   }
 
-  // Only a report raises a score.
+  // Only an administrator disables a path, or ends that.
   claim every name, path in (old self).paths {
-    if succeeds and change is not :report(_, _) {
-      @paths.has(name) and @paths[name].score <= path.score
+    if succeeds {
+      @paths[name].is_disabled == change.leaves_disabled(name, path)
     }
+  }
+
+  // A host's probes of a path count in order, a clear or an enabling forgets them, and nothing else
+  // touches its mark or its count.
+  claim every name, path in (old self).paths {
+    every host_id: Int {
+      if succeeds {
+        @paths[name].standing(host_id) == change.standing_after(name, path, host_id)
+      }
+    }
+  }
+
+  // The harm: only the host that made a mark, or an administrator, lifts it.
+  claim every name, path in (old self).paths {
+    every host_id: Int {
+      if succeeds
+          and path.marks.value.down_for.has(host_id)
+          and not (@paths.get(name) is some(kept) and kept.marks.value.down_for.has(host_id)) {
+        match change {
+          :probe(by, _) | :clear(by) => by == host_id
+          :enable(enabled) => enabled == name
+          else => false
+        }
+      }
+    }
+  }
+
+  // Only a report or a probe raises a score.
+  claim every name, path in (old self).paths {
+    if succeeds and not change.charges() { @paths.has(name) and @paths[name].score <= path.score }
   }
 
   // No path comes or goes.
@@ -351,7 +431,7 @@ pub fn Volume.apply(edit self, change: Change, now: Moment) -> List<Int> {
 
   // A change takes an eighth off each score for every period that has ended.
   claim every name, _ in (old self).paths {
-    if succeeds and change is not :report(_, _) {
+    if succeeds and not change.charges() {
       @paths[name].score == (old self).decayed_score(name, now)
     }
   }
@@ -372,7 +452,14 @@ pub fn Volume.apply(edit self, change: Change, now: Moment) -> List<Int> {
     }
   }
 
-  // No report lowers a score, and a command that has to be retried always costs its path.
+  // So do probes, each of which then charges the path that it names.
+  claim every name, _ in (old self).paths {
+    if succeeds and change is :probe(_, probes) {
+      @paths[name].score == probed((old self).decayed_score(name, now), name, probes)
+    }
+  }
+
+  // No report or probe lowers a score, and a command that has to be retried always costs its path.
   claim every name, _ in (old self).paths {
     if succeeds { @paths[name].score >= (old self).decayed_score(name, now) }
   }
@@ -389,7 +476,7 @@ pub fn Volume.apply(edit self, change: Change, now: Moment) -> List<Int> {
   // The next decay is due when the current period ends. None is due only if all scores are zero.
   claim if succeeds and @header.decays_at is some(due) {
     some(due) == (old self).next_decay(now)
-      or (change is :report(_, _) and (old self).has_decayed_away(now) and due == now + 10s)
+      or (change.charges() and (old self).has_decayed_away(now) and due == now + 10s)
   }
 
   // So a decay that was due is never put off, or left to a job that may not get its turn.
@@ -398,10 +485,11 @@ pub fn Volume.apply(edit self, change: Change, now: Moment) -> List<Int> {
       and (due <= now + 10s or some(due) == (old self).header.decays_at)
   }
 
-  // After any change but a report, a score is on course to fall as soon as it was before.
+  // After any change but a report or a probe, a score is on course to fall as soon as it was
+  // before.
   claim every name, _ in (old self).paths {
     every later: Moment {
-      if succeeds and change is not :report(_, _) and now <= later {
+      if succeeds and not change.charges() and now <= later {
         @decayed_score(name, later) <= (old self).decayed_score(name, later)
       }
     }
@@ -451,7 +539,15 @@ pub fn Volume.apply(edit self, change: Change, now: Moment) -> List<Int> {
     }
   }
 
-  prove @is_sound()
+  prove every name: Text { @paths.has(name) == (old self).paths.has(name) } by { cases change }
+  prove every name, _ in (old self).paths {
+    change.charges()
+      or (@paths.get(name) is some(path) and path.score == (old self).decayed_score(name, now))
+  } by {
+    cases change
+  }
+
+  prove @is_sound() by { cases change }
   prove every id, _ in @queue {
     (old self).queue.has(id) or (change is :submit(_, _) and ids.has(id))
   }
@@ -513,7 +609,7 @@ pub fn Volume.apply(edit self, change: Change, now: Moment) -> List<Int> {
     every id in ids { queues.is_ready((old self).queue, id, host_id) }
   }
 
-  prove if change is :dispatch(host_id, limit) and not (old self).should_leave_by(now) {
+  prove if change is :dispatch(host_id, limit) and not (old self).is_halted(now) {
     every id: Int {
       ids.has(id) or ids.size == limit or not queues.is_ready((old self).queue, id, host_id)
     }
@@ -583,6 +679,31 @@ spec fn Change.retries(self, id: Int, command: Command) -> Bool {
   }
 }
 
+spec fn Change.charges(self) -> Bool { self is :report(_, _) | :probe(_, _) }
+
+spec fn Change.leaves_disabled(self, name: Text, path: Path) -> Bool {
+  match self {
+    :disable(named) if named == name => true
+    :enable(named) if named == name => false
+    else => path.is_disabled
+  }
+}
+
+spec fn Change.standing_after(self, name: Text, path: Path, host_id: Int) -> Standing {
+  match self {
+    :probe(by, probes) if by == host_id => path.standing(host_id).after(outcomes_on(name, probes))
+    :clear(cleared) if cleared == host_id => Standing {}
+    :enable(named) if named == name => Standing {}
+    else => path.standing(host_id)
+  }
+}
+
+spec fn outcomes_on(name: Text, probes: [Probe]) -> [ProbeOutcome] {
+  last = probes.last() else return []
+  earlier = outcomes_on(name, probes[..probes.size - 1])
+  if last.path == name { earlier + [last.outcome] } else { earlier }
+}
+
 // Of a host's batch, the first report on each attempt that it has in flight.
 spec fn counted(queue: Queue, host_id: Int, reports: [Report]) -> [Report] {
   claim every report in result {
@@ -605,9 +726,25 @@ spec fn charged(score: Int, reports: [Report]) -> Int {
   }
 
   last = reports.last() else return score
-  before = charged(score, reports[..reports.size - 1])
-  slowness = max(last.latency_us - before, 0).ceil_div(8)
-  min(before + slowness + if last.outcome == :ok { 0 } else { 50_000 }, 1_000_000_000)
+  charged_once(charged(score, reports[..reports.size - 1]), last.latency_us, last.outcome == :ok)
+}
+
+// A path's score after these probes, by the same rule.
+spec fn probed(score: Int, name: Text, probes: [Probe]) -> Int {
+  claim if score <= 1_000_000_000 { score <= result <= 1_000_000_000 }
+
+  last = probes.last() else return score
+  before = probed(score, name, probes[..probes.size - 1])
+  if last.path == name {
+    charged_once(before, last.latency_us, last.outcome == :ok)
+  } else {
+    before
+  }
+}
+
+spec fn charged_once(score: Int, latency_us: Int, is_ok: Bool) -> Int {
+  slowness = max(latency_us - score, 0).ceil_div(8)
+  min(score + slowness + if is_ok { 0 } else { 50_000 }, 1_000_000_000)
 }
 
 spec fn is_settled(queue: Queue, report: Report) -> Bool {
@@ -710,8 +847,9 @@ spec fn Volume.has_charged(self, was: Volume, reports: [Report]) -> Bool {
       was.paths.get(name) is some(path)
         and @paths.get(name) is some(now)
         and now.score == charged(path.score, reports)
+        and identical(now, Path { ..path, score: now.score })
     } else {
-      @paths.get(name) == was.paths.get(name)
+      identical(@paths.get(name), was.paths.get(name))
     }
   }
 }
@@ -782,8 +920,27 @@ fn Volume.record(edit self, host_id: Int, report: Report) -> Bool {
   true
 }
 
+// The paths are as these probes of the host's leave them.
+spec fn Volume.has_counted(self, was: Volume, host_id: Int, probes: [Probe]) -> Bool {
+  (every name: Text { @paths.has(name) == was.paths.has(name) }) and every name, path in was.paths {
+    @paths.get(name) is some(now)
+      and now.score == probed(path.score, name, probes)
+      and now.is_disabled == path.is_disabled
+      and now.standing(host_id) == path.standing(host_id).after(outcomes_on(name, probes))
+      and every other: Int {
+        other == host_id or now.standing(other) == path.standing(other)
+      }
+  }
+}
+
 fn Volume.count_probes(edit self, host_id: Int, probes: [Probe]) {
-  for probe in probes {
+  claim fails == any probe in probes { not (old self).paths.has(probe.path) }
+  claim if succeeds { @has_counted(old self, host_id, probes) }
+
+  for done, probe in probes {
+    invariant every earlier in probes[..done] { (old self).paths.has(earlier.path) }
+    invariant @has_counted(old self, host_id, probes[..done])
+
     @check_has_path(probe.path)
     edit path = @paths[probe.path]
     path.marks.value.count(host_id, probe.outcome)
@@ -795,6 +952,17 @@ fn Volume.count_probes(edit self, host_id: Int, probes: [Probe]) {
 }
 
 fn Volume.forget_marks(edit self, host_id: Int) {
+  claim every name: Text { @paths.has(name) == (old self).paths.has(name) }
+  claim every name, path in (old self).paths {
+    @paths.get(name) is some(now)
+      and now.score == path.score
+      and now.is_disabled == path.is_disabled
+      and now.standing(host_id) == Standing {}
+      and every other: Int {
+        other == host_id or now.standing(other) == path.standing(other)
+      }
+  }
+
   for _, edit path in @paths { path.marks.value.forget(host_id) }
 }
 
@@ -840,6 +1008,10 @@ fn Volume.decay(edit self, now: Moment) {
   claim @is_sound()
   claim every name: Text { @paths.has(name) == (old self).paths.has(name) }
   claim every name, path in (old self).paths { @paths[name].score <= path.score }
+  claim every name, path in (old self).paths {
+    identical(@paths[name], Path { ..path, score: @paths[name].score })
+  }
+
   claim every name, path in (old self).paths {
     if (old self).header.decays_at is some(due) and due <= now and path.score > 0 {
       @paths[name].score < path.score
@@ -889,6 +1061,7 @@ fn Volume.settle(edit self) {
     queues.is_drained((old self).queue)
       and queues.is_drained(@queue)
       and @may_move(was_on, @header.active_path)
+      and (@header.pinned_path is not none or @is_best(@header.active_path))
       and queues.is_sorted_by_block(@queue)
       and every _, command in @queue { 0 <= command.position < @queue.size }
   }
