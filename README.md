@@ -1,6 +1,6 @@
 # Multipath Drain Scheduler
 
-An HTTP service on Postgres that schedules a storage volume's commands over its controllers. Hosts queue commands, take those that may be sent, and report how each went. When another path scores clearly better, or an administrator pins one, the service stops handing out commands, waits for those in flight, and then moves the queue. It only schedules, and never sees a command's data.
+An HTTP service on Postgres that schedules a storage volume's commands over its controllers. Hosts queue commands, take those that may be sent, and report how each went. When another path scores clearly better, an administrator pins one, or the volume's own is down or disabled, the service stops handing out commands, waits for those in flight, and then moves the queue. It only schedules, and never sees a command's data.
 
 ## Running it
 
@@ -30,9 +30,9 @@ host $api/host/volumes/1/reports --json '{"reports":[{"id":1,"attempt":1,"outcom
 host $api/host/volumes/1/dispatch --json '{"limit":32}'  # the barrier, on path b
 ```
 
-Hosts have no quota, so allow disk space for their polling. Each submission or dispatch, even an empty one, keeps about 600 bytes in the database for a day, and a command that's submitted and handed out adds about 130. That's 0.5 GB for a host that polls ten times a second.
+Hosts have no quota, so allow disk space for their polling. Each submission or dispatch, even an empty one, keeps about 600 bytes in the database for a day, and a command that's submitted and handed out adds about 130. That's 0.5 GB for a host that polls ten times a second. A request of probes keeps about 600 bytes too, and for each of the volume's paths about 60 more than its name.
 
-If you're upgrading from a build that can't clear a host, replace every copy before you clear one or remove an administrator.
+If you're upgrading from a build that can't clear a host, replace every copy before you clear one or remove an administrator. From one that can't take probes, replace every copy before you probe or disable a path, since an old copy takes every path to be up.
 
 ## Routes
 
@@ -50,39 +50,78 @@ Administrators send the token from `/login`. Where a body has `password`, it's t
 | `GET /hosts`, `POST /hosts` | `name` | Lists or adds hosts |
 | `GET /hosts/:id/keys`, `POST /hosts/:id/keys` | `password`, and optionally `label` and the id of a key that it `replaces` | Lists keys, or makes one, which is shown once |
 | `DELETE /hosts/:id/keys/:key_id` | | Revokes a key |
-| `GET /volumes`, `POST /volumes` | `name`, `paths`, `host_ids` | Lists volumes with their queues' sizes, or adds one |
-| `GET /volumes/:id` | | Shows its paths' scores, and its queue in the planned order |
-| `PUT /volumes/:id/pin`, `DELETE /volumes/:id/pin` | `path` | Pins it, or lifts the pin |
-| `POST /volumes/:id/hosts/:host_id/clear` | | Drops a dead host's commands, and returns the `volume` and what was `cleared` |
+| `GET /volumes`, `POST /volumes` | `name`, `paths`, `host_ids` | Lists volumes with their queues' sizes and `paths_up`, or adds one |
+| `GET /volumes/:id` | | Shows each path's `score`, `state` and `down_for`, and its queue in the planned order |
+| `PUT /volumes/:id/pin`, `DELETE /volumes/:id/pin` | `path` | Pins it to a path that's up, or lifts the pin |
+| `POST /volumes/:id/disable`, `POST /volumes/:id/enable` | `path` | Takes a path out of use, or puts it back and forgets its marks |
+| `POST /volumes/:id/hosts/:host_id/clear` | | Drops a dead host's commands and marks, and returns the `volume` and what was `cleared` |
 
 The lists of hosts and volumes come in pages of 100, so pass a page's `next` as `?after=`.
 
 **By clearing a host, you vouch that it's fenced, and that no controller can still carry out its commands.** The service can't check that, and a write that lands afterward could overwrite a newer one. Revoke the host's keys first, or you get 409 `host_has_keys`. `cleared` lists its commands as they were just before, so the writes that are `in_flight` there, or have an `attempt` above 0, are in doubt. Send an `Idempotency-Key` to get the same list from a retry. A barrier that still has a command ahead of it stays in the queue, with the state `cleared`, until nothing is.
 
-Hosts send their key, to routes under `/host/volumes/:id`. The first two need an `Idempotency-Key` header, which is new for each request and the same for its retries. A retry is recognized for a day, if it's sent with the same host key or one that `replaces` it.
+Hosts send their key, to routes under `/host/volumes/:id`. The first three need an `Idempotency-Key` header, which is new for each request and the same for its retries. A retry is recognized for a day, if it's sent with the same host key or one that `replaces` it.
 
 | Route | Body | What it does |
 |-|-|-|
 | `POST …/commands` | `operations`: each a `read` or a `write` with its `block` and `count`, or a `barrier` | Queues them in that order, and returns their `ids` |
 | `POST …/dispatch` | `limit` | Returns the `commands` that are now in flight, to be sent on `volume.active_path` |
+| `POST …/probes` | `probes`: up to 256, each with `path`, `latency_us` and an `outcome` of `ok` or `error` | Counts them, and returns the `volume` and its `paths`, each with its `name`, `score` and `state` |
 | `POST …/reports` | `reports`: each with `id`, `attempt`, `latency_us` and an `outcome` | `ok` finishes a command, `error` queues it again, and `abandoned` gives up on it |
 | `GET …/commands` | | Lists the host's unfinished commands, as after a restart |
 
+## Probing paths
+
+Only probes measure an idle path, so without them a dead one decays until it looks best. Have each host test every path every few seconds, with a small read outside the queue, and send the results:
+
+```sh
+host $api/host/volumes/1/probes --json '{"probes":[{"path":"a","outcome":"error","latency_us":5000},{"path":"b","outcome":"ok","latency_us":300}]}'
+```
+
+Three errors in a row from one host mark a path `down`. The volume then keeps off it, unless it's already there and is pinned or has nowhere to go. Keep probing a path that's down, since it takes three `ok`s in a row from that same host to lift the mark. An empty list just returns the paths.
+
+`down_for` shows an administrator whose marks those are. Marks don't expire, so if that host is gone for good, clear it or enable the path. Watch `paths_up` in `GET /volumes` for lost redundancy.
+
+## Servicing a controller
+
+Disabling a path leaves failover working among the others. For each volume that uses the controller:
+
+1. Disable its path. That gets 409 `path_pinned` if the volume is pinned to it, so lift the pin first, and 409 `last_path` if no other path is up.
+2. Wait until `active_path` is another path. Until then, commands may still be in flight on this one. If it hasn't moved and `draining_to` is null, the volume has nowhere to go, and hands out nothing until it has: another path has to come up, or its pinned one if it has a pin.
+3. Service the controller.
+4. Enable the path, which also forgets the marks that hosts made meanwhile. Its score decays as usual, and the volume only goes back if it's clearly better or the volume needs it.
+
+```sh
+admin $api/volumes/1/disable --json '{"path":"a"}'
+admin $api/volumes/1 | field active_path
+admin $api/volumes/1/enable --json '{"path":"a"}'
+```
+
 ## What's proved
 
-These hold for every submission, dispatch, report, pin, clear and decay, on any volume (`Volume.apply` in src/volumes.stet).
+These hold for every submission, dispatch, report, probe, pin, disabling, enabling, clear and decay, on any volume (`Volume.apply` in src/volumes.stet).
 
 Paths:
 
 - A volume changes path only when it has nothing in flight, and a command stays in flight until its own host reports on that attempt or is cleared.
 - The one active path is one of the volume's, and everything in flight is on it.
-- A volume moves only to its pinned path, or if it has none, to a clearly better one. Nothing is handed out while such a path is waiting, and the change that ends the drain makes the move.
+- A volume never moves to a path that's disabled or that any host has marked, and never leaves its pinned path. Nothing is handed out on a disabled path.
+- It moves only to its pinned path, or if it has none, to an up path with the lowest score, which has to be clearly better unless its own isn't up. Nothing is handed out while such a path is waiting, and the change that allows the move makes it.
+- A pin is refused just when its path is unknown or isn't up. A disabling is refused just when its path is unknown, or isn't yet disabled and is pinned or has no other that's up. Which error each gets is only tested.
+- Only disabling a path disables it, and only enabling it ends that.
+
+Probes:
+
+- A path is down just when it isn't disabled and some host has marked it.
+- A host's probes of a path count in order, and its mark goes by the latest three in a row that were alike, however they're split among requests (src/marks.stet).
+- Clearing a host forgets its marks and counts, and enabling a path forgets every host's there. Nothing else touches them, so only that host or an administrator lifts a mark.
+- Probes are refused just when one names an unknown path. That nothing is then saved is only tested.
 
 Commands:
 
 - A submission that fits queues each of its commands, under a new id. No command appears in any other way.
 - Unless its host is cleared, a command stays until that host reports it done or abandoned, and then it's gone. After an error it's queued again. If a batch has several reports on one attempt, the first decides.
-- A command is only handed to its own host, and never while it's already in flight. Unless the volume is draining, a host gets all of its commands that are ready, up to its limit.
+- A command is only handed to its own host, and never while it's already in flight. Unless the volume is draining or its path is disabled, a host gets all of its commands that are ready, up to its limit.
 - No command is in flight while an earlier barrier is unfinished, and no barrier while any earlier command is. The same goes for two commands that share a block, if either writes.
 
 Clearing a host:
@@ -99,15 +138,15 @@ The planned order:
 
 Scores:
 
-- A report raises the score of the path that its command was on, by the amount in NOTES.md, and of no other. Nothing else raises a score, and only decay lowers one.
+- A report raises the score of the path that its command was on, by the amount in NOTES.md, and of no other. A probe does the same for the path that it names. Nothing else raises a score, and only decay lowers one.
 - Every change first takes an eighth off each score for every 10 seconds that have ended, so nothing is decided by a score that's out of date. It leaves the next decay due at the end of the current 10 seconds. None is due only if all scores are zero.
-- A decay that runs 25 minutes after one was due leaves every score at zero, unless there has been a report since. That holds however late or often the others ran (src/volume_proofs.stet).
+- A decay that runs 25 minutes after one was due leaves every score at zero, unless there has been a report or a probe since. That holds however late or often the others ran (src/volume_proofs.stet).
 
 And around that:
 
 - Replanning returns a permutation of the queue, with each barrier where it was and the same commands ahead of it (src/ordering.stet).
 - The list of commands that's made for an administrator has each unfinished command once, as it is, and none ahead of a barrier or an overlapping write that it has to follow. A host's list is the same, with only its own commands (src/views.stet).
-- No route submits, dispatches or reports in a host's name without first locking that host's key and looking up its attachment to the volume, in the same transaction (src/main.stet). That the lock and the lookup do their jobs is only tested.
+- No route submits, dispatches, reports or probes in a host's name without first locking that host's key and looking up its attachment to the volume, in the same transaction (src/main.stet). That the lock and the lookup do their jobs is only tested.
 - No route clears a host without looking up its attachment, finding no working key in a list, and then rechecking the host in the transaction that clears it (src/main.stet, src/access.stet). That the list is that host's, and that the recheck notices a new key, are only tested.
 - The route that removes an administrator only does so after confirming the password of a different one (src/admins.stet). That one always remains, when they remove each other at once, is only tested.
 - No route changes a volume without first waiting in a line (src/main.stet). That each volume has its own lines, and that this keeps a busy one from holding up the others, is only tested.
@@ -116,17 +155,19 @@ And around that:
 
 - They're about one volume in memory, and about calls that return. They don't rule out a panic, which would fail that request and save nothing.
 - They don't cover SQL, the libraries or JSON, or that a route passes on what was asked and sends the right list.
-- They don't say that the decay job runs. It passes over a volume that's locked, so one that's kept locked by refused submissions alone may show old scores, until a change is accepted.
+- They don't say that the decay job runs. It passes over a volume that's locked, so one that's kept locked by refused requests alone may show old scores, until a change is accepted.
 - The planned order isn't checked as it's loaded, so another program's edit to the database could spoil it unnoticed. What's handed out would still be safe, since that goes by the order of submission.
 - An administrator who clears a host is trusted to have fenced it.
+- Hosts are trusted to probe truthfully. One host can mark every path of its volume down, for all who share it.
 - Hosts are trusted to send a command only on the path that they were given, and to report it only once the controller can no longer carry it out.
 
 ## What's only tested or checked at run time
 
 - Checked on every change, as the volume is loaded and as it's saved: that whatever is in flight is on its active path and has nothing to wait for, that only queued barriers are marked as cleared, and that a decay is due if a score needs one. A volume that fails this gets 500 for every change. Foreign keys also make the database refuse a volume with no active path, a move while a command is in flight, or a cleared barrier in flight.
-- Tested against a plain model (src/model.tests), with two volumes on the server: the routes, loading and saving, what replies show, which of several better paths is taken, and that commands are handed out in the planned order.
+- Tested against a plain model (src/model.tests), with two volumes on the server: the routes, loading and saving, what replies show, `paths_up`, which of several paths with the same score is taken, and that commands are handed out in the planned order.
 - Tested with simulated races and faults, and with two real servers in test/two_servers.py: locking, retries, that a busy volume's scores decay, that administrators who remove each other leave one, and that nothing is saved for a session or a key once its ending has been answered.
-- Tested with simulated races alone: a clear against a new key, a report or another clear, and a removal against that administrator's own requests and logins.
-- Tested with examples: signing in, a session's week and idle hours, keys, who may call each route, that a removed administrator stays out after a restart, creating a volume, the pages of a list, and that decay runs on time.
+- Tested with simulated races alone: probes against each other, a disabling against a pin or another disabling, a clear against a new key, a report or another clear, and a removal against that administrator's own requests and logins.
+- Tested with two real servers alone: that nothing is handed out on a path once its disabling has been answered.
+- Tested with examples: that a database from an earlier build opens, signing in, a session's week and idle hours, keys, who may call each route, that a removed administrator stays out after a restart, creating a volume, the pages of a list, and that decay runs on time.
 - Tested with simulated outages: that `/healthz` gets 503 within five seconds of the database refusing, dropping or ignoring connections, and 200 once it's back or while a volume is busy.
 - Tested for leaks: a host can't tell that a volume exists unless it's attached, and no password, token or key is saved or logged. Hosts that share a volume can tell something of each other's commands, from the ids and from what's held back.
