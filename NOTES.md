@@ -1,7 +1,7 @@
 # Notes
 
 ## Open questions
-None.
+1. Should leaving out a busy volume's own path start a drain? The ticket has the path gone by the reply, with no disabling first, but rules 1, 2 and 4 don't allow that while a command is in flight on it. For now that gets 409 `path_in_use` and starts nothing, so a volume that's never idle does need its path disabled first.
 
 ## Rules that must always hold
 1. Queued commands move to a new path only when the old path has no commands in flight.
@@ -9,13 +9,15 @@ None.
 3. No command passes a barrier or an overlapping write. Replanning returns a permutation of the queue in which every command stays in the same segment.
 4. No command is lost or in flight twice: it stays until its own host reports that it's finished, or an administrator clears that host while it has no working key.
 5. Decay never increases a score, and eventually takes it to zero, however busy the volume is.
-6. A volume leaves its path only once drained, and only for its pinned path, a clearly better one, or because its own isn't up. It never leaves a pinned path.
+6. A volume leaves its path only once drained, and only for its pinned path, a clearly better one, or because its own isn't up or is left out of its list. It never leaves a pinned path.
 7. An ended session or a revoked key stops working at once, and a host reaches only its own volumes and commands.
 8. Changes that are waiting for one volume don't hold up another volume.
 9. Clearing a host never loses another host's command, or lets one pass a barrier, even a cleared one.
 10. A removed administrator can do nothing more, and at least one administrator always remains.
 11. A volume never moves to a path that's down or disabled, and nothing is handed out on a disabled one.
 12. Only the host that marked a path down, or an administrator, can lift that mark.
+13. Once a change of paths is accepted, the volume's paths are exactly those listed. A refused one saves nothing.
+14. A path that stays in the list keeps its score, its state, and every host's marks and counts.
 
 ## Other rules
 - A score is a penalty, so lower is better. It's in thousandths of a millisecond, up to 1,000,000,000. A command that took longer than the score raises it by an eighth of the difference, an error adds 50,000 more, and no report lowers it. A probe charges the path that it names in the same way, whatever that path's state.
@@ -29,9 +31,13 @@ None.
 - Only a path that's up can be pinned, even if it's pinned already. The pin stays if that path goes down. A volume that's on it stays there, and one that isn't yet has nowhere to go until it's up again, even if its own path is disabled and a third is up.
 - The pinned path can't be disabled, and another can only be while some other path is up. Disabling a disabled path is always accepted, and changes nothing.
 - Enabling works on any path. It ends a disabling, and forgets every host's marks and counts on that path. The score stays.
+- A path that's added starts up at 0, with no marks or counts, even if the volume once had one of that name. One that's left out is gone at once, and naming it gets 400 `unknown_path`. The list's order doesn't matter, and the list that the volume already has is always accepted, and changes nothing.
+- A volume whose own path is left out moves in that change, as if the path weren't up. Otherwise the usual rules decide on the new list, so adding a path can start a drain or a move.
+- A list that leaves a path out gets the first of these 409s that applies: `path_pinned` if that's the pinned path, `last_path` if no listed path would be up, and if it's the volume's own path, `pinned_path_down` if the volume is waiting for a pinned path that's down, or `path_in_use` if a command is in flight.
+- A retry under the same idempotency key gets the first reply, so it may name a path that has been left out since.
 - A volume starts on the first path listed. Of several clearly better paths it takes the lowest score, and then the first name. It doesn't go back to a recovered path unless that's clearly better.
 - There's no timeout and no forced move, since the old controller could still carry out a write. A command that's never reported stays in flight, and holds up the drain.
-- A drain is called off if its reason goes away first, because the scores have decayed, the pin was lifted or a path's state changed. Decay can't call off a drain from a path that isn't up, though it can change which path is best.
+- A drain is called off if its reason goes away first, because the scores have decayed, the pin was lifted, or a path's state or the list of paths changed. Decay can't call off a drain from a path that isn't up, though it can change which path is best.
 - The queue is replanned when the volume moves: each segment is sorted by block, as far as overlaps allow. Otherwise commands keep their places, even after an error.
 - Commands that share a block keep their order, unless both are reads.
 - A volume's hosts share one queue, so one host's barrier holds back the others' commands.
@@ -39,7 +45,7 @@ None.
 - A report that isn't about an attempt of that host's in flight is ignored, and left out of the reply's `recorded`. Finished commands aren't kept.
 - Clearing a host removes its unfinished commands on that volume, queued or in flight, forgets its marks and counts there, and raises no score. If that allows a move, the volume moves in the same change. The host stays attached, and its reports on those commands are ignored.
 - A cleared barrier stays while any command is ahead of it. It counts as queued, also toward the queue's limit, holds back what follows, and is never handed out. It goes in the change that leaves nothing ahead of it.
-- A volume has up to 64 paths, 256 hosts and 1,000 unfinished commands. A batch that doesn't fit is refused whole, with 409 `queue_full`. Its paths and hosts are fixed when it's made.
+- A volume has up to 64 paths, 256 hosts and 1,000 unfinished commands. A batch that doesn't fit is refused whole, with 409 `queue_full`. Its hosts are fixed when it's made.
 - A clear also gets 409 `host_has_keys` if the host is given a key while the clear waits for its turn. Once it has its turn, making a key waits for it.
 - Hosts have no quota, so one can fill a shared volume's queue.
 - A volume's changes take turns. One that has had no turn after 25 seconds gets 503 `busy`, saves nothing, and can be sent again.
