@@ -103,7 +103,7 @@ pub fn Volume.draining_to(self) -> Text? {
   }
 
   names = @paths.keys().filter(name => @paths[name].is_up())
-  best = try names.min_by(name => @paths[name].score)
+  best = try names.min_by(name => (@paths[name].score, name[..]))
   active = @paths[@header.active_path]
   if not active.is_up() or scores.is_clearly_better(@paths[best].score, active.score) {
     best

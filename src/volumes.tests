@@ -90,6 +90,13 @@ test "a slow path is left for the best of the others" {
   expect volume.tell(1, :ok, latency_us: 800_000) and volume.header.active_path == "c"
 }
 
+test "a tie goes to the first name, whatever order the paths are held in" {
+  paths = Map.of(["a", "z", "c", "B"], name => ("{name}", Path {}))
+  var volume = Volume { header: Header { active_path: "a" }, paths }
+  _ = volume.apply(:disable("a"), start)
+  expect volume.header.active_path == "B"
+}
+
 test "a pin waits for the drain, and then holds whatever the scores are" {
   var volume = volume_with([writing(1), writing(2)])
   _ = volume.send(1)
