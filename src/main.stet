@@ -32,16 +32,14 @@ claim never uses Db.write except [
 ]
 
 // A change in a host's name is only made after that host's key was locked, and it was found to be
-// attached to that volume, in the same transaction. Pinning, disabling and enabling take an
-// administrator. So does clearing a host, which also has to be found to have no key.
+// attached to that volume, in the same transaction. Pinning, disabling, enabling and setting paths
+// take an administrator. So does clearing a host, which also has to be found to have no key.
 claim before storage.apply(_, key, change) inside db.change, decay.decay {
   match change {
     :submit(host_id, _) | :dispatch(host_id, _) | :report(host_id, _) | :probe(host_id, _) =>
       is_let_in(host_id, key)
     :clear(host_id) => is_keyless(host_id, key)
-    :pin(_) | :disable(_) | :enable(_) => any access.volume(_, _) returned admins_key {
-      admins_key.id == key.id
-    }
+    :pin(_) | :disable(_) | :enable(_) | :set_paths(_) => is_administered(key)
     :decay => true
   }
 }
@@ -57,6 +55,10 @@ claim before storage.apply(_, _, _) inside slots.run_when_free, decay.decay { tr
 
 spec fn is_let_in(host_id: Int, key: access.VolumeKey) -> Bool {
   any access.host_for_change(_, _, _) returned host { host.id == host_id and host.key.id == key.id }
+}
+
+spec fn is_administered(key: access.VolumeKey) -> Bool {
+  any access.volume(_, _) returned admins_key { admins_key.id == key.id }
 }
 
 spec fn is_keyless(host_id: Int, key: access.VolumeKey) -> Bool {

@@ -62,6 +62,7 @@ pub type Change =
   | pin(path: Text?)
   | disable(path: Text)
   | enable(path: Text)
+  | set_paths(names: List<Text>)
   | decay
 
 // What's true of every stored volume.
@@ -88,9 +89,9 @@ pub spec fn Volume.is_well_planned(self) -> Bool {
 }
 
 // The path that the volume is waiting to move to, if any. It's worked out afresh each time, so a
-// drain is called off if its reason goes away.
+// drain is called off if its reason goes away. An active path that has just been left out counts as
+// not being up.
 pub fn Volume.draining_to(self) -> Text? {
-  require @paths.has(@header.active_path)
   claim if @is_sound() { (result is not none) == @should_leave() }
   claim if @is_sound() and result is some(path) {
     path != @header.active_path and @may_move(@header.active_path, path)
@@ -104,7 +105,7 @@ pub fn Volume.draining_to(self) -> Text? {
 
   names = @paths.keys().filter(name => @paths[name].is_up())
   best = try names.min_by(name => (@paths[name].score, name[..]))
-  active = @paths[@header.active_path]
+  active = @paths.get(@header.active_path) else return best
   if not active.is_up() or scores.is_clearly_better(@paths[best].score, active.score) {
     best
   } else {
@@ -535,6 +536,10 @@ pub fn Volume.apply(edit self, change: Change, now: Moment) -> List<Int> {
     }
     :enable(path) => {
       @enable(path)
+      List<Int>()
+    }
+    :set_paths(names) => {
+      @set_paths(names)
       List<Int>()
     }
   }
@@ -1000,6 +1005,33 @@ fn Volume.disable(edit self, name: Text) {
 fn Volume.enable(edit self, name: Text) {
   @check_has_path(name)
   @paths[name] = Path { score: @paths[name].score }
+}
+
+// The active path can only be left out if `settle` will then move the volume off it.
+fn Volume.set_paths(edit self, names: [Text]) {
+  if @header.pinned_path is some(pinned) and not names.has(pinned) {
+    fail error.conflict("The volume is pinned to a path that's left out.", code: "path_pinned")
+  }
+
+  paths = Map.of(names, name => (copy name, copy (@paths.get(name) else Path {})))
+  if @paths.any((name, _) => not paths.has(name)) and not paths.any((_, path) => path.is_up()) {
+    fail error.conflict("None of the listed paths is up.", code: "last_path")
+  }
+
+  if not paths.has(@header.active_path) {
+    if @header.pinned_path is some(pinned) and not paths[pinned].is_up() {
+      fail error.conflict(
+        "The volume can't leave its path while its pinned one is down.",
+        code: "pinned_path_down",
+      )
+    }
+
+    if not queues.is_drained(@queue) {
+      fail error.conflict("Commands are in flight on a path that's left out.", code: "path_in_use")
+    }
+  }
+
+  @paths = paths
 }
 
 // Decays the scores by each period that has ended. Once they're all zero, no more decay is due.

@@ -122,6 +122,34 @@ test "a drain is called off when its pin is lifted" {
   expect volume.pin_to("z") fails error.Error { status: 400, .. }
 }
 
+fn Volume.list(edit self, names: [Text]) { _ = @apply(:set_paths(copy names), start) }
+
+test "a path that stays is untouched, and one that comes back starts afresh" {
+  var volume = volume_with([])
+  errors = List.filled(4, Probe { path: "b", outcome: :error, latency_us: 0 })
+  _ = volume.apply(:probe(host, errors), start)
+  _ = volume.apply(:disable("b"), start)
+  marked = copy volume.paths["b"]
+
+  volume.list(["d", "b", "a"])
+  expect volume.paths.keys().sorted() == ["a", "b", "d"] and volume.paths["b"] == marked
+  volume.list(["a"])
+  volume.list(["a", "b"])
+  expect volume.paths["b"] == Path {} and volume.header.active_path == "a"
+}
+
+test "a volume's own path can only be left out once nothing is in flight on it" {
+  var volume = volume_with([writing(9), writing(5), writing(1)])
+  _ = volume.send(1)
+  before = copy volume
+  expect volume.list(["c", "b"]) fails error.Error { status: 409, .. }
+  expect volume == before
+
+  expect volume.tell(1, :error)
+  volume.list(["c", "b"])
+  expect volume.is_sound() and volume.header.active_path == "b" and volume.send() == [3, 2, 1]
+}
+
 const dead = host + 1
 
 fn Volume.add(edit self, by: Int, operations: [Operation]) {
