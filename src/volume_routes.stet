@@ -25,6 +25,7 @@ pub fn add_routes(edit router: http.Router<Text>) {
   turns.change(edit router, "DELETE /volumes/:volume_id/pin", line, unpin)
   turns.change(edit router, "POST /volumes/:volume_id/disable", line, disable)
   turns.change(edit router, "POST /volumes/:volume_id/enable", line, enable)
+  turns.change(edit router, "PUT /volumes/:volume_id/paths", line, set_paths)
   router.with(turns.options, group => {
     group.write("POST /volumes/:volume_id/hosts/:host_id/clear", clear)
   })
@@ -38,12 +39,15 @@ data Added is Json, Row { id: Id<Volumes> }
 data NewPath is Row { volume_id: Int, controller: Text }
 data Attachment is Row { volume_id: Int, host_id: Int }
 
-// The first of its paths starts out active.
-fn add(admin: Admin, edit tx: Tx, new: NewVolume) -> Created<Added> {
-  if Set.of(new.paths).size < new.paths.size {
+fn check_distinct(paths: PathNames) {
+  if Set.of(paths).size < paths.size {
     fail error.bad_request("A path is listed twice.", code: "repeated_path")
   }
+}
 
+// The first of its paths starts out active.
+fn add(admin: Admin, edit tx: Tx, new: NewVolume) -> Created<Added> {
+  check_distinct(new.paths)
   host_ids = tx.all<Int>("select id from {access.hosts(admin)} where id = any({new.host_ids})")
   if not new.host_ids.all(id => host_ids.has(id)) {
     fail error.bad_request("There's no such host.", code: "unknown_host")
@@ -140,6 +144,14 @@ fn disable(admin: Admin, edit tx: Tx, volume_id: Int, wanted: OnePath) -> Routin
 
 fn enable(admin: Admin, edit tx: Tx, volume_id: Int, wanted: OnePath) -> Routing {
   (_, volume) = storage.apply(edit tx, access.volume(admin, volume_id), :enable(wanted.path))
+  views.routing(volume_id, volume)
+}
+
+data AllPaths is Json { paths: PathNames }
+
+fn set_paths(admin: Admin, edit tx: Tx, volume_id: Int, wanted: AllPaths) -> Routing {
+  check_distinct(wanted.paths)
+  (_, volume) = storage.apply(edit tx, access.volume(admin, volume_id), :set_paths(wanted.paths))
   views.routing(volume_id, volume)
 }
 
