@@ -1205,6 +1205,18 @@ fn Site.take_random_path_step(self, id: Int, edit volume: Model, edit rng: rando
   }
 }
 
+// The list keeps about half of the volume's paths, and often brings back one that it used to have.
+fn Site.set_random_paths(self, id: Int, edit volume: Model, edit rng: random.Rng) {
+  var names = volume.paths.filter(_ => rng.below(2) == 0).map(path => copy path.name)
+  while names.is_empty() or rng.below(2) == 0 {
+    names.push_unique(["a", "b", "c", "z", "B"][rng.below(5)])
+  }
+
+  rng.shuffle(edit names)
+  refusal = volume.set_paths(names)
+  expect_routing_or(refusal, set_paths(@ann, names.join(" "), id), volume)
+}
+
 fn Site.expect_to_show(self, id: Int, volume: Model) {
   shown = @ann.get("/volumes/{id}")
   expect json.decode<model.Routing>(shown.body) == volume.routing()
@@ -1226,7 +1238,7 @@ fn Site.expect_to_show(self, id: Int, volume: Model) {
 // The proofs stop at one volume in memory, so this covers the routes, saving and loading. The
 // volumes share their hosts, their commands' ids and a path's name, so that any mix-up between them
 // shows.
-fn compare_with_model(seed: Int, changes_paths: Bool) {
+fn compare_with_model(seed: Int, changes_paths: Bool, sets_paths: Bool = false) {
   with_server(() => {
     var site = set_up()
     _ = add_volume(site.ann, "logs", [1, 2], ["z", "c", "a", "B"])
@@ -1242,7 +1254,9 @@ fn compare_with_model(seed: Int, changes_paths: Bool) {
 
       for _ in 0..33 {
         at = rng.below(2)
-        if changes_paths and rng.below(5) < 2 {
+        if sets_paths and rng.below(4) == 0 {
+          site.set_random_paths(at + 1, edit volumes[at], edit rng)
+        } else if changes_paths and rng.below(5) < 2 {
           site.take_random_path_step(at + 1, edit volumes[at], edit rng)
         } else {
           site.take_random_step(at + 1, edit volumes[at], edit rng)
@@ -1264,6 +1278,11 @@ test "two volumes on the server each agree with a plain model" {
 test "they also agree with it while paths are probed, disabled and enabled" {
   set_time_limit(120s)
   compare_with_model(each(0..20), changes_paths: true)
+}
+
+test "they also agree with it while paths are added and left out" {
+  set_time_limit(120s)
+  compare_with_model(each(0..20), changes_paths: true, sets_paths: true)
 }
 
 // ## Races and failures

@@ -180,7 +180,7 @@ pub fn Model.probe(edit self, host_id: Int, probes: [Probe]) {
   @move_if_drained()
 }
 
-// This and the next return the code of their 409, if they're refused.
+// This, `disable` and `set_paths` return the code of their 409, if they're refused.
 pub fn Model.pin(edit self, path: Text?) -> Text? {
   if path is some(name) and @path(name).state != :up { return "path_not_up" }
   @pinned_path = path
@@ -203,6 +203,32 @@ pub fn Model.enable(edit self, name: Text) {
   path.state = :up
   path.down_for = []
   @move_if_drained()
+}
+
+// It's tried on a copy, in which the paths that are left out are first disabled.
+pub fn Model.set_paths(edit self, names: [Text]) -> Text? {
+  if names.sorted() == @paths.map(path => copy path.name) { return none }
+  if @pinned_path is some(pinned) and not names.has(pinned) { return "path_pinned" }
+
+  var next = copy self
+  for name in names {
+    if @paths.all(path => path.name != name) { next.paths.push(Path { name }) }
+  }
+
+  for edit path in next.paths {
+    if not names.has(path.name) { path.state = :disabled }
+  }
+
+  if next.paths.all(path => path.state != :up) { return "last_path" }
+  next.move_if_drained()
+  if not names.has(next.active_path) {
+    return if next.draining_to() is none { "pinned_path_down" } else { "path_in_use" }
+  }
+
+  next.paths = next.paths.filter(path => names.has(path.name)).sorted_by(path => path.name[..])
+  next.probes.retain(((_, probe)) => names.has(probe.path))
+  self = next
+  none
 }
 
 pub fn Model.forgive_all(edit self) {
