@@ -1385,7 +1385,8 @@ fn Site.change_volume(self, route: Int) -> Reply {
     2 => clear(@ann, 2)
     3 => disable(@ann, "b")
     4 => enable(@ann, "b")
-    else => change_as_host(@db1, route - 5)
+    5 => set_paths(@ann, "a b c")
+    else => change_as_host(@db1, route - 6)
   }
 }
 
@@ -1397,7 +1398,7 @@ test "changes that are waiting for one volume hold up no other" {
     _ = add_volume(site.ann, "logs", [host_id])
     db3 = with_key("db3", add_key(site.ann, host_id))
     revoke_oldest_key(site.ann, 2)
-    route = each(0..9)
+    route = each(0..10)
     (_, replies, _) = tasks.all(
       () => hold_volume(2500ms),
       () => {
@@ -1580,6 +1581,69 @@ test "a pin that races with a disabling never leaves the volume on a disabled pa
   })
 }
 
+test "a dispatch that races with leaving out its path gets its command on a path that stays" {
+  with_server(() => {
+    Site { ann, db1, db2: _ } = set_up()
+    _ = submit(db1, [write_to(1)])
+    (set, sent) =
+      simulate(only: [], () => tasks.all(() => set_paths(ann, "c"), () => dispatch(db1)))
+    if set.status() == 200 {
+      expect sent.text_at("volume.active_path") == "c" and paths_in(probe(db1, [])) == "c up 0"
+    } else {
+      expect is_refused(set, 409, "path_in_use") and sent.text_at("volume.active_path") == "a"
+      expect paths_in(probe(db1, [])) == "a up 0, b up 0"
+    }
+
+    expect ids_in(sent) == [1] and report(db1, 1, "ok").json_at("recorded") == "[1]"
+  })
+}
+
+test "when a path is pinned and left out at once, one of the two is refused" {
+  with_server(() => {
+    ann = set_up().ann
+    (pinned, set) =
+      simulate(only: [], () => tasks.all(() => pin(ann, "b"), () => set_paths(ann, "a")))
+    if pinned.status() == 200 {
+      expect is_refused(set, 409, "path_pinned") and routing_of(ann) == ("b", none)
+    } else {
+      expect is_refused(pinned, 400, "unknown_path") and routing_of(ann) == ("a", none)
+      expect set.status() == 200
+    }
+  })
+}
+
+test "lists that are set at once aren't mixed, and a probe of a path that stays isn't lost" {
+  with_server(() => {
+    Site { ann, db1, db2: _ } = set_up()
+    replies = simulate(only: [], () => tasks.map_index(3, i => match i {
+      0 => set_paths(ann, "a b c")
+      1 => set_paths(ann, "b d")
+      else => probe(db1, three_errors("b"))
+    }))
+
+    expect replies.all(reply => reply.status() == 200)
+    expect paths_in(ann.get("/volumes/1")) is "a up 0, b down 150000, c up 0"
+      | "b down 150000, d up 0"
+  })
+}
+
+test "whatever fails, a volume has its old paths or its new ones, and the list can be sent again" {
+  set_time_limit(120s)
+  with_server(() => {
+    Site { ann, db1, db2: _ } = set_up()
+    _ = submit(db1, [write_to(9), write_to(1)])
+    reply = simulate(() => set_paths(ann, "d c"))
+
+    expect becomes_true(5m, () => ann.get("/volumes/1").end is :status(200))
+    shown = ann.get("/volumes/1")
+    state = (shown.text_at("active_path"), paths_in(shown), ids_in(shown))
+    expect state == ("c", "c up 0, d up 0", [2, 1])
+      or (state == ("a", "a up 0, b up 0", [1, 2]) and reply.end is not :status(200))
+    expect becomes_true(5m, () => set_paths(ann, "d c").end is :status(200))
+    expect routing_of(ann) == ("c", none)
+  })
+}
+
 test "a probe whose reply is lost counts once" {
   with_server(() => {
     Site { ann, db1, db2: _ } = set_up()
@@ -1752,7 +1816,7 @@ test "the health check passes while changes are waiting for a volume" {
       () => hold_volume(10s),
       () => {
         wait(100ms)
-        tasks.map_index(40, i => site.change_volume(i % 9))
+        tasks.map_index(40, i => site.change_volume(i % 10))
       },
       () => for _ in 0..4 { site.expect_true_health(true) },
     )
@@ -1838,7 +1902,7 @@ test "a request that's still arriving when its session ends changes nothing" {
     before =
       saved_rows().filter(row => ending != :by_removal or row != [some(copy handover.ann_id)])
     (replies, _) = tasks.all(
-      () => tasks.map_index(13, i => match i {
+      () => tasks.map_index(14, i => match i {
         0 => pin(ann, "b")
         1 => ann.call("DELETE", "/volumes/1/pin", "\{}")
         2 => ann.post("/hosts", `{"name":"db3"}`)
@@ -1851,6 +1915,7 @@ test "a request that's still arriving when its session ends changes nothing" {
         9 => remove(ann, bo_id)
         10 => disable(ann, "b")
         11 => enable(ann, "b")
+        12 => set_paths(ann, "a c")
         else => ann.put(
           "/password",
           `{"password":"the password of ann","new_password":"a thief chose this"}`,
@@ -1864,7 +1929,7 @@ test "a request that's still arriving when its session ends changes nothing" {
 
     // The library confirms no password for a session that has ended, which is 403.
     expect replies.map(reply => reply.status())
-      == [401, 401, 401, 401, 403, 401, 403, 401, 401, 403, 401, 401, 401]
+      == [401, 401, 401, 401, 403, 401, 403, 401, 401, 403, 401, 401, 401, 401]
     expect saved_rows() == before and handover.bo.get("/admins").status() == 200
     expect try_password("ann", "a thief chose this").status() == 401
   })

@@ -1,8 +1,8 @@
 #!/usr/bin/env python3
 """Runs two copies of the built server on one database. Hosts race on a volume while an administrator
-moves its pin and disables its paths, and keep their own record of what's in flight. Sessions and
-keys are ended on one server while they're used on the other. Then it sends the largest inputs, keeps
-a volume busy, and has administrators remove each other."""
+moves its pin and disables and replaces its paths, and keep their own record of what's in flight.
+Sessions and keys are ended on one server while they're used on the other. Then it sends the largest
+inputs, keeps a volume busy, and has administrators remove each other."""
 import http.client
 import json
 import os
@@ -77,6 +77,7 @@ def race(admin, hosts):
     unfinished, in_flight, paths_used = {}, {}, set()
     lock, deadline = threading.Lock(), time.time() + 120
     disabling = None  # Its reply, from when that arrives until the path is about to be enabled.
+    leaving_out = None  # The same, until the path is about to be listed again.
 
     for _, key in hosts * 10:
         operations = [random_operation() for _ in range(10)]
@@ -85,11 +86,13 @@ def race(admin, hosts):
 
     def work(key):
         while unfinished and time.time() < deadline:
-            before = disabling
+            before, left_before = disabling, leaving_out
             sent = ok(key, "POST", f"/host{volume}/dispatch", {"limit": 3})
             path, reports = sent["volume"]["active_path"], []
             if before and before is disabling and sent["commands"]:
                 assert path != before["disabled"], "a command was handed out on a disabled path"
+            if left_before and left_before is leaving_out:
+                assert path != left_before["left_out"], "it's on a path that was left out"
             with lock:
                 for command in sent["commands"]:
                     number, operation = command["id"], command["operation"]
@@ -121,6 +124,18 @@ def race(admin, hosts):
             time.sleep(0.05)
             disabling = None
             ok(admin, "POST", f"{volume}/enable", {"path": active})
+
+            active = ok(admin, "GET", volume)["active_path"]
+            status, text = call(admin, "PUT", f"{volume}/paths", {"paths": sorted(set("abcd") - {active})})
+            if status == 200:
+                with lock:
+                    assert active not in in_flight.values(), "a path was left out before its drain"
+                leaving_out = {**json.loads(text), "left_out": active}
+                time.sleep(0.05)
+                leaving_out = None
+                ok(admin, "PUT", f"{volume}/paths", {"paths": ["a", "b", "c", "d"]})
+            else:
+                assert status == 409 and b"path_in_use" in text, (status, text)
         deadline = 0
         for worker in workers:
             worker.result()
@@ -307,6 +322,19 @@ def largest_marks(admin):
     ok(admin, "DELETE", f"/hosts/{host_ids[0]}/keys/{key_id}")
     timed("clear marks", admin, "POST", f"{volume}/hosts/{host_ids[0]}/clear")
     assert ok(admin, "GET", volume)["paths"][0]["down_for"] == host_ids[1:]
+
+    def set_paths(label, names):
+        reply = timed(label, admin, "PUT", f"{volume}/paths", {"paths": names[::-1]})
+        assert [path["name"] for path in ok(admin, "GET", volume)["paths"]] == names
+        return reply
+
+    ok(hosts[1][1], "POST", f"/host{volume}/commands", {"operations": writes})
+    others = [f"{n:0223}" for n in range(64, 128)]
+    set_paths("set the same paths", paths)
+    assert set_paths("replace a path", paths[1:] + others[:1])["active_path"] == others[0]
+    assert ok(admin, "GET", volume)["paths"][-2]["down_for"] == host_ids[1:]
+    others = [f"{n:0223}" for n in range(128, 192)]
+    assert set_paths("replace every path and move", others)["active_path"] == others[0]
 
 
 def decay_while_busy(admin, hosts):
