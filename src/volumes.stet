@@ -66,8 +66,9 @@ pub type Change =
   | decay
 
 // What's true of every stored volume.
-pub fn Volume.is_sound(self) -> Bool {
-  if not @paths.has(@header.active_path) { return false }
+pub fn Volume.is_sound(self) -> Bool { @paths.has(@header.active_path) and @is_otherwise_sound() }
+
+fn Volume.is_otherwise_sound(self) -> Bool {
   if @header.pinned_path is some(pinned) and not @paths.has(pinned) { return false }
   if @header.decays_at is none and not @has_only_zero_scores() { return false }
   queues.is_in_order(@queue) and every id, command in @queue {
@@ -75,6 +76,12 @@ pub fn Volume.is_sound(self) -> Bool {
       and (command.in_flight_on is none or command.in_flight_on == some(@header.active_path))
       and (not command.is_cleared or command.is_queued_barrier())
   }
+}
+
+// Partway through a change, the active path may have been left out, if the volume is about to move.
+spec fn Volume.can_settle(self) -> Bool {
+  @is_otherwise_sound()
+    and (@paths.has(@header.active_path) or (queues.is_drained(@queue) and @should_leave()))
 }
 
 fn Volume.has_only_zero_scores(self) -> Bool {
@@ -92,8 +99,8 @@ pub spec fn Volume.is_well_planned(self) -> Bool {
 // drain is called off if its reason goes away. An active path that has just been left out counts as
 // not being up.
 pub fn Volume.draining_to(self) -> Text? {
-  claim if @is_sound() { (result is not none) == @should_leave() }
-  claim if @is_sound() and result is some(path) {
+  claim if @is_otherwise_sound() { (result is not none) == @should_leave() }
+  claim if @is_otherwise_sound() and result is some(path) {
     path != @header.active_path and @may_move(@header.active_path, path)
   }
 
@@ -114,10 +121,9 @@ pub fn Volume.draining_to(self) -> Text? {
 }
 
 spec fn Volume.may_move(self, from: Text, to: Text) -> Bool {
-  @paths.has(from) and @paths.has(to) and @paths[to].is_up() and match @header.pinned_path {
+  @paths.has(to) and @paths[to].is_up() and match @header.pinned_path {
     some(pinned) => to == pinned
-    none =>
-      not @paths[from].is_up() or scores.is_clearly_better(@paths[to].score, @paths[from].score)
+    none => not @has_up(from) or scores.is_clearly_better(@paths[to].score, @paths[from].score)
   }
 }
 
@@ -159,6 +165,16 @@ spec fn Volume.may_disable(self, name: Text) -> Bool {
         and any other_name, other in @paths { other_name != name and other.is_up() }))
 }
 
+spec fn Volume.may_set_paths(self, names: [Text]) -> Bool {
+  if every name, _ in @paths { names.has(name) } { return true }
+  keeps_active = names.has(@header.active_path)
+  (any name in names { @has_up(name) or not @paths.has(name) })
+    and (keeps_active or queues.is_drained(@queue))
+    and if @header.pinned_path is some(pinned) {
+      names.has(pinned) and (keeps_active or @has_up(pinned))
+    }
+}
+
 // Returns the ids of the commands that were queued, sent, reported on or cleared.
 pub fn Volume.apply(edit self, change: Change, now: Moment) -> List<Int> {
   proved require @is_sound()
@@ -169,6 +185,7 @@ pub fn Volume.apply(edit self, change: Change, now: Moment) -> List<Int> {
     :pin(some(path)) => not (old self).has_up(path)
     :disable(path) => not (old self).may_disable(path)
     :enable(path) => not (old self).paths.has(path)
+    :set_paths(names) => not (old self).may_set_paths(names)
     else => false
   }
 
@@ -291,7 +308,7 @@ pub fn Volume.apply(edit self, change: Change, now: Moment) -> List<Int> {
   }
 
   // It only moves once the old path has drained, and only to a path that's up. That's the pinned
-  // one, or else the best, which has to be clearly better unless the old one isn't up.
+  // one, or else the best, which has to be clearly better unless the old one isn't up or is gone.
   claim if succeeds and @header.active_path != (old self).header.active_path {
     queues.is_drained(@queue)
       and @may_move((old self).header.active_path, @header.active_path)
@@ -390,16 +407,16 @@ pub fn Volume.apply(edit self, change: Change, now: Moment) -> List<Int> {
 
   // Only an administrator disables a path, or ends that.
   claim every name, path in (old self).paths {
-    if succeeds {
+    if succeeds and change.keeps(name) {
       @paths[name].is_disabled == change.leaves_disabled(name, path)
     }
   }
 
   // A host's probes of a path count in order, a clear or an enabling forgets them, and nothing else
-  // touches its mark or its count.
+  // touches its mark or its count while the path stays.
   claim every name, path in (old self).paths {
     every host_id: Int {
-      if succeeds {
+      if succeeds and change.keeps(name) {
         @paths[name].standing(host_id) == change.standing_after(name, path, host_id)
       }
     }
@@ -414,6 +431,7 @@ pub fn Volume.apply(edit self, change: Change, now: Moment) -> List<Int> {
         match change {
           :probe(by, _) | :clear(by) => by == host_id
           :enable(enabled) => enabled == name
+          :set_paths(names) => not names.has(name)
           else => false
         }
       }
@@ -422,17 +440,40 @@ pub fn Volume.apply(edit self, change: Change, now: Moment) -> List<Int> {
 
   // Only a report or a probe raises a score.
   claim every name, path in (old self).paths {
-    if succeeds and not change.charges() { @paths.has(name) and @paths[name].score <= path.score }
+    if succeeds and change.keeps(name) and not change.charges() {
+      @paths.has(name) and @paths[name].score <= path.score
+    }
   }
 
-  // No path comes or goes.
+  // Setting the paths leaves just those listed, and no path comes or goes in any other way.
   claim every name: Text {
-    if succeeds { @paths.has(name) == (old self).paths.has(name) }
+    if succeeds { @paths.has(name) == change.leaves_path(old self, name) }
+  }
+
+  // A new path is up at 0, with no marks or counts.
+  claim every name, path in @paths {
+    if succeeds and not (old self).paths.has(name) {
+      path.score == 0
+        and path.is_up()
+        and every host_id: Int { path.standing(host_id) == Standing {} }
+    }
+  }
+
+  // The harms that setting the paths could do: it never drops a path that a command is in flight
+  // on, or leaves no path up where there was one.
+  claim every _, command in (old self).queue {
+    if succeeds and command.in_flight_on is some(name) { @paths.has(name) }
+  }
+
+  claim if succeeds
+      and change is :set_paths(_)
+      and any _, path in (old self).paths { path.is_up() } {
+    any _, path in @paths { path.is_up() }
   }
 
   // A change takes an eighth off each score for every period that has ended.
   claim every name, _ in (old self).paths {
-    if succeeds and not change.charges() {
+    if succeeds and change.keeps(name) and not change.charges() {
       @paths[name].score == (old self).decayed_score(name, now)
     }
   }
@@ -462,7 +503,7 @@ pub fn Volume.apply(edit self, change: Change, now: Moment) -> List<Int> {
 
   // No report or probe lowers a score, and a command that has to be retried always costs its path.
   claim every name, _ in (old self).paths {
-    if succeeds { @paths[name].score >= (old self).decayed_score(name, now) }
+    if succeeds and change.keeps(name) { @paths[name].score >= (old self).decayed_score(name, now) }
   }
 
   claim every id, command in (old self).queue {
@@ -544,15 +585,20 @@ pub fn Volume.apply(edit self, change: Change, now: Moment) -> List<Int> {
     }
   }
 
-  prove every name: Text { @paths.has(name) == (old self).paths.has(name) } by { cases change }
+  prove every name: Text { @paths.has(name) == change.leaves_path(old self, name) } by {
+    cases change
+  }
+
   prove every name, _ in (old self).paths {
     change.charges()
+      or not change.keeps(name)
       or (@paths.get(name) is some(path) and path.score == (old self).decayed_score(name, now))
   } by {
     cases change
   }
 
-  prove @is_sound() by { cases change }
+  prove change is :set_paths(_) or @is_sound() by { cases change }
+  prove @can_settle()
   prove every id, _ in @queue {
     (old self).queue.has(id) or (change is :submit(_, _) and ids.has(id))
   }
@@ -685,6 +731,14 @@ spec fn Change.retries(self, id: Int, command: Command) -> Bool {
 }
 
 spec fn Change.charges(self) -> Bool { self is :report(_, _) | :probe(_, _) }
+
+spec fn Change.keeps(self, name: Text) -> Bool {
+  if self is :set_paths(names) { names.has(name) } else { true }
+}
+
+spec fn Change.leaves_path(self, was: Volume, name: Text) -> Bool {
+  if self is :set_paths(names) { names.has(name) } else { was.paths.has(name) }
+}
 
 spec fn Change.leaves_disabled(self, name: Text, path: Path) -> Bool {
   match self {
@@ -1009,6 +1063,17 @@ fn Volume.enable(edit self, name: Text) {
 
 // The active path can only be left out if `settle` will then move the volume off it.
 fn Volume.set_paths(edit self, names: [Text]) {
+  proved require @is_sound()
+  claim fails == not (old self).may_set_paths(names)
+  claim if succeeds { @can_settle() }
+  claim every name: Text {
+    if succeeds { @paths.has(name) == names.has(name) }
+  }
+
+  claim every name, path in @paths {
+    if succeeds { identical(path, (old self).paths.get(name) else Path {}) }
+  }
+
   if @header.pinned_path is some(pinned) and not names.has(pinned) {
     fail error.conflict("The volume is pinned to a path that's left out.", code: "path_pinned")
   }
@@ -1070,7 +1135,7 @@ fn Volume.decay(edit self, now: Moment) {
 
 // Does whatever was waiting for commands to finish: cleared barriers go, and the volume moves.
 fn Volume.settle(edit self) {
-  proved require @is_sound()
+  proved require @can_settle()
   claim @is_sound()
   claim if (old self).is_well_planned() { @is_well_planned() }
 
@@ -1101,13 +1166,13 @@ fn Volume.settle(edit self) {
   claim if @should_leave() { not queues.is_drained(@queue) }
 
   queues.drop_spent_barriers(edit @queue)
-  prove @is_sound()
+  prove @can_settle()
   prove if (old self).is_well_planned() { @is_well_planned() }
   @move_if_drained()
 }
 
 fn Volume.move_if_drained(edit self) {
-  proved require @is_sound()
+  proved require @can_settle()
   claim @is_sound()
   claim if (old self).is_well_planned() { @is_well_planned() }
 
