@@ -54,6 +54,7 @@ Administrators send the token from `/login`. Where a body has `password`, it's t
 | `GET /volumes/:id` | | Shows each path's `score`, `state` and `down_for`, and its queue in the planned order |
 | `PUT /volumes/:id/pin`, `DELETE /volumes/:id/pin` | `path` | Pins it to a path that's up, or lifts the pin |
 | `POST /volumes/:id/disable`, `POST /volumes/:id/enable` | `path` | Takes a path out of use, or puts it back and forgets its marks |
+| `PUT /volumes/:id/paths` | `paths` | Replaces its whole list of paths, and replies as a pin does |
 | `POST /volumes/:id/hosts/:host_id/clear` | | Drops a dead host's commands and marks, and returns the `volume` and what was `cleared` |
 
 The lists of hosts and volumes come in pages of 100, so pass a page's `next` as `?after=`.
@@ -80,6 +81,8 @@ host $api/host/volumes/1/probes --json '{"probes":[{"path":"a","outcome":"error"
 
 Three errors in a row from one host mark a path `down`. The volume then keeps off it, unless it's already there and is pinned or has nowhere to go. Keep probing a path that's down, since it takes three `ok`s in a row from that same host to lift the mark. An empty list just returns the paths.
 
+A volume's paths can change, so have the host probe those in the latest reply's `paths`, which is how it learns of a new one. If it names one that has been left out, it gets 400 `unknown_path`, and none of that request's probes count. It should then send an empty list, under a new `Idempotency-Key`, and go on with the paths that come back. A dispatch can name a new path as `active_path` before the host has probed it.
+
 `down_for` shows an administrator whose marks those are. Marks don't expire, so if that host is gone for good, clear it or enable the path. Watch `paths_up` in `GET /volumes` for lost redundancy.
 
 ## Servicing a controller
@@ -97,24 +100,50 @@ admin $api/volumes/1 | field active_path
 admin $api/volumes/1/enable --json '{"path":"a"}'
 ```
 
+## Replacing a controller
+
+First make sure that every host can reach the new controller, since its path starts `up` at 0, and the volume may move to it at once. Then, for each volume that uses the old one, send the whole new list, in any order. Here c replaces a:
+
+```sh
+admin $api/volumes/1/paths -X PUT --json '{"paths":["b","c"]}'
+```
+
+Once that gets 200, the old path is gone and nothing is in flight on it. If the volume was on it, the reply's `active_path` is where it has moved. The paths that stay keep their scores, states and marks. A list that leaves a path out gets the first of these 409s that applies, and then nothing is saved:
+
+| Code | Why | What to do |
+|-|-|-|
+| `path_pinned` | The pinned path is left out | Lift the pin, or pin another path |
+| `last_path` | No listed path would be up | List a new path, or enable one |
+| `pinned_path_down` | The volume's own path is left out, and it has nowhere to go, since it's pinned to another that's down | Lift the pin, or wait for that path to come up |
+| `path_in_use` | The volume's own path is left out, and commands are in flight on it | Send the list again once they've been reported |
+
+A refusal starts no drain, so a busy volume may keep getting `path_in_use`. In that case disable the old path, wait until `active_path` is another, and send the list again. If no other path is up, add the new one first, with a list that has both.
+
 ## What's proved
 
-These hold for every submission, dispatch, report, probe, pin, disabling, enabling, clear and decay, on any volume (`Volume.apply` in src/volumes.stet).
+These hold for every submission, dispatch, report, probe, pin, disabling, enabling, change of paths, clear and decay, on any volume (`Volume.apply` in src/volumes.stet).
 
 Paths:
 
 - A volume changes path only when it has nothing in flight, and a command stays in flight until its own host reports on that attempt or is cleared.
 - The one active path is one of the volume's, and everything in flight is on it.
 - A volume never moves to a path that's disabled or that any host has marked, and never leaves its pinned path. Nothing is handed out on a disabled path.
-- It moves only to its pinned path, or if it has none, to an up path with the lowest score, which has to be clearly better unless its own isn't up. Nothing is handed out while such a path is waiting, and the change that allows the move makes it.
+- It moves only to its pinned path, or if it has none, to an up path with the lowest score, which has to be clearly better unless its own isn't up or is left out. Nothing is handed out while such a path is waiting, and the change that allows the move makes it.
 - A pin is refused just when its path is unknown or isn't up. A disabling is refused just when its path is unknown, or isn't yet disabled and is pinned or has no other that's up. Which error each gets is only tested.
-- Only disabling a path disables it, and only enabling it ends that.
+- Only disabling a path disables it, and while it stays in the list, only enabling it ends that.
+
+Changing the paths:
+
+- Once a list is accepted, the volume's paths are exactly those listed. No path comes or goes in any other way.
+- A path that stays keeps its state, every host's marks and counts, and its score, apart from decay that was due. A new one is up at 0, with no marks or counts.
+- It never drops a path that a command is in flight on, or leaves no path up where there was one.
+- A list that leaves nothing out is accepted. Any other is refused just for the four reasons under "Replacing a controller". Which error each gets, and that nothing is then saved, are only tested.
 
 Probes:
 
 - A path is down just when it isn't disabled and some host has marked it.
 - A host's probes of a path count in order, and its mark goes by the latest three in a row that were alike, however they're split among requests (src/marks.stet).
-- Clearing a host forgets its marks and counts, and enabling a path forgets every host's there. Nothing else touches them, so only that host or an administrator lifts a mark.
+- Clearing a host forgets its marks and counts, and enabling a path forgets every host's there. Nothing else touches them while the path stays in the list, so only that host or an administrator lifts a mark.
 - Probes are refused just when one names an unknown path. That nothing is then saved is only tested.
 
 Commands:
@@ -158,6 +187,7 @@ And around that:
 - They don't say that the decay job runs. It passes over a volume that's locked, so one that's kept locked by refused requests alone may show old scores, until a change is accepted.
 - The planned order isn't checked as it's loaded, so another program's edit to the database could spoil it unnoticed. What's handed out would still be safe, since that goes by the order of submission.
 - An administrator who clears a host is trusted to have fenced it.
+- An administrator who adds a path is trusted to have made it reachable.
 - Hosts are trusted to probe truthfully. One host can mark every path of its volume down, for all who share it.
 - Hosts are trusted to send a command only on the path that they were given, and to report it only once the controller can no longer carry it out.
 
@@ -165,9 +195,9 @@ And around that:
 
 - Checked on every change, as the volume is loaded and as it's saved: that whatever is in flight is on its active path and has nothing to wait for, that only queued barriers are marked as cleared, and that a decay is due if a score needs one. A volume that fails this gets 500 for every change. Foreign keys also make the database refuse a volume with no active path, a move while a command is in flight, or a cleared barrier in flight.
 - Tested against a plain model (src/model.tests), with two volumes on the server: the routes, loading and saving, what replies show, `paths_up`, which of several paths with the same score is taken, and that commands are handed out in the planned order.
-- Tested with simulated races and faults, and with two real servers in test/two_servers.py: locking, retries, that a busy volume's scores decay, that administrators who remove each other leave one, and that nothing is saved for a session or a key once its ending has been answered.
-- Tested with simulated races alone: probes against each other, a disabling against a pin or another disabling, a clear against a new key, a report or another clear, and a removal against that administrator's own requests and logins.
+- Tested with simulated races and faults, and with two real servers in test/two_servers.py: locking, retries, a change of paths against dispatches, that a busy volume's scores decay, that administrators who remove each other leave one, and that nothing is saved for a session or a key once its ending has been answered.
+- Tested with simulated races alone: probes against each other, a disabling against a pin or another disabling, a change of paths against a pin, a probe or another such change, a clear against a new key, a report or another clear, and a removal against that administrator's own requests and logins.
 - Tested with two real servers alone: that nothing is handed out on a path once its disabling has been answered.
-- Tested with examples: that a database from an earlier build opens, signing in, a session's week and idle hours, keys, who may call each route, that a removed administrator stays out after a restart, creating a volume, the pages of a list, and that decay runs on time.
+- Tested with examples: that a database from an earlier build opens, signing in, a session's week and idle hours, keys, who may call each route, that a removed administrator stays out after a restart, creating a volume, the limits on a list of paths, the pages of a list, and that decay runs on time.
 - Tested with simulated outages: that `/healthz` gets 503 within five seconds of the database refusing, dropping or ignoring connections, and 200 once it's back or while a volume is busy.
 - Tested for leaks: a host can't tell that a volume exists unless it's attached, and no password, token or key is saved or logged. Hosts that share a volume can tell something of each other's commands, from the ids and from what's held back.
