@@ -1585,8 +1585,24 @@ test "a dispatch that races with leaving out its path gets its command on a path
   with_server(() => {
     Site { ann, db1, db2: _ } = set_up()
     _ = submit(db1, [write_to(1)])
-    (set, sent) =
-      simulate(only: [], () => tasks.all(() => set_paths(ann, "c"), () => dispatch(db1)))
+
+    // Both wait for the lock, and the list arrives before, with or after the dispatch.
+    delay = each(100ms, 200ms, 300ms)
+    (_, set, sent) = simulate(
+      only: [],
+      () => tasks.all(
+        () => hold_volume(1s),
+        () => {
+          wait(delay)
+          set_paths(ann, "c")
+        },
+        () => {
+          wait(200ms)
+          dispatch(db1)
+        },
+      ),
+    )
+
     if set.status() == 200 {
       expect sent.text_at("volume.active_path") == "c" and paths_in(probe(db1, [])) == "c up 0"
     } else {
