@@ -121,69 +121,75 @@ A refusal starts no drain, so a busy volume may keep getting `path_in_use`. In t
 
 ## What's proved
 
-These hold for every submission, dispatch, report, probe, pin, disabling, enabling, change of paths, clear and decay, on any volume (`Volume.apply` in src/volumes.stet).
+These hold for every submission, dispatch, report, probe, pin, disabling, enabling, change of paths, clear and decay, on any volume (`Volume.apply` in src/volumes.stet). NOTES.md says what makes a path clearly better.
+
+Where a rule says what's accepted or refused, it's about a well-formed request that's within the limits and gets its turn. Which error a refusal gets, and that it saves nothing, are only tested.
 
 Paths:
 
 - A volume changes path only when it has nothing in flight, and a command stays in flight until its own host reports on that attempt or is cleared.
 - The one active path is one of the volume's, and everything in flight is on it.
 - A volume never moves to a path that's disabled or that any host has marked, and never leaves its pinned path. Nothing is handed out on a disabled path.
-- It moves only to its pinned path, or if it has none, to an up path with the lowest score, which has to be clearly better unless its own isn't up or is left out. Nothing is handed out while such a path is waiting, and the change that allows the move makes it.
-- A pin is refused just when its path is unknown or isn't up. A disabling is refused just when its path is unknown, or isn't yet disabled and is pinned or has no other that's up. Which error each gets is only tested.
-- Only disabling a path disables it, and while it stays in the list, only enabling it ends that.
+- A pinned volume moves only to its pinned path. Any other moves only to the lowest-scoring path that's up. That path has to be clearly better, unless the volume's own isn't up or is left out.
+- While a volume is waiting to move, nothing is handed out. It moves as soon as nothing is in flight.
+- A pin is refused just when its path is unknown or isn't up.
+- A path that's already disabled can always be disabled again. Any other disabling is refused just when the path is unknown or pinned, or no other path is up.
+- Only an administrator disables a path. It stays disabled until it's enabled or left out.
 
 Changing the paths:
 
 - Once a list is accepted, the volume's paths are exactly those listed. No path comes or goes in any other way.
 - A path that stays keeps its state, every host's marks and counts, and its score, apart from decay that was due. A new one is up at 0, with no marks or counts.
-- It never drops a path that a command is in flight on, or leaves no path up where there was one.
-- A list that leaves nothing out is accepted. Any other is refused just for the four reasons under "Replacing a controller". Which error each gets, and that nothing is then saved, are only tested.
+- A path is never dropped while a command is in flight on it. If a path was up before the change, one is up after it.
+- A list that leaves nothing out is accepted. Any other is refused just for the four reasons under "Replacing a controller".
 
 Probes:
 
 - A path is down just when it isn't disabled and some host has marked it.
-- A host's probes of a path count in order, and its mark goes by the latest three in a row that were alike, however they're split among requests (src/marks.stet).
+- Three errors in a row from a host mark a path, and three `ok`s in a row from that host lift the mark. It makes no difference how they're split among requests (src/marks.stet).
 - Clearing a host forgets its marks and counts, and enabling a path forgets every host's there. Nothing else touches them while the path stays in the list, so only that host or an administrator lifts a mark.
-- Probes are refused just when one names an unknown path. That nothing is then saved is only tested.
+- Probes are refused just when one names an unknown path.
 
 Commands:
 
 - A submission that fits queues each of its commands, under a new id. No command appears in any other way.
 - Unless its host is cleared, a command stays until that host reports it done or abandoned, and then it's gone. After an error it's queued again. If a batch has several reports on one attempt, the first decides.
-- A command is only handed to its own host, and never while it's already in flight. Unless the volume is draining or its path is disabled, a host gets all of its commands that are ready, up to its limit.
-- No command is in flight while an earlier barrier is unfinished, and no barrier while any earlier command is. The same goes for two commands that share a block, if either writes.
+- A command is only handed to its own host, and never while it's already in flight. Unless the volume is draining or its path is disabled, a host gets all of its queued commands that the next rule doesn't hold back, up to its limit.
+- No command is in flight while an earlier barrier is unfinished, and no barrier while any earlier command is. The same goes for two commands that share a block, if either writes. Finished doesn't mean carried out, since a command may have been abandoned or cleared.
 
 Clearing a host:
 
-- All of that host's commands go, except a barrier that still has a command ahead of it. That's marked as cleared, is never handed out, and goes in the change that leaves only cleared barriers ahead of it.
+- All of that host's commands go, except a barrier that still has a command ahead of it. Such a barrier is marked as cleared, and is never handed out, so no host flushes for it. It goes as soon as the commands ahead of it have.
 - Other hosts keep their commands, apart from barriers that were already cleared, and those in flight stay in flight. No score rises.
 - No barrier goes while a command that was submitted before it remains. Until then a cleared one holds back what follows, like any other.
-- The ids that it returns are the host's commands, once each and in the planned order, without barriers that were already cleared. That the reply shows them as they were before is only tested.
+- A clear lists each of the host's commands once, in the planned order, apart from barriers that were already cleared. That the reply shows them as they were before is only tested.
 
 The planned order:
 
-- The commands ahead of a barrier are just those that were submitted before it, and commands that share a written block are in the order that they were submitted. Every change keeps this true, and it's true of an empty queue.
+- The commands ahead of a barrier are just those that were submitted before it, and commands that share a written block are in the order that they were submitted.
 - New commands join the end, and the others keep their places until the volume moves. After a move, each command starts at no lower a block than the one before it, unless the two have to keep their order.
 
 Scores:
 
 - A report raises the score of the path that its command was on, by the amount in NOTES.md, and of no other. A probe does the same for the path that it names. Nothing else raises a score, and only decay lowers one.
-- Every change first takes an eighth off each score for every 10 seconds that have ended, so nothing is decided by a score that's out of date. It leaves the next decay due at the end of the current 10 seconds. None is due only if all scores are zero.
-- A decay that runs 25 minutes after one was due leaves every score at zero, unless there has been a report or a probe since. That holds however late or often the others ran (src/volume_proofs.stet).
+- Every change first catches up on decay, by taking an eighth off each score for every 10 seconds that have ended. While any score is above zero, the next decay is due at the end of the current 10 seconds.
+- With no more reports or probes, every score decays to zero within 25 minutes of when the next decay is due. That holds however late or often decay runs, though a score only shows it once decay has run (src/volume_proofs.stet).
 
 And around that:
 
 - Replanning returns a permutation of the queue, with each barrier where it was and the same commands ahead of it (src/ordering.stet).
 - The list of commands that's made for an administrator has each unfinished command once, as it is, and none ahead of a barrier or an overlapping write that it has to follow. A host's list is the same, with only its own commands (src/views.stet).
 - No route submits, dispatches, reports or probes in a host's name without first locking that host's key and looking up its attachment to the volume, in the same transaction (src/main.stet). That the lock and the lookup do their jobs is only tested.
-- No route clears a host without looking up its attachment, finding no working key in a list, and then rechecking the host in the transaction that clears it (src/main.stet, src/access.stet). That the list is that host's, and that the recheck notices a new key, are only tested.
+- No route clears a host without checking its attachment and its keys, and then checking the host again in the transaction that clears it (src/main.stet, src/access.stet). That those checks find a key that works, even one that was just made, is only tested.
 - The route that removes an administrator only does so after confirming the password of a different one (src/admins.stet). That one always remains, when they remove each other at once, is only tested.
-- No route changes a volume without first waiting in a line (src/main.stet). That each volume has its own lines, and that this keeps a busy one from holding up the others, is only tested.
+- No route changes a volume without first waiting in a line (src/main.stet). That one busy volume doesn't hold up the others is only tested. Several at once can, since they share the connections to the database.
 
 ## Where the proofs stop
 
 - They're about one volume in memory, and about calls that return. They don't rule out a panic, which would fail that request and save nothing.
 - They don't cover SQL, the libraries or JSON, or that a route passes on what was asked and sends the right list.
+- They don't cover retries under the same `Idempotency-Key`. A dispatch's retry gets its first reply, so it can show a command that has since finished, or a path that has since been disabled or left out.
+- They take the time as given. A change reads it before waiting for its volume's lock, so after a long wait it may move the volume for a score that has since decayed.
 - They don't say that the decay job runs. It passes over a volume that's locked, so one that's kept locked by refused requests alone may show old scores, until a change is accepted.
 - The planned order isn't checked as it's loaded, so another program's edit to the database could spoil it unnoticed. What's handed out would still be safe, since that goes by the order of submission.
 - An administrator who clears a host is trusted to have fenced it.
