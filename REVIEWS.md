@@ -34,3 +34,41 @@ I saw each of these. They look deliberate, or need unusual conditions, but could
 8. **One host can hurt the others on its volume.** After G marked b and c, the volume stayed on a through ten of H's errors. G's 1,000 barriers got H's write 409 `queue_full`.
 9. **Ending a colleague's sessions doesn't keep them out.** They signed in again at once. Only removal does.
 10. **A change goes by the scores from before it waited for its volume's lock.** A pin was lifted while I held the lock for 14 s. The volume left a for its score of 100,000, which by then should have been 87,500.
+
+## 2027-01-07, a second review, of a5cb6fd
+
+I ran the built program on Postgres, as two copies, and looked where the first review didn't. Its bug and its ten questions aren't repeated here. I tried:
+
+- What else waits while one volume is locked: logins, logouts, handovers, and making, replacing and revoking keys. Also waits of over 30 s, twin requests, and clients that hang up.
+- Administrators against each other, removing oneself by another spelling of one's id, 184 administrators, 1,000 keys for one host, and a clear's retry after a new login or password.
+- Paths that differ only in case or look like UUIDs or numbers, the largest blocks and latencies, odd JSON and idempotency keys, and README.md's examples.
+- Ending every database connection 38 times while 556 commands ran. None was lost or handed out twice, and decay went on. Also a restore from a backup, and four copies starting at once on an empty schema.
+- The largest volume, with five callers at once (at most 0.5 s for a request), and sweeping 500,000 expired idempotency keys, which outpaced new ones.
+
+### Bugs
+
+I found two. Both need a change that's kept waiting for its volume, and neither loses a command.
+
+**1. Revoking a key lets one stuck volume hold up other hosts on other volumes.**
+
+- Input: host H is on volume 1, and shares volume 2 with G. Hold volume 1 for 10 s, from psql: `begin; select 1 from volume where id = 1 for update; select pg_sleep(10); commit`. Then send these, 0.4 s apart and to one copy, without waiting for replies: H submits to volume 1, an administrator revokes H's key, H submits twice to volume 2, and G submits to volume 2.
+- Right answer: G gets 201 at once, by rule 8 in NOTES.md: "Changes that are waiting for one volume don't hold up another volume." It takes 0.01 s if the revocation is left out.
+- What it did: G waited 8.1 s, until volume 1 was free. When H instead dispatched once on each of 12 volumes of its own, G waited 10.4 s on a volume that H isn't even attached to, while `/healthz` gave 200.
+- It doesn't need psql. H polled volume 1 and 16 others, and I froze the other copy with SIGSTOP while that was serving volume 1. Revoking H's key then held up G's own volume on the healthy copy for 5.8 s, three times out of three, against 0.04 s with no revocation. With volume 1 merely busy, it was under 0.1 s. Unlike the first review's first question, this takes only one stuck volume.
+
+**2. A change is saved after a 21st login has ended its session.** This one is minor.
+
+- Input: hold a volume in the same way for 5 s. An administrator sends a pin, which waits. They then log in 20 more times, which ends the pin's session.
+- Right answer: the pin is saved before the last login is answered, or is refused. NOTES.md says "A change that's under way when its session or key is ended is either saved before the ending is answered, or refused", and that "a 21st session ends the least recently used".
+- What it did: the logins were all answered within 0.4 s. The old token then got 401, and the volume had no pin. About 4 s later the pin got 200. A logout, a handover and a removal each wait for such a pin.
+
+### For the owner to decide
+
+I saw each of these.
+
+1. **One session can keep a colleague out, with no password.** It sent `DELETE /admins/:id/sessions` for them in a loop. Against one such connection, the colleague logged in and tried to remove its owner 200 times, and never succeeded, in four runs. Against four connections, they couldn't end its sessions either. Their right password sometimes got 403 `bad_password`, and then 429 for too many wrong ones. A stolen session could do this to each administrator, for up to its week. Should ending a colleague's sessions take a password, or have a rate limit?
+2. **A request that its client gave up on can undo a later one.** While a volume was locked, I sent three enablings of a to one copy, under different idempotency keys, and hung up on each. I then disabled a through the other copy, and got 200. A second later a was `up`, so the volume could move to a controller that's being serviced.
+3. **Restoring a backup hands out finished writes again.** I took a dump while a write to block 7 was queued, and finished that write and a newer one to the same block. After the restore, the host was handed the older write, its next command got an id that had been used, and a key that had been revoked worked again. README.md says nothing of backups.
+4. **A removed administrator can keep two ways in.** The host keys that they made still work, as NOTES.md says, and so does an account that they added, under the `initial_password` that they chose. Nothing makes its holder change that, and `GET /admins` doesn't say who added whom.
+5. **Nothing lasting says what a clear dropped.** The log's line names the caller and `POST /volumes/:volume_id/hosts/:host_id/clear`, but not the volume, the host or the commands. A colleague who takes over and sends the same clear, under the same `Idempotency-Key`, gets 200 with `"cleared":[]`, as if no write were in doubt. README.md doesn't say that the retry has to be the same administrator's.
+6. **A volume keeps moving between equally slow paths.** Every command took 200 ms on either path, and every probe 0.3 ms. It moved after 2, 66 and 172 s, and each move needs a drain.
