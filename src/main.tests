@@ -606,6 +606,29 @@ test "a clear that's sent again under its idempotency key still shows the writes
   })
 }
 
+test "a clear's retry gets the first reply after its host has a new key, and clears nothing more" {
+  with_server(() => {
+    Site { ann, db1, db2: _ } = set_up(three_paths)
+    _ = (submit(db1, [write_to(1), write_to(2)]), dispatch(db1, 1))
+    once = ann.with_header("idempotency-key", "K")
+    expect is_refused(clear(once, 1), 409, "host_has_keys")
+    revoke_oldest_key(ann, 1)
+    first = clear(once, 1)
+    expect first.status() == 200 and states_in(first, "cleared") == "1 in_flight, 2 queued"
+
+    expect submit(with_key("db1", add_key(ann, 1)), [write_to(3)]).json_at("ids") == "[3]"
+    for _ in 0..2 {
+      retry = clear(once, 1)
+      expect retry.status() == 200 and retry.body == first.body
+      expect states_in(ann.get("/volumes/1")) == "3 queued"
+      kill()
+      start([])
+    }
+
+    expect is_refused(clear(ann.with_header("idempotency-key", "L"), 1), 409, "host_has_keys")
+  })
+}
+
 // ## Disabling a path
 
 const three_paths: [Str; 3] = ["a", "b", "c"]
