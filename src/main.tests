@@ -1413,6 +1413,41 @@ fn Site.change_volume(self, route: Int) -> Reply {
   }
 }
 
+// Like `change_volume`, under an idempotency key that's always the same for that route.
+fn Site.change_once(self, route: Int) -> Reply {
+  Site { ..self, ann: @ann.with_header("idempotency-key", "{route}") }.change_volume(route)
+}
+
+// Each of these may make one of an administrator's changes pointless, or get it refused.
+fn Site.move_on(edit self, step: Int) {
+  match step {
+    0 | 1 => @db2 = with_key("db2", add_key(@ann, 2))
+    2 => while @ann.get("/hosts/2/keys").int_at("items.size") > 0 { revoke_oldest_key(@ann, 2) }
+    3 => _ = (submit(@db2, [write_to(2)]), dispatch(@db2))
+    4 => _ = clear(@ann, 2)
+    5 => _ = pin(@ann, "b")
+    6 => _ = set_paths(@ann, "c d")
+    else => @ann = log_in("ann")
+  }
+}
+
+test "whatever has happened since, an administrator's retry gets the first reply and saves nothing" {
+  set_time_limit(120s)
+  with_server(() => {
+    var site = with_db2_dead()
+    firsts = List.filled_by(6, route => site.change_once(route))
+    expect firsts.all(first => first.status() == 200)
+
+    var rng = random.new(each(0..6))
+    for _ in 0..8 {
+      site.move_on(rng.below(8))
+      before = saved_rows()
+      for route, first in firsts { expect site.change_once(route).body == first.body }
+      expect saved_rows() == before
+    }
+  })
+}
+
 // There are more of them than the server has connections to the database.
 test "changes that are waiting for one volume hold up no other" {
   with_server(() => {
