@@ -18,6 +18,7 @@
 12. Only the host that marked a path down, or an administrator, can lift that mark.
 13. Once a change of paths is accepted, the volume's paths are exactly those listed. A refused one saves nothing.
 14. A path that stays in the list keeps its score, its state, and every host's marks and counts.
+15. A retry of a saved clear gets the first reply, whatever keys its host has by then, and clears nothing more.
 
 ## Other rules
 - A score is a penalty, so lower is better. It's in thousandths of a millisecond, up to 1,000,000,000. A command that took longer than the score raises it by an eighth of the difference, an error adds 50,000 more, and no report lowers it. A probe charges the path that it names in the same way, whatever that path's state.

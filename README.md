@@ -59,7 +59,7 @@ Administrators send the token from `/login`. Where a body has `password`, it's t
 
 The lists of hosts and volumes come in pages of 100, so pass a page's `next` as `?after=`.
 
-**By clearing a host, you vouch that it's fenced, and that no controller can still carry out its commands.** The service can't check that, and a write that lands afterward could overwrite a newer one. Revoke the host's keys first, or you get 409 `host_has_keys`. `cleared` lists its commands as they were just before, so the writes that are `in_flight` there, or have an `attempt` above 0, are in doubt. Send an `Idempotency-Key` to get the same list from a retry. A barrier that still has a command ahead of it stays in the queue, with the state `cleared`, until nothing is.
+**By clearing a host, you vouch that it's fenced, and that no controller can still carry out its commands.** The service can't check that, and a write that lands afterward could overwrite a newer one. Revoke the host's keys first, or you get 409 `host_has_keys`. `cleared` lists its commands as they were just before, so the writes that are `in_flight` there, or have an `attempt` above 0, are in doubt. Send an `Idempotency-Key` to get the same list from a retry, for a day, whatever keys the host has by then. The retry has to be the same administrator's, though it may be from another session. A colleague's is a new clear, even under the same key. A barrier that still has a command ahead of it stays in the queue, with the state `cleared`, until nothing is.
 
 Hosts send their key, to routes under `/host/volumes/:id`. The first three need an `Idempotency-Key` header, which is new for each request and the same for its retries. A retry is recognized for a day, if it's sent with the same host key or one that `replaces` it.
 

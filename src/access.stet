@@ -131,10 +131,14 @@ pub fn count_key(edit tx: Tx, admin: Admin, id: Int) {
   tx.must_change("update {hosts(admin)} set keys_made = keys_made + 1 where id = {id}")
 }
 
-pub fn keyless_host(admin: Admin, volume_id: Int, id: Int) -> KeylessHost {
-  claim if succeeds { result.host.id == id and result.host.key.id == volume_id }
+// Returns none if the host has a key that works.
+pub fn keyless_host(admin: Admin, volume_id: Int, id: Int) -> KeylessHost? {
+  claim if succeeds and result is some(keyless) {
+    keyless.host.id == id and keyless.host.key.id == volume_id
+  }
+
   claim if succeeds { attached returned _ }
-  claim if succeeds {
+  claim if succeeds and result is not none {
     any api_keys_sql.list_device_keys(_) returned keys { keys.all(key => not key.active) }
   }
 
@@ -144,7 +148,7 @@ pub fn keyless_host(admin: Admin, volume_id: Int, id: Int) -> KeylessHost {
     keys_made: error.found(tx.one<Int>("select keys_made from {hosts(admin)} where id = {id}")),
   })
 
-  if api_keys_sql.list_device_keys("{id}").any(key => key.active) { fail host_has_keys() }
+  if api_keys_sql.list_device_keys("{id}").any(key => key.active) { return none }
   found
 }
 
@@ -156,7 +160,7 @@ pub fn host_to_clear(edit tx: Tx, keyless: KeylessHost) -> AttachedHost {
   keyless.host
 }
 
-fn host_has_keys() -> error.Error {
+pub fn host_has_keys() -> error.Error {
   error.conflict("The host has a key that works.", code: "host_has_keys")
 }
 

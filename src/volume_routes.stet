@@ -160,9 +160,14 @@ data Cleared is Json { volume: Routing, cleared: List<CommandView> }
 // The administrator vouches that the host is fenced. The reply has its commands as they were, which
 // shows which writes are in doubt.
 fn clear(admin: Admin, request: Request, volume_id: Int, host_id: Int) -> Response {
+  caller = http.caller_of_staff(admin)
+
+  // A retry of a clear that was saved gets its first reply, and never reaches this refusal.
   keyless = access.keyless_host(admin, volume_id, host_id)
+    else return idempotency_sql.write(request, caller, _ => fail access.host_has_keys())
+
   turns.wait_in(line(admin, volume_id), () => {
-    idempotency_sql.write(request, http.caller_of_staff(admin), tx => {
+    idempotency_sql.write(request, caller, tx => {
       host = access.host_to_clear(edit tx, keyless)
       _ = storage.lock(edit tx, host.key)
       before = storage.load(edit tx, host.key)
