@@ -78,6 +78,33 @@ test "a handover ends all of a colleague's sessions, and nobody else's" {
   })
 }
 
+// The caller is ann, unless the password says otherwise.
+fn end_sessions(admin: TestClient, id: Str, password: Str = "the password of ann") -> Reply {
+  admin.post("/admins/{id}/end-sessions", json.object().put("password", password).finish())
+}
+
+test "ending a colleague's sessions takes the caller's password, and a repeat ends them again" {
+  with_server(() => {
+    Site { ann, db1, db2: _ } = set_up()
+    bo_id = add_colleague(ann, "bo").text_at("id")
+    sessions = [log_in("bo"), log_in("bo")]
+    expect ann.delete("/admins/{bo_id}/sessions").status() == 404
+    expect ann.post("/admins/{bo_id}/end-sessions", "\{}").status() == 400
+    for password in ["a wrong guess", "the password of bo"] {
+      expect is_refused(end_sessions(ann, bo_id, password), 403, "bad_password")
+    }
+
+    expect end_sessions(db1, bo_id).status() == 401
+    expect sessions.all(bo => bo.get("/admins").status() == 200)
+
+    once = ann.with_header("idempotency-key", "once")
+    expect end_sessions(once, bo_id).status() == 204
+    expect sessions.all(bo => bo.get("/admins").status() == 401)
+    again = log_in("bo")
+    expect end_sessions(once, bo_id).status() == 204 and again.get("/admins").status() == 401
+  })
+}
+
 test "a logout ends one session, and a new password ends the rest" {
   with_server(() => {
     (laptop, phone, tablet) = (log_in("ann"), log_in("ann"), log_in("ann"))
