@@ -10,6 +10,7 @@ import server/config
 import server/db { Db }
 import server/http
 import server/idempotency_sql
+import server/members
 import server/session
 import server/session_sql
 import server/slots
@@ -48,6 +49,9 @@ claim before storage.apply(_, key, change) inside db.change, decay.decay {
 claim before api_keys_sql.add(_, _, _, _, _, _) inside idempotency_sql.write {
   access.count_key returned _
 }
+
+// No other permission reaches a colleague's sessions or account, so a session alone can't.
+claim before members.allowed_by_app() { members.confirm_password returned _ }
 
 // A change holds a connection while it waits for its volume's lock, so it has to wait for a slot
 // first. The decay job doesn't wait for a volume that's locked.
