@@ -19,6 +19,7 @@
 13. Once a change of paths is accepted, the volume's paths are exactly those listed. A refused one saves nothing.
 14. A path that stays in the list keeps its score, its state, and every host's marks and counts.
 15. A retry of a saved clear gets the first reply, whatever keys its host has by then, and clears nothing more.
+16. Nobody ends a colleague's sessions without giving their own password.
 
 ## Other rules
 - A score is a penalty, so lower is better. It's in thousandths of a millisecond, up to 1,000,000,000. A command that took longer than the score raises it by an eighth of the difference, an error adds 50,000 more, and no report lowers it. A probe charges the path that it names in the same way, whatever that path's state.
@@ -50,7 +51,7 @@
 - A clear also gets 409 `host_has_keys` if the host is given a key while the clear waits for its turn. Once it has its turn, making a key waits for it.
 - Hosts have no quota, so one can fill a shared volume's queue.
 - A volume's changes take turns. One that has had no turn after 25 seconds gets 503 `busy`, saves nothing, and can be sent again.
-- All administrators have the same rights. A session lasts a week, or 12 hours if it's idle, and a 21st session ends the least recently used. A colleague whose sessions were ended can sign in again, and the pins and host keys that they made stay.
+- All administrators have the same rights. A session lasts a week, or 12 hours if it's idle, and a 21st session ends the least recently used. A colleague whose sessions were ended can sign in again, and the pins and host keys that they made stay. Ending them ignores an idempotency key, so a repeat ends the new ones too.
 - An administrator can remove any colleague, but not themselves. The colleague's login is then refused like an unknown name's, even after a restart with that name in `ADMIN_NAME`. The pins and host keys that they made stay, and a colleague can give the name to a new account.
 - A change that's under way when its session or key is ended is either saved before the ending is answered, or refused.
 - A replaced host key works until it's revoked.

@@ -46,7 +46,7 @@ Administrators send the token from `/login`. Where a body has `password`, it's t
 | `PUT /password` | `password`, `new_password` | Ends the caller's sessions, and returns a new token |
 | `GET /admins`, `POST /admins` | `name`, `initial_password`, `password` | Lists or adds administrators |
 | `POST /admins/:id/remove` | `password` | Removes a colleague, and ends their sessions |
-| `DELETE /admins/:id/sessions` | | Ends all of a colleague's sessions |
+| `POST /admins/:id/end-sessions` | `password` | Ends all of a colleague's sessions |
 | `GET /hosts`, `POST /hosts` | `name` | Lists or adds hosts |
 | `GET /hosts/:id/keys`, `POST /hosts/:id/keys` | `password`, and optionally `label` and the id of a key that it `replaces` | Lists keys, or makes one, which is shown once |
 | `DELETE /hosts/:id/keys/:key_id` | | Revokes a key |
@@ -181,6 +181,7 @@ And around that:
 - The list of commands that's made for an administrator has each unfinished command once, as it is, and none ahead of a barrier or an overlapping write that it has to follow. A host's list is the same, with only its own commands (src/views.stet).
 - No route submits, dispatches, reports or probes in a host's name without first locking that host's key and looking up its attachment to the volume, in the same transaction (src/main.stet). That the lock and the lookup do their jobs is only tested.
 - No route clears a host without checking its attachment and its keys, and then checking the host again in the transaction that clears it (src/main.stet, src/access.stet). That those checks find a key that works, even one that was just made, is only tested.
+- No route ends a colleague's sessions or removes them without first confirming a password (src/main.stet). That it's the caller's own is only tested.
 - The route that removes an administrator only does so after confirming the password of a different one (src/admins.stet). That one always remains, when they remove each other at once, is only tested.
 - No route changes a volume without first waiting in a line (src/main.stet). That one busy volume doesn't hold up the others is only tested. Several at once can, since they share the connections to the database.
 

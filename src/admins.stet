@@ -2,7 +2,7 @@
 import error
 import json { Json }
 import server/account { Password }
-import server/db { Tx }
+import server/db
 import server/http { Anyone, NoLimit, Request, Response, Staff }
 import server/idempotency_sql
 import server/members
@@ -34,13 +34,11 @@ pub fn add_routes(edit router: http.Router<Text>) {
     group.write("PUT /password", change_password)
     group.write("POST /admins", add_colleague)
     group.write("POST /admins/:id/remove", remove_colleague)
+    group.write("POST /admins/:id/end-sessions", end_sessions)
   })
 
   router.write("POST /logout", log_out)
   router.read("GET /admins", list)
-
-  // A repeat has to run again, since the colleague may have signed in since the first time.
-  router.change("DELETE /admins/:id/sessions", end_sessions, key: :ignored)
 }
 
 data Colleague is Json { id: Text, name: Text }
@@ -87,16 +85,16 @@ fn add_colleague(admin: Admin, request: Request, new: NewColleague) -> Response 
   })
 }
 
-data Removal is Json { password: Password }
+data OwnPassword is Json { password: Password }
 
 // The transaction holds the caller's own account, so of two who remove each other, one remains.
-fn remove_colleague(admin: Admin, request: Request, id: Str, removal: Removal) -> Response {
+fn remove_colleague(admin: Admin, request: Request, id: Str, own: OwnPassword) -> Response {
   claim before members.remove_account(_, removed, _, _) {
     any members.confirm_password(_, by, _, _) returned _ { by.id != removed }
   }
 
   caller = http.caller_of_staff(admin)
-  members.confirm_password(request, caller, removal.password, accounts)
+  members.confirm_password(request, caller, own.password, accounts)
   if id == caller.id {
     fail error.conflict("You can't remove yourself.", code: "own_account")
   }
@@ -114,7 +112,9 @@ fn list(_: Admin) -> Colleagues {
   Colleagues { items }
 }
 
+// This ignores an idempotency key, since the colleague may have signed in since the first time.
 // `members.as_staff` wouldn't cover a peer.
-fn end_sessions(_: Admin, edit tx: Tx, id: Str) {
-  members.end_sessions(edit tx, id, members.allowed_by_app(), accounts)
+fn end_sessions(admin: Admin, request: Request, id: Str, own: OwnPassword) {
+  members.confirm_password(request, http.caller_of_staff(admin), own.password, accounts)
+  db.transaction(tx => members.end_sessions(edit tx, id, members.allowed_by_app(), accounts))
 }

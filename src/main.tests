@@ -62,6 +62,11 @@ test "adding a colleague takes the caller's password, and a free name" {
   })
 }
 
+// The caller is ann, unless the password says otherwise.
+fn end_sessions(admin: TestClient, id: Str, password: Str = "the password of ann") -> Reply {
+  admin.post("/admins/{id}/end-sessions", json.object().put("password", password).finish())
+}
+
 test "a handover ends all of a colleague's sessions, and nobody else's" {
   with_server(() => {
     (laptop, phone) = (log_in("ann"), log_in("ann"))
@@ -69,18 +74,13 @@ test "a handover ends all of a colleague's sessions, and nobody else's" {
     bo = log_in("bo")
     ann_id = bo.get("/admins").text_at("items.0.id")
 
-    expect anonymous().delete("/admins/{ann_id}/sessions").status() == 401
-    expect bo.delete("/admins/nobody/sessions").status() == 404
-    expect bo.delete("/admins/{ann_id}/sessions").status() == 204
+    expect end_sessions(anonymous(), ann_id).status() == 401
+    expect end_sessions(bo, "nobody", password_of("bo")).status() == 404
+    expect end_sessions(bo, ann_id, password_of("bo")).status() == 204
     expect laptop.get("/admins").status() == 401 and phone.get("/admins").status() == 401
     expect bo.get("/admins").status() == 200
     expect log_in("ann").get("/admins").status() == 200
   })
-}
-
-// The caller is ann, unless the password says otherwise.
-fn end_sessions(admin: TestClient, id: Str, password: Str = "the password of ann") -> Reply {
-  admin.post("/admins/{id}/end-sessions", json.object().put("password", password).finish())
 }
 
 test "ending a colleague's sessions takes the caller's password, and a repeat ends them again" {
@@ -172,7 +172,8 @@ test "a colleague who was added has every right, and what they did outlasts thei
     key = bo.post("/hosts/1/keys", `{"password":"the password of bo"}`)
 
     cy = log_in("cy")
-    expect cy.delete("/admins/{cy.get("/admins").text_at("items.1.id")}/sessions").status() == 204
+    bo_id = cy.get("/admins").text_at("items.1.id")
+    expect end_sessions(cy, bo_id, password_of("cy")).status() == 204
     expect bo.get("/admins").status() == 401
     expect dispatch(with_key("db1", key)).text_at("volume.pinned_path") == "b"
   })
@@ -448,7 +449,7 @@ test "a host reaches only its own volumes and commands, and only until its key i
 
     // A host's key outlasts the sessions of whoever made it.
     key_id = ann.get("/hosts/1/keys").text_at("items.0.id")
-    _ = ann.delete("/admins/{ann.get("/admins").text_at("items.0.id")}/sessions")
+    expect end_sessions(ann, ann.get("/admins").text_at("items.0.id")).status() == 204
     expect db1.get("/host/volumes/1/commands").text_at("commands.0.state") == "in_flight"
     _ = log_in("ann").delete("/hosts/1/keys/{key_id}")
     expect report(db1, 1, "ok").status() == 401
@@ -1959,7 +1960,7 @@ fn before_handover() -> Handover {
 
 fn Handover.end(self, ending: Ending) {
   reply = match ending {
-    :by_colleague => @bo.delete("/admins/{@ann_id}/sessions")
+    :by_colleague => end_sessions(@bo, @ann_id, password_of("bo"))
     :by_logout => @site.ann.post("/logout", "")
     :by_new_password => @anns_phone.put(
       "/password",
@@ -2011,7 +2012,7 @@ test "a request that's still arriving when its session ends changes nothing" {
         4 => add_key(ann, 1)
         5 => ann.call("DELETE", "/hosts/1/keys/{handover.key_id}", "\{}")
         6 => add_colleague(ann, "cy")
-        7 => ann.call("DELETE", "/admins/{bo_id}/sessions", "\{}")
+        7 => end_sessions(ann, bo_id)
         8 => ann.post("/volumes/1/hosts/2/clear", "\{}")
         9 => remove(ann, bo_id)
         10 => disable(ann, "b")
@@ -2030,7 +2031,7 @@ test "a request that's still arriving when its session ends changes nothing" {
 
     // The library confirms no password for a session that has ended, which is 403.
     expect replies.map(reply => reply.status())
-      == [401, 401, 401, 401, 403, 401, 403, 401, 401, 403, 401, 401, 401, 401]
+      == [401, 401, 401, 401, 403, 401, 403, 403, 401, 403, 401, 401, 401, 401]
     expect saved_rows() == before and handover.bo.get("/admins").status() == 200
     expect try_password("ann", "a thief chose this").status() == 401
   })
@@ -2101,8 +2102,8 @@ test "when two colleagues end each other's sessions at once, just one of them do
     (anns, bos) = simulate(
       only: [],
       () => tasks.all(
-        () => ann.delete("/admins/{bo_id}/sessions").status(),
-        () => bo.delete("/admins/{handover.ann_id}/sessions").status(),
+        () => end_sessions(ann, bo_id).status(),
+        () => end_sessions(bo, handover.ann_id, password_of("bo")).status(),
       ),
     )
 

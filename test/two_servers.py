@@ -195,7 +195,7 @@ def end_sessions_in_use(admin):
     password = "the password of bo"
     bo_id = ok(admin, "POST", "/admins", {"name": "bo", "initial_password": password, "password": PASSWORD})["id"]
     for end in [
-        lambda port: ok(admin, "DELETE", f"/admins/{bo_id}/sessions", port=port),
+        lambda port: ok(admin, "POST", f"/admins/{bo_id}/end-sessions", {"password": PASSWORD}, port),
         lambda port: ok(bo, "POST", "/logout", port=port),
         lambda port: ok(bo, "PUT", "/password", {"password": password, "new_password": "one that's newer"}, port),
     ]:
