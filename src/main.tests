@@ -2037,6 +2037,23 @@ test "a request that's still arriving when its session ends changes nothing" {
   })
 }
 
+test "a right password whose session has just been ended gets 401, and isn't held against anyone" {
+  with_server(() => {
+    handover = before_handover()
+    (replies, _) = tasks.all(
+      () => tasks.map_index(12, _ => add_key(handover.site.ann.with_slow_body(2s), 1)),
+      () => {
+        wait(1s)
+        handover.end(:by_colleague)
+      },
+    )
+
+    expect replies.map(reply => reply.status()) == List.filled(12, 401)
+    began = Clock.monotonic()
+    expect add_key(log_in("ann"), 1).status() == 201 and Clock.monotonic() - began < 1s
+  })
+}
+
 test "a request that's still arriving when its key is revoked changes nothing" {
   with_server(() => {
     handover = before_handover()
