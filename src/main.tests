@@ -2029,9 +2029,7 @@ test "a request that's still arriving when its session ends changes nothing" {
       },
     )
 
-    // The library confirms no password for a session that has ended, which is 403.
-    expect replies.map(reply => reply.status())
-      == [401, 401, 401, 401, 403, 401, 403, 403, 401, 403, 401, 401, 401, 401]
+    expect replies.map(reply => reply.status()) == List.filled(14, 401)
     expect saved_rows() == before and handover.bo.get("/admins").status() == 200
     expect try_password("ann", "a thief chose this").status() == 401
   })
@@ -2051,6 +2049,47 @@ test "a right password whose session has just been ended gets 401, and isn't hel
     expect replies.map(reply => reply.status()) == List.filled(12, 401)
     began = Clock.monotonic()
     expect add_key(log_in("ann"), 1).status() == 201 and Clock.monotonic() - began < 1s
+  })
+}
+
+// Each route that takes ann's password, and what it answers while her session lasts.
+fn give_password(ann: TestClient, route: Int) -> (Reply, Int) {
+  same = `{"password":"the password of ann","new_password":"the password of ann"}`
+  match route {
+    0 => (add_key(ann, 1), 201)
+    1 => (add_colleague(ann, "colleague{Random.below(1 << 60)}"), 201)
+    2 => (remove(ann, "nobody"), 404)
+    3 => (end_sessions(ann, "nobody"), 404)
+    else => (ann.put("/password", same), 200)
+  }
+}
+
+test "whenever its session is ended, a request with the right password is served or gets 401" {
+  set_time_limit(120s)
+  with_server(() => {
+    handover = before_handover()
+    route = each(0..5)
+    var served = 0, refused = 0
+    for step in 0..60 {
+      ann = log_in("ann")
+      (_, (reply, usual)) = tasks.all(
+        () => {
+          wait(20ms)
+          handover.end(:by_colleague)
+        },
+        () => {
+          wait(1500us * step)
+          give_password(ann, route)
+        },
+      )
+
+      expect reply.status() == usual or reply.status() == 401
+      if reply.status() == 401 { refused += 1 } else { served += 1 }
+    }
+
+    expect served > 0 and refused > 0
+    expect handover.bo.get("/hosts/1/keys").int_at("items.size")
+      == 1 + if route == 0 { served } else { 0 }
   })
 }
 
@@ -2142,8 +2181,7 @@ test "when colleagues remove each other at once, one remains and can sign in" {
       ),
     )
 
-    // The loser gets 403 if they were removed before their password was confirmed.
-    expect (anns, bos) is (204, 401 | 403) | (401 | 403, 204)
+    expect (anns, bos) is (204, 401) | (401, 204)
     (winner, loser) = if anns == 204 { ("ann", "bo") } else { ("bo", "ann") }
     expect names_in(log_in(winner).get("/admins")) == [copy winner]
     expect try_password(loser, password_of(loser)).status() == 401

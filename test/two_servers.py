@@ -208,6 +208,27 @@ def end_sessions_in_use(admin):
         )
 
 
+def ask_for_keys_while_sessions_end(admin):
+    login = {"name": "cy", "password": "the password of cy"}
+    body = {"name": "cy", "initial_password": login["password"], "password": PASSWORD}
+    cy_id = ok(admin, "POST", "/admins", body)["id"]
+    host_id = ok(admin, "POST", "/hosts", {"name": "asked-for"})["id"]
+    keys = f"/hosts/{host_id}/keys"
+
+    def ask():
+        status, text = call(None, "POST", "/login", login)
+        return call(json.loads(text)["token"], "POST", keys, {"password": login["password"]})[0] if status == 200 else status
+
+    with ThreadPoolExecutor(1) as pool:
+        asking = pool.submit(lambda: [ask() for _ in range(100)])
+        while not asking.done():
+            ok(admin, "POST", f"/admins/{cy_id}/end-sessions", {"password": PASSWORD})
+            time.sleep(random.random() / 10)
+    statuses = asking.result()
+    assert set(statuses) <= {201, 401}, statuses
+    assert len(ok(admin, "GET", keys)["items"]) == statuses.count(201)
+
+
 def remove_each_other(admin):
     """Leaves one administrator, who may not be ann."""
     for colleague in ok(admin, "GET", "/admins")["items"][1:]:
@@ -223,7 +244,7 @@ def remove_each_other(admin):
 
         with ThreadPoolExecutor(2) as pool:
             statuses = list(pool.map(remove_other, range(2)))
-        assert sorted(statuses) in ([204, 401], [204, 403]), statuses
+        assert sorted(statuses) == [204, 401], statuses
         winner = statuses.index(204)
         admin = ok(None, "POST", "/login", logins[winner])["token"]
         assert ok(admin, "GET", "/admins")["items"] == [both[winner]]
@@ -376,6 +397,7 @@ def main():
         race(admin, hosts)
         revoke_key_in_use(admin)
         end_sessions_in_use(admin)
+        ask_for_keys_while_sessions_end(admin)
         largest_inputs(admin, hosts)
         largest_clears(admin)
         largest_marks(admin)
