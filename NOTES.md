@@ -54,4 +54,5 @@
 - All administrators have the same rights. A session lasts a week, or 12 hours if it's idle, and a 21st session ends the least recently used. A colleague whose sessions were ended can sign in again, and the pins and host keys that they made stay. Ending them ignores an idempotency key, so a repeat ends the new ones too.
 - An administrator can remove any colleague, but not themselves. The colleague's login is then refused like an unknown name's, even after a restart with that name in `ADMIN_NAME`. The pins and host keys that they made stay, and a colleague can give the name to a new account.
 - A change that's under way when its session or key is ended is either saved before the ending is answered, or refused.
+- A password that's refused gets 401 if its session has ended by then, and not 403 or 429.
 - A replaced host key works until it's revoked.

@@ -8,5 +8,5 @@ limits src/main.stet
   // One file says which rows a statement can reach, and one changes a volume's group.
   only src/access may use server/tables
   only src/storage may use server/db_group, db.unchecked
-  only src/admins may use members.allowed_by_app
+  only src/admins may use members.allowed_by_app, members.confirm_password
   only src/decay may use src/access.volume_for_job, src/access.decay_times

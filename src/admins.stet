@@ -7,6 +7,7 @@ import server/http { Anyone, NoLimit, Request, Response, Staff }
 import server/idempotency_sql
 import server/members
 import server/members_sql
+import server/rules
 import server/verbs { Verbs }
 import ./access
 
@@ -54,12 +55,35 @@ fn log_out(admin: Admin, request: Request) -> Response {
   members.log_out(request, http.caller_of_staff(admin), accounts)
 }
 
+// Fails with 403 if it isn't the caller's, or with 401 if their session has ended.
+pub fn confirm_password(admin: Admin, request: Request, password: Password) {
+  caller = http.caller_of_staff(admin)
+  try_password(admin, request, () => members.confirm_password(request, caller, password, accounts))
+}
+
+// The library takes any password for a wrong guess once its session has ended, and counts it. So
+// the session is checked before `attempt`, and again if that refuses the password.
+inline fn try_password<R>(admin: Admin, request: Request, attempt: fn() -> R fails error.Error) -> R {
+  check_session(admin, request)
+  attempt() catch refusal {
+    if refusal.status is 403 | 429 { check_session(admin, request) }
+    fail refusal
+  }
+}
+
+fn check_session(admin: Admin, request: Request) {
+  sessions = members_sql.list_sessions(request, rules.caller(http.caller_of_staff(admin)), accounts)
+  if not sessions.any(session => session.is_current) {
+    fail error.new(401, "session_ended", code: "session_ended")
+  }
+}
+
 data PasswordChange is Json { password: Password, new_password: Password }
 
 // The caller's sessions all end, and the reply has the token of a new one.
 fn change_password(admin: Admin, request: Request, change: PasswordChange) -> Response {
   caller = http.caller_of_staff(admin)
-  members.new_password(
+  try_password(admin, request, () => members.new_password(
     request,
     caller,
     change.password,
@@ -68,7 +92,7 @@ fn change_password(admin: Admin, request: Request, change: PasswordChange) -> Re
     (_, member) => {
       http.json(200, json.encode(Colleague { id: member.id, name: member.name }))
     },
-  )
+  ))
 }
 
 data NewColleague is Json { name: Text, initial_password: Text, password: Password }
@@ -76,7 +100,7 @@ data NewColleague is Json { name: Text, initial_password: Text, password: Passwo
 // This asks for the caller's own password, so that a stolen session can't leave an account behind.
 fn add_colleague(admin: Admin, request: Request, new: NewColleague) -> Response {
   caller = http.caller_of_staff(admin)
-  members.confirm_password(request, caller, new.password, accounts)
+  confirm_password(admin, request, new.password)
   hash = members.hash_password(new.initial_password, accounts)
   idempotency_sql.write(request, caller, tx => {
     added = members.add_account(edit tx, new.name, hash, accounts)
@@ -94,7 +118,7 @@ fn remove_colleague(admin: Admin, request: Request, id: Str, own: OwnPassword) -
   }
 
   caller = http.caller_of_staff(admin)
-  members.confirm_password(request, caller, own.password, accounts)
+  confirm_password(admin, request, own.password)
   if id == caller.id {
     fail error.conflict("You can't remove yourself.", code: "own_account")
   }
@@ -115,6 +139,6 @@ fn list(_: Admin) -> Colleagues {
 // This ignores an idempotency key, since the colleague may have signed in since the first time.
 // `members.as_staff` wouldn't cover a peer.
 fn end_sessions(admin: Admin, request: Request, id: Str, own: OwnPassword) {
-  members.confirm_password(request, http.caller_of_staff(admin), own.password, accounts)
+  confirm_password(admin, request, own.password)
   db.transaction(tx => members.end_sessions(edit tx, id, members.allowed_by_app(), accounts))
 }

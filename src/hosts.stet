@@ -46,7 +46,7 @@ data NewKey is Json { label: Text = "", replaces: Text? = none, password: Passwo
 // A key outlasts the session that made it, so this asks for the administrator's password.
 fn add_key(admin: Admin, request: Request, id: Int, new: NewKey) -> Response {
   caller = http.caller_of_staff(admin)
-  members.confirm_password(request, caller, new.password, admins.accounts)
+  admins.confirm_password(admin, request, new.password)
   idempotency_sql.write(request, caller, tx => {
     _ = error.found(tx.find<Host>(access.hosts(admin), id))
     access.count_key(edit tx, admin, id)
