@@ -2142,6 +2142,30 @@ test "a change that's waiting for its volume isn't saved after its session or ke
   })
 }
 
+test "a pin that's waiting when a 21st login ends its session isn't saved afterward" {
+  with_server(() => {
+    ann = set_up(three_paths).ann
+    _ = add_colleague(ann, "bo")
+    bo = log_in("bo")
+    (_, pinned, when_ended) = tasks.all(
+      () => hold_volume(6s),
+      () => {
+        wait(100ms)
+        pin(bo, "b")
+      },
+      () => {
+        wait(500ms)
+        for _ in 0..20 { _ = log_in("bo") }
+        expect bo.get("/admins").status() == 401
+        ann.get("/volumes/1").json_at("pinned_path")
+      },
+    )
+
+    expect ann.get("/volumes/1").json_at("pinned_path") == when_ended
+    expect pinned.status() == if when_ended == "null" { 401 } else { 200 }
+  })
+}
+
 test "a change that races with the end of its session or key is saved before it, or not at all" {
   with_server(() => {
     handover = before_handover()
