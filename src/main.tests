@@ -1362,18 +1362,20 @@ test "when a pin races with dispatches, nothing is sent twice or left on the old
   })
 }
 
-// Locks volume 1, as a slow change would.
-fn hold_volume(time: Duration) {
+// Keeps the locks that `statement` takes, as a slow change would.
+fn hold(time: Duration, statement: Sql) {
   with db.Pool = db.new_pool(), db.Db = test_db.of_scene() {
     db.transaction_no_retry(tx => {
       // The database would end a transaction that's idle for long.
       for _ in 0..20 {
-        _ = tx.all<Int>(db.unchecked("select id from volume where id = 1 for update"))
+        _ = tx.execute_and_count(db.unchecked(statement))
         _ = tasks.sleep(time / 20)
       }
     })
   }
 }
+
+fn hold_volume(time: Duration) { hold(time, "select id from volume where id = 1 for update") }
 
 test "a report and the decay job that wait for one volume each count once" {
   with_server(() => {
@@ -1940,7 +1942,7 @@ fn saved_rows() -> List<List<Text?>> {
     """)
 }
 
-type Ending = by_colleague | by_logout | by_new_password | by_removal | by_revoking
+type Ending = by_colleague | by_logout | by_new_password | by_logins | by_removal | by_revoking
 
 // Ann is the one who loses her session, or db1 its key. Command 1 is in flight, and 2 is queued.
 data Handover { site: Site, bo: TestClient, anns_phone: TestClient, ann_id: Text, key_id: Text }
@@ -1966,6 +1968,10 @@ fn Handover.end(self, ending: Ending) {
       "/password",
       `{"password":"the password of ann","new_password":"one that's newer"}`,
     )
+    :by_logins => {
+      for _ in 0..19 { _ = log_in("ann") }
+      try_password("ann", password_of("ann"))
+    }
     :by_removal => remove(@bo, @ann_id, password_of("bo"))
     :by_revoking => @bo.delete("/hosts/1/keys/{@key_id}")
   }
@@ -1997,7 +2003,7 @@ test "a request that's still arriving when its session ends changes nothing" {
     handover = before_handover()
     (ann, bo_id) =
       (handover.site.ann.with_slow_body(2s), handover.bo.get("/admins").text_at("items.1.id"))
-    ending = each(Ending.by_colleague, :by_logout, :by_new_password, :by_removal)
+    ending = each(Ending.by_colleague, :by_logout, :by_new_password, :by_logins, :by_removal)
     revoke_oldest_key(handover.bo, 2)
 
     // A removal takes away ann's own row, and no other.
@@ -2024,7 +2030,7 @@ test "a request that's still arriving when its session ends changes nothing" {
         )
       }),
       () => {
-        wait(1s)
+        wait(500ms)
         handover.end(ending)
       },
     )
@@ -2139,6 +2145,37 @@ test "a change that's waiting for its volume isn't saved after its session or ke
         handover.race(ending, 500ms)
       },
     )
+  })
+}
+
+test "however a session ends, and whatever its change is waiting for, that isn't saved afterward" {
+  set_time_limit(120s)
+  with_server(() => {
+    handover = before_handover()
+    ann = handover.site.ann
+    revoke_oldest_key(ann, 2)
+    ending = each(Ending.by_colleague, :by_logout, :by_new_password, :by_logins, :by_removal)
+    (_, replies, when_ended) = tasks.all(
+      () => hold(3s, "lock table volume, host in exclusive mode"),
+      () => {
+        wait(100ms)
+        tasks.map_index(5, i => match i {
+          0 => ann.post("/hosts", `{"name":"db3"}`)
+          1 => add_volume(ann, "logs", [1])
+          2 => add_key(ann, 1)
+          3 => set_paths(ann, "a c")
+          else => clear(ann, 2)
+        })
+      },
+      () => {
+        wait(500ms)
+        handover.end(ending)
+        saved_rows()
+      },
+    )
+
+    expect saved_rows() == when_ended and ann.get("/admins").status() == 401
+    expect replies.all(reply => reply.status() is 200 | 201 | 401)
   })
 }
 
