@@ -46,9 +46,21 @@ data Colleague is Json { id: Text, name: Text }
 data Colleagues is Json { items: List<Colleague> }
 
 fn log_in(_: Anyone<NoLimit>, request: Request) -> Response {
-  members.log_in(request, members.login_in(request, "name"), accounts, (_, member) => {
+  login = members.login_in(request, "name")
+  response = members.log_in(request, login, accounts, (_, member) => {
     http.json(200, json.encode(Colleague { id: member.id, name: member.name }))
   })
+
+  // That may have ended their least recently used session, without waiting for its changes.
+  if members_sql.by_name(login.name) is some(member) { wait_for_changes(member.id) }
+  response
+}
+
+// Returns once the administrator's transactions that are under way have ended. Ending a session
+// waits for those, even if there's no such session. So did a removal, if it's 404.
+fn wait_for_changes(id: Str) {
+  db.transaction(tx => members.end_session(edit tx, id, "", accounts))
+    catch error.Error { status: 404, .. } {}
 }
 
 fn log_out(admin: Admin, request: Request) -> Response {
