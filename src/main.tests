@@ -2264,6 +2264,75 @@ test "a login that races with its administrator's removal gives no session that 
   })
 }
 
+// ## Stuck volumes
+
+// db1 is on volumes 1 to `last` + 1, db2 shares the last of those, and the next is db2's alone.
+fn with_volumes(last: Int) -> Site {
+  site = set_up(three_paths)
+  for id in 2..=last + 2 {
+    host_ids: List<Int> = if id <= last { [1] } else if id == last + 1 { [1, 2] } else { [2] }
+    expect add_volume(site.ann, "data{id}", host_ids, three_paths).int_at("id") == id
+  }
+
+  site
+}
+
+fn post_to(host: TestClient, volume_id: Int, route: Str, body: Str) -> Reply {
+  host.with_header("idempotency-key", "{Random.below(1 << 60)}")
+    .post("/host/volumes/{volume_id}/{route}", body)
+}
+
+fn submit_to(host: TestClient, volume_id: Int) -> Reply {
+  post_to(host, volume_id, "commands", `{"operations":[` + write_to(1) + "]\}")
+}
+
+fn after<R>(delay: Duration, f: fn() -> R) -> R {
+  wait(delay)
+  f()
+}
+
+fn within_a_second(request: fn() -> Reply) -> Reply {
+  began = Clock.monotonic()
+  reply = request()
+  expect Clock.monotonic() - began < 1s
+  reply
+}
+
+fn count_commands_of_db1() -> List<List<Text?>> {
+  test_db.rows("select count(*) from command where host_id = 1")
+}
+
+test "revoking the key of a host that's waiting for a stuck volume holds up no other host" {
+  with_server(() => {
+    Site { ann, db1, db2 } = with_volumes(13)
+    is_shared = each(true, false)
+    (_, first, when_revoked, (others, _)) = tasks.all(
+      () => hold_volume(6s),
+      () => after(400ms, () => submit_to(db1, 1)),
+      () => after(800ms, () => {
+        revoke_oldest_key(ann, 1)
+        count_commands_of_db1()
+      }),
+      () => tasks.all(
+        () => after(1200ms, () => if is_shared {
+          tasks.map_index(2, _ => submit_to(db1, 14))
+        } else {
+          tasks.map_index(12, i => post_to(db1, 2 + i, "dispatch", `{"limit":1}`))
+        }),
+        () => after(1600ms, () => {
+          expect within_a_second(() => submit_to(db2, if is_shared { 14 } else { 15 })).status()
+            == 201
+        }),
+      ),
+    )
+
+    statuses = [first.status()] + others.map(reply => reply.status())
+    expect statuses.all(status => status is 200 | 201 | 401)
+    expect when_revoked == [[some("{statuses.count(status => status == 201)}")]]
+    expect count_commands_of_db1() == when_revoked
+  })
+}
+
 // ## Access
 
 fn set_up_team(ann: TestClient, name: Str) -> Customer {
