@@ -2333,6 +2333,63 @@ test "revoking the key of a host that's waiting for a stuck volume holds up no o
   })
 }
 
+fn hold_volumes(last: Int, time: Duration) {
+  hold(time, "select id from volume where id <= {last} for update")
+}
+
+fn pin_volume(admin: TestClient, volume_id: Int) -> Reply {
+  admin.put("/volumes/{volume_id}/pin", `{"path":"b"}`)
+}
+
+test "fifty stuck volumes hold up no other, and their changes go through once they're free" {
+  set_time_limit(120s)
+  with_server(() => {
+    Site { ann, db1, db2 } = with_volumes(50)
+    (_, replies, _) = tasks.all(
+      () => hold_volumes(50, 5s),
+      () => after(100ms, () => tasks.map_index(100, i => submit_to(db1, 1 + i / 2))),
+      () => after(200ms, () => {
+        expect within_a_second(() => submit_to(db2, 52)).status() == 201
+        expect within_a_second(() => pin_volume(ann, 52)).status() == 200
+      }),
+    )
+
+    expect replies.all(reply => reply.status() == 201)
+    listed = ann.get("/volumes")
+    for at in 0..50 { expect listed.int_at("items.{at}.queued") == 2 }
+  })
+}
+
+test "changes to a volume that stays stuck get 503, save nothing, and can be sent again" {
+  with_server(() => {
+    Site { ann, db1, db2: _ } = set_up(three_paths)
+    (_, replies) = tasks.all(
+      () => hold_volume(35s),
+      () => after(100ms, () => tasks.map_index(4, i => submit(db1, [write_to(i)], "{i}"))),
+    )
+
+    expect replies.map(reply => reply.status()) == [503, 503, 503, 503]
+    expect ids_in(ann.get("/volumes/1")).is_empty()
+    for i in 0..4 { expect submit(db1, [write_to(i)], "{i}").status() == 201 }
+    expect ids_in(ann.get("/volumes/1")) == [1, 2, 3, 4]
+  })
+}
+
+test "changes that waited for a stuck volume are made in the order that they came" {
+  with_server(() => {
+    Site { ann, db1, db2: _ } = set_up(three_paths)
+    (_, ids, _) = tasks.all(
+      () => hold_volume(3s + 37ms * each(0..6)),
+      () => tasks.map_index(8, i => after(400ms * (i + 1), () => {
+        submit(db1, [write_to(1)]).int_at("ids.0")
+      })),
+      () => tasks.map_index(3, i => after(400ms * (i + 1), () => pin(ann, three_paths[i]))),
+    )
+
+    expect ids == [1, 2, 3, 4, 5, 6, 7, 8] and ann.get("/volumes/1").text_at("pinned_path") == "c"
+  })
+}
+
 // ## Access
 
 fn set_up_team(ann: TestClient, name: Str) -> Customer {
