@@ -2266,15 +2266,12 @@ test "a login that races with its administrator's removal gives no session that 
 
 // ## Stuck volumes
 
-// db1 is on volumes 1 to `last` + 1, db2 shares the last of those, and the next is db2's alone.
-fn with_volumes(last: Int) -> Site {
-  site = set_up(three_paths)
+// Afterward db1 is on volumes 1 to `last` + 1, db2 shares the last of those, and the next is db2's.
+fn add_volumes(ann: TestClient, last: Int) {
   for id in 2..=last + 2 {
     host_ids: List<Int> = if id <= last { [1] } else if id == last + 1 { [1, 2] } else { [2] }
-    expect add_volume(site.ann, "data{id}", host_ids, three_paths).int_at("id") == id
+    expect add_volume(ann, "data{id}", host_ids, three_paths).int_at("id") == id
   }
-
-  site
 }
 
 fn post_to(host: TestClient, volume_id: Int, route: Str, body: Str) -> Reply {
@@ -2304,7 +2301,8 @@ fn count_commands_of_db1() -> List<List<Text?>> {
 
 test "revoking the key of a host that's waiting for a stuck volume holds up no other host" {
   with_server(() => {
-    Site { ann, db1, db2 } = with_volumes(13)
+    Site { ann, db1, db2 } = set_up(three_paths)
+    add_volumes(ann, 13)
     is_shared = each(true, false)
     (_, first, when_revoked, (others, _)) = tasks.all(
       () => hold_volume(6s),
@@ -2344,7 +2342,8 @@ fn pin_volume(admin: TestClient, volume_id: Int) -> Reply {
 test "fifty stuck volumes hold up no other, and their changes go through once they're free" {
   set_time_limit(120s)
   with_server(() => {
-    Site { ann, db1, db2 } = with_volumes(50)
+    Site { ann, db1, db2 } = set_up(three_paths)
+    add_volumes(ann, 50)
     (_, replies, _) = tasks.all(
       () => hold_volumes(50, 5s),
       () => after(100ms, () => tasks.map_index(100, i => submit_to(db1, 1 + i / 2))),
@@ -2387,6 +2386,52 @@ test "changes that waited for a stuck volume are made in the order that they cam
     )
 
     expect ids == [1, 2, 3, 4, 5, 6, 7, 8] and ann.get("/volumes/1").text_at("pinned_path") == "c"
+  })
+}
+
+// Any of the ten changes, by ann or db1.
+fn Site.change_any_volume(self, id: Int, route: Int) -> Reply {
+  match route {
+    0 => pin_volume(@ann, id)
+    1 => @ann.delete("/volumes/{id}/pin")
+    2 => clear(@ann, 1, id)
+    3 => @ann.post("/volumes/{id}/disable", `{"path":"c"}`)
+    4 => @ann.post("/volumes/{id}/enable", `{"path":"c"}`)
+    5 => set_paths(@ann, "a b c", id)
+    6 => submit_to(@db1, id)
+    7 => post_to(@db1, id, "dispatch", `{"limit":1}`)
+    8 => post_to(@db1, id, "reports", `{"reports":[]}`)
+    else => post_to(@db1, id, "probes", `{"probes":[]}`)
+  }
+}
+
+// Ann and db1 keep sending changes, to stuck volumes and to others, before and after the ending.
+test "whichever changes are waiting, and whatever is being ended, other volumes are served" {
+  set_time_limit(120s)
+  with_server(() => {
+    handover = before_handover()
+    Site { ann, db1: _, db2 } = handover.site
+    add_volumes(ann, 20)
+    (ending, stuck) = (each(Ending.all), each(1, 20))
+    var rng = random.new(Int(ending) * 100 + stuck)
+    changes =
+      List.filled_by(80, i => (1 + if i < 20 { i % stuck } else { rng.below(21) }, rng.below(10)))
+    (_, replies, _, _) = tasks.all(
+      () => hold_volumes(stuck, 4s),
+      () => tasks.map_index(80, i => after(100ms + 20ms * i, () => {
+        handover.site.change_any_volume(changes[i].0, changes[i].1)
+      })),
+      () => after(600ms, () => handover.end(ending)),
+      () => for _ in 0..4 {
+        wait(600ms)
+        for id in [21, 22] {
+          expect within_a_second(() => submit_to(db2, id)).status() == 201
+          expect within_a_second(() => pin_volume(handover.bo, id)).status() == 200
+        }
+      },
+    )
+
+    expect replies.all(reply => reply.status() < 500)
   })
 }
 

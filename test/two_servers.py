@@ -2,7 +2,7 @@
 """Runs two copies of the built server on one database. Hosts race on a volume while an administrator
 moves its pin and disables and replaces its paths, and keep their own record of what's in flight.
 Sessions and keys are ended on one server while they're used on the other. Then it sends the largest
-inputs, keeps a volume busy, and has administrators remove each other."""
+inputs, keeps a volume busy and others stuck, and has administrators remove each other."""
 import http.client
 import json
 import os
@@ -11,6 +11,7 @@ import subprocess
 import threading
 import time
 import uuid
+from contextlib import contextmanager
 from concurrent.futures import ThreadPoolExecutor
 from urllib.parse import quote
 
@@ -386,6 +387,43 @@ def decay_while_busy(admin, hosts):
             worker.result()
 
 
+@contextmanager
+def holding(statement):
+    """Keeps the locks that a statement takes, from outside the servers."""
+    command = ["psql", "-qAt", "-v", "ON_ERROR_STOP=1", os.environ["DATABASE_URL"]]
+    with subprocess.Popen(command, stdin=subprocess.PIPE, stdout=subprocess.PIPE, text=True) as psql:
+        print(f"begin; select count(*) from ({statement}) held;", file=psql.stdin, flush=True)
+        assert int(psql.stdout.readline()) > 0
+        yield
+
+
+def add_volumes(admin, host_id, count):
+    bodies = [{"name": str(uuid.uuid4()), "paths": ["a", "b"], "host_ids": [host_id]} for _ in range(count)]
+    return [ok(admin, "POST", "/volumes", body)["id"] for body in bodies]
+
+
+def submission(key, volume_id):
+    return key, "POST", f"/host/volumes/{volume_id}/commands", {"operations": [{"kind": "barrier"}]}, PORTS[0]
+
+
+def serve_while_stuck(admin, hosts):
+    """The volumes stay stuck until the other requests are answered, so none of those can have waited."""
+    (host_id, key), (other_id, other_key) = add_host(admin, "waiting"), hosts[0]
+    revoked = ok(admin, "POST", f"/hosts/{host_id}/keys", {"password": PASSWORD})
+    stuck, [idle] = add_volumes(admin, host_id, 100), add_volumes(admin, other_id, 1)
+    with ThreadPoolExecutor(201) as pool:
+        with holding(f"select from volume where id between {stuck[0]} and {stuck[-1]} for update"):
+            refused = pool.submit(call, *submission(revoked["key"], stuck[0]))
+            waiting = [pool.submit(ok, *submission(key, volume_id)) for volume_id in stuck * 2]
+            time.sleep(0.5)
+            timed("revoke while stuck", admin, "DELETE", f"/hosts/{host_id}/keys/{revoked['id']}", None, PORTS[0])
+            timed("submit while stuck", *submission(other_key, idle))
+            timed("pin while stuck", admin, "PUT", f"/volumes/{idle}/pin", {"path": "b"}, PORTS[0])
+            assert not any(each.done() for each in waiting)
+        assert sorted(each.result()["ids"] for each in waiting) == [[1]] * 100 + [[2]] * 100
+        assert refused.result()[0] == 401
+
+
 def main():
     settings = {**os.environ, "ADMIN_NAME": "ann", "ADMIN_PASSWORD": PASSWORD}
     servers = [subprocess.Popen([os.environ["PROGRAM"]], env={**settings, "PORT": str(port)}) for port in PORTS]
@@ -402,6 +440,7 @@ def main():
         largest_clears(admin)
         largest_marks(admin)
         decay_while_busy(admin, hosts)
+        serve_while_stuck(admin, hosts)
         remove_each_other(admin)
     finally:
         for server in servers:
