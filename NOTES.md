@@ -11,7 +11,7 @@
 5. Decay never increases a score, and eventually takes it to zero, however busy the volume is.
 6. A volume leaves its path only once drained, and only for its pinned path, a clearly better one, or because its own isn't up or is left out of its list. It never leaves a pinned path.
 7. An ended session or a revoked key stops working at once, and a host reaches only its own volumes and commands.
-8. Changes that are waiting for one volume don't hold up another volume.
+8. Changes that are waiting for their volumes don't hold up another volume, even while a key or a session is being ended.
 9. Clearing a host never loses another host's command, or lets one pass a barrier, even a cleared one.
 10. A removed administrator can do nothing more, and at least one administrator always remains.
 11. A volume never moves to a path that's down or disabled, and nothing is handed out on a disabled one.
@@ -48,9 +48,9 @@
 - Clearing a host removes its unfinished commands on that volume, queued or in flight, forgets its marks and counts there, and raises no score. If that allows a move, the volume moves in the same change. The host stays attached, and its reports on those commands are ignored.
 - A cleared barrier stays while any command is ahead of it. It counts as queued, also toward the queue's limit, holds back what follows, and is never handed out. It goes in the change that leaves nothing ahead of it.
 - A volume has up to 64 paths, 256 hosts and 1,000 unfinished commands. A batch that doesn't fit is refused whole, with 409 `queue_full`. Its hosts are fixed when it's made.
-- A clear also gets 409 `host_has_keys` if the host is given a key while the clear waits for its turn. Once it has its turn, making a key waits for it.
+- A clear also gets 409 `host_has_keys` if the host is given a key while the clear waits for its turn or for a stuck volume. Once it has the volume, making a key waits for it.
 - Hosts have no quota, so one can fill a shared volume's queue.
-- A volume's changes take turns. One that has had no turn after 25 seconds gets 503 `busy`, saves nothing, and can be sent again.
+- A volume's changes take turns. One that has had no turn after 25 seconds, or whose volume is still stuck after 28, gets 503 `busy`, saves nothing, and can be sent again. One whose session or key is ended while its volume is stuck gets 401.
 - All administrators have the same rights. A session lasts a week, or 12 hours if it's idle, and a 21st session ends the least recently used. A colleague whose sessions were ended can sign in again, and the pins and host keys that they made stay. Ending them ignores an idempotency key, so a repeat ends the new ones too.
 - An administrator can remove any colleague, but not themselves. The colleague's login is then refused like an unknown name's, even after a restart with that name in `ADMIN_NAME`. The pins and host keys that they made stay, and a colleague can give the name to a new account.
 - A change that's under way when its session or key is ended is either saved before the ending is answered, or refused.

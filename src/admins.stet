@@ -59,8 +59,9 @@ fn log_in(_: Anyone<NoLimit>, request: Request) -> Response {
 // Returns once the administrator's transactions that are under way have ended. Ending a session
 // waits for those, even if there's no such session. So did a removal, if it's 404.
 fn wait_for_changes(id: Str) {
-  db.transaction(tx => members.end_session(edit tx, id, "", accounts))
-    catch error.Error { status: 404, .. } {}
+  db.transaction(
+    tx => members.end_session(edit tx, id, "", accounts)
+  ) catch error.Error { status: 404, .. } {}
 }
 
 fn log_out(admin: Admin, request: Request) -> Response {
@@ -75,7 +76,11 @@ pub fn confirm_password(admin: Admin, request: Request, password: Password) {
 
 // The library takes any password for a wrong guess once its session has ended, and counts it. So
 // the session is checked before `attempt`, and again if that refuses the password.
-inline fn try_password<R>(admin: Admin, request: Request, attempt: fn() -> R fails error.Error) -> R {
+inline fn try_password<R>(
+  admin: Admin,
+  request: Request,
+  attempt: fn() -> R fails error.Error,
+) -> R {
   check_session(admin, request)
   attempt() catch refusal {
     if refusal.status is 403 | 429 { check_session(admin, request) }
@@ -95,16 +100,20 @@ data PasswordChange is Json { password: Password, new_password: Password }
 // The caller's sessions all end, and the reply has the token of a new one.
 fn change_password(admin: Admin, request: Request, change: PasswordChange) -> Response {
   caller = http.caller_of_staff(admin)
-  try_password(admin, request, () => members.new_password(
+  try_password(
+    admin,
     request,
-    caller,
-    change.password,
-    change.new_password,
-    accounts,
-    (_, member) => {
-      http.json(200, json.encode(Colleague { id: member.id, name: member.name }))
-    },
-  ))
+    () => members.new_password(
+      request,
+      caller,
+      change.password,
+      change.new_password,
+      accounts,
+      (_, member) => {
+        http.json(200, json.encode(Colleague { id: member.id, name: member.name }))
+      },
+    ),
+  )
 }
 
 data NewColleague is Json { name: Text, initial_password: Text, password: Password }

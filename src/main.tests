@@ -1558,7 +1558,7 @@ test "a clear that races with a new key comes before it, or is refused" {
   })
 }
 
-// With no pins ahead of it the clear waits for the volume's lock, and with two it waits in line.
+// With no pins ahead of it the clear keeps trying the volume's lock, and with two it waits in line.
 test "a host that gets a key while its clear is waiting isn't cleared afterward" {
   with_server(() => {
     site = with_db2_dead()

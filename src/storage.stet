@@ -37,8 +37,19 @@ pub fn apply(edit tx: Tx, key: VolumeKey, change: Change) -> (List<Int>, Volume)
 }
 
 // Keeps others from changing the volume until `tx` has ended, and returns the database's time.
+//
+// A transaction that waits holds a connection and its caller's session or key. So this fails if the
+// volume is stuck, and `turns` tries again later. It does wait briefly behind other changes, in the
+// queue for an advisory lock, so that a busy volume serves every copy of the server in turn.
 pub fn lock(edit tx: Tx, key: VolumeKey) -> Moment {
-  error.found(tx.one<Moment>("select now() from {key.header()} for no key update"))
+  // The subquery runs before the row is locked, and sets the timeout before it waits.
+  now = tx.one<Moment>("""
+    select now() from {key.header()}
+    where (select case when set_config('lock_timeout', '100ms', true) is not null then
+      pg_advisory_xact_lock(hashtextextended(current_schema() || ' volume', {key.id})) is not null end)
+    for no key update nowait
+    """)
+  error.found(now)
 }
 
 data PathRow is Row { controller: Text, path: Path }

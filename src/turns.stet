@@ -1,7 +1,9 @@
-// A volume's changes run one at a time, and each holds a connection to the database while it waits
-// for the lock. So they line up here first, or one busy volume would take every connection.
+// A volume's changes run one at a time, and this is where they wait. Here they hold no connection
+// and no lock, so however long that takes, they hold up no other volume, session or key.
+import backoff
 import error
 import json
+import tasks
 import type_parts
 import server/db { Tx }
 import server/http { Input }
@@ -17,6 +19,9 @@ pub type Line = hosts(VolumeKey) | admins(VolumeKey)
 
 // One change has the lock, and the next is ready for it.
 const at_once = 2
+
+// That's for all stuck volumes together, and leaves most of the connections to the others.
+const retries_at_once = 6
 
 // With a time limit, the requests that are waiting don't use up the server's slots for short ones.
 pub const options = http.Options { time_limit: 30s }
@@ -46,15 +51,61 @@ pub inline fn change<W: Caller<Text>, A: record of Input, O: row_ids.Searchable 
   }))
 }
 
-// Runs `f` when its turn comes. A route that calls this itself has to be added with `options`.
-pub inline fn wait_in<R, E>(line: Line, f: fn() -> R fails E) -> R {
+// Runs the transaction `f` when its turn comes, and again for as long as its volume is stuck. A
+// route that calls this itself has to be added with `options`.
+pub inline fn wait_in<R, E>(line: Line, f: fn() -> R fails E | error.Error) -> R {
   name = match line {
     :hosts(volume) => "hosts of volume {volume.id}"
     :admins(volume) => "administrators of volume {volume.id}"
   }
 
-  slots.run_when_free(name, () => at_once, 25s, f)
-    else fail error.with_retry_after(error.unavailable("a volume is busy", code: "busy"), 1s)
+  arrived = Clock.monotonic()
+  deadline = arrived + 28s  // That leaves a last try some of the request's time.
+  in_slot(name, at_once, arrived + 25s, () => {
+    // A change that has to try again holds the front of its line, so that none overtakes it. Those
+    // that it has kept waiting then do the same, or two would start together and could swap places.
+    front = "front of {name}"
+    may_pass =
+      slots.run_when_free(front, () => 1, time_until(arrived + 100ms), () => true) else false
+    if may_pass and unless_locked(f) is some(result) { return result }
+
+    in_slot(front, 1, deadline, () => {
+      retry(deadline, () => in_slot("retries", retries_at_once, deadline, f))
+    })
+  })
+}
+
+fn time_until(time: MonotonicTime) -> Duration { max(time - Clock.monotonic(), 0s) }
+
+inline fn in_slot<R, E>(
+  name: Str,
+  count: Int,
+  deadline: MonotonicTime,
+  f: fn() -> R fails E | error.Error,
+) -> R {
+  slots.run_when_free(name, () => count, time_until(deadline), f) else fail busy()
+}
+
+// Runs the transaction `f` until it gets its locks. A try that waited for one needs no pause.
+inline fn retry<R, E>(deadline: MonotonicTime, f: fn() -> R fails E | error.Error) -> R {
+  var pauses = backoff.Backoff.new(first_delay: 2ms, max_delay: 200ms)
+  loop {
+    next_try = Clock.monotonic() + pauses.next_delay()
+    if unless_locked(f) is some(result) { return result }
+    if next_try > deadline or tasks.sleep(time_until(next_try)) != :woke { fail busy() }
+  }
+}
+
+// Returns none if the transaction `f` was rolled back because it couldn't get a lock.
+inline fn unless_locked<R, E>(f: fn() -> R fails E | error.Error) -> R? {
+  some(f()) catch error.Error(failure) {
+    if failure.code != "55P03" or not failure.had_no_effect() { fail failure }
+    none
+  }
+}
+
+fn busy() -> error.Error {
+  error.with_retry_after(error.unavailable("a volume is busy", code: "busy"), 1s)
 }
 
 // A method and a path, which are checked against the handler as a `router.change`'s are.
