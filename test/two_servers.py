@@ -424,6 +424,41 @@ def serve_while_stuck(admin, hosts):
         assert refused.result()[0] == 401
 
 
+def end_while_frozen(admin, hosts):
+    """A copy that freezes during a change keeps its caller's row locked, so ending that caller has to
+    wait. Their other changes mustn't then take every connection. SQL's timeouts can't be simulated."""
+    (host_id, key), (other_id, other_key) = add_host(admin, "frozen"), hosts[0]
+    key_id = ok(admin, "GET", f"/hosts/{host_id}/keys")["items"][0]["id"]
+    own, [idle] = add_volumes(admin, host_id, 20), add_volumes(admin, other_id, 1)
+    di_id = ok(admin, "POST", "/admins", {"name": "di", "initial_password": PASSWORD, "password": PASSWORD})["id"]
+    login, password = {"name": "di", "password": PASSWORD}, {"password": PASSWORD}
+
+    def check(row, ending, changes):
+        with ThreadPoolExecutor(21) as pool:
+            with holding(f"select from {row} for key share"):
+                ended = pool.submit(ok, *ending, PORTS[0])
+                time.sleep(0.3)
+                sent = [pool.submit(call, *change) for change in changes]
+                time.sleep(0.1)
+                timed(f"submit during {ending[1]} {ending[2]}", *submission(other_key, idle))
+                assert not ended.done(), "another host waited until the ending gave up"
+            ended.result()
+            assert {each.result()[0] for each in sent} <= {200, 201, 401}
+
+    revocation = admin, "DELETE", f"/hosts/{host_id}/keys/{key_id}", None
+    check(f"st_key where id = '{key_id}'", revocation, [submission(key, volume_id) for volume_id in own])
+    for ending in [
+        lambda di: (None, "POST", "/login", login),
+        lambda di: (di, "POST", "/logout", None),
+        lambda di: (di, "PUT", "/password", {**password, "new_password": PASSWORD}),
+        lambda di: (admin, "POST", f"/admins/{di_id}/end-sessions", password),
+        lambda di: (admin, "POST", f"/admins/{di_id}/remove", password),
+    ]:
+        di = ok(None, "POST", "/login", login)["token"]
+        pins = [(di, "PUT", f"/volumes/{volume_id}/pin", {"path": "b"}, PORTS[0]) for volume_id in own]
+        check(f"st_member where id = '{di_id}'", ending(di), pins)
+
+
 def main():
     settings = {**os.environ, "ADMIN_NAME": "ann", "ADMIN_PASSWORD": PASSWORD}
     servers = [subprocess.Popen([os.environ["PROGRAM"]], env={**settings, "PORT": str(port)}) for port in PORTS]
@@ -441,6 +476,7 @@ def main():
         largest_marks(admin)
         decay_while_busy(admin, hosts)
         serve_while_stuck(admin, hosts)
+        end_while_frozen(admin, hosts)
         remove_each_other(admin)
     finally:
         for server in servers:
