@@ -10,6 +10,7 @@ import server/members_sql
 import server/rules
 import server/verbs { Verbs }
 import ./access
+import ./turns
 
 pub type Admin = Staff<Text>
 
@@ -56,15 +57,17 @@ fn log_in(_: Anyone<NoLimit>, request: Request) -> Response {
   response
 }
 
-// Returns once the administrator's transactions that are under way have ended. Ending a session
-// waits for those, even if there's no such session. So did a removal, if it's 404.
+// Returns once the administrator's transactions that are under way have ended, since ending a
+// session waits for those even if there's no such session. Call it before any other ending too,
+// since the library's own wait never steps aside.
 fn wait_for_changes(id: Str) {
-  db.transaction(
-    tx => members.end_session(edit tx, id, "", accounts)
-  ) catch error.Error { status: 404, .. } {}
+  db.beside_the_request(() => db.skip_caller_check(() => {
+    turns.wait_for_caller(tx => members.end_session(edit tx, id, "", accounts))
+  })) catch error.Error { status: 404, .. } {}  // Someone who has been removed has none.
 }
 
 fn log_out(admin: Admin, request: Request) -> Response {
+  wait_for_changes(admin.id)
   members.log_out(request, http.caller_of_staff(admin), accounts)
 }
 
@@ -100,6 +103,7 @@ data PasswordChange is Json { password: Password, new_password: Password }
 // The caller's sessions all end, and the reply has the token of a new one.
 fn change_password(admin: Admin, request: Request, change: PasswordChange) -> Response {
   caller = http.caller_of_staff(admin)
+  wait_for_changes(caller.id)
   try_password(
     admin,
     request,
@@ -145,6 +149,7 @@ fn remove_colleague(admin: Admin, request: Request, id: Str, own: OwnPassword) -
   }
 
   colleague = error.found(members_sql.get(id))
+  wait_for_changes(id)
   idempotency_sql.write(request, caller, tx => {
     members.remove_account(edit tx, id, members.allowed_by_app(), accounts)
     access.remember_removed(edit tx, admin, colleague.name)
@@ -161,5 +166,6 @@ fn list(_: Admin) -> Colleagues {
 // `members.as_staff` wouldn't cover a peer.
 fn end_sessions(admin: Admin, request: Request, id: Str, own: OwnPassword) {
   confirm_password(admin, request, own.password)
+  wait_for_changes(id)
   db.transaction(tx => members.end_sessions(edit tx, id, members.allowed_by_app(), accounts))
 }

@@ -15,6 +15,7 @@ import server/verbs { Verbs }
 import ./access { Hosts }
 import ./admins { Admin }
 import ./names { Name }
+import ./turns
 
 pub fn add_routes(edit router: http.Router<Text>) {
   router.change("POST /hosts", add)
@@ -69,5 +70,5 @@ fn list_keys(admin: Admin, id: Int) -> Keys {
 // A mistyped id gets 404, so that nobody takes a key for revoked while it still works.
 fn revoke_key(admin: Admin, id: Int, key_id: Str) {
   if not list_keys(admin, id).items.any(key => key.id == key_id) { fail error.not_found() }
-  db.transaction(tx => api_keys_sql.revoke_device_keys(edit tx, "{id}", key_id))
+  turns.wait_for_caller(tx => api_keys_sql.revoke_device_keys(edit tx, "{id}", key_id))
 }

@@ -2002,7 +2002,7 @@ test "a request that's still arriving when its session ends changes nothing" {
   with_server(() => {
     handover = before_handover()
     (ann, bo_id) =
-      (handover.site.ann.with_slow_body(2s), handover.bo.get("/admins").text_at("items.1.id"))
+      (handover.site.ann.with_slow_body(2900ms), handover.bo.get("/admins").text_at("items.1.id"))
     ending = each(Ending.by_colleague, :by_logout, :by_new_password, :by_logins, :by_removal)
     revoke_oldest_key(handover.bo, 2)
 
@@ -2139,7 +2139,7 @@ test "a change that's waiting for its volume isn't saved after its session or ke
     handover = before_handover()
     ending = each(Ending.all)
     _ = tasks.all(
-      () => hold_volume(2s),
+      () => hold_volume(5s),
       () => {
         wait(500ms)
         handover.race(ending, 500ms)

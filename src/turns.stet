@@ -96,6 +96,24 @@ inline fn retry<R, E>(deadline: MonotonicTime, f: fn() -> R fails E | error.Erro
   }
 }
 
+// Runs `f`, which waits for a caller's changes to end, as a transaction. While it waits, their new
+// changes queue behind it, and each holds a connection. So if a frozen copy of the server keeps it
+// waiting, it keeps stepping aside. It grows more patient, so that a busy caller can't hold it off.
+pub inline fn wait_for_caller(f: pure fn(edit Tx) fails error.Error allowing marks.InTx) {
+  began = Clock.monotonic()
+  loop {
+    waited = Clock.monotonic() - began
+    timeout = "{(200ms + waited / 10).ms()}ms"
+    done = unless_locked(() => db.transaction(tx => {
+      _ = tx.one<Text>("select set_config('lock_timeout', {timeout}, true)")
+      f(edit tx)
+    }))
+
+    if done is not none { return }
+    if waited > 25s or tasks.sleep(200ms) != :woke { fail busy() }
+  }
+}
+
 // Returns none if the transaction `f` was rolled back because it couldn't get a lock.
 inline fn unless_locked<R, E>(f: fn() -> R fails E | error.Error) -> R? {
   some(f()) catch error.Error(failure) {
