@@ -84,18 +84,21 @@ inline fn try_password<R>(
   request: Request,
   attempt: fn() -> R fails error.Error,
 ) -> R {
-  check_session(admin, request)
+  // A transaction fails with 401 once its caller's session has ended. Unlike a read, it waits for
+  // an ending that's under way, which would otherwise often land before the library looks.
+  _ = db.transaction(tx => tx.one<Int>("select 1"))
   attempt() catch refusal {
-    if refusal.status is 403 | 429 { check_session(admin, request) }
+    if refusal.status is 403 | 429 and not has_session(admin, request) {
+      fail error.new(401, "session_ended", code: "session_ended")
+    }
+
     fail refusal
   }
 }
 
-fn check_session(admin: Admin, request: Request) {
-  sessions = members_sql.list_sessions(request, rules.caller(http.caller_of_staff(admin)), accounts)
-  if not sessions.any(session => session.is_current) {
-    fail error.new(401, "session_ended", code: "session_ended")
-  }
+fn has_session(admin: Admin, request: Request) -> Bool {
+  sessions = members_sql.list_sessions(request, rules.staff(admin), accounts)
+  sessions.any(session => session.is_current)
 }
 
 data PasswordChange is Json { password: Password, new_password: Password }
