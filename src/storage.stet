@@ -42,14 +42,17 @@ pub fn apply(edit tx: Tx, key: VolumeKey, change: Change) -> (List<Int>, Volume)
 // volume is stuck, and `turns` tries again later. It does wait briefly behind other changes, in the
 // queue for an advisory lock, so that a busy volume serves every copy of the server in turn.
 pub fn lock(edit tx: Tx, key: VolumeKey) -> Moment {
-  // The subquery runs before the row is locked, and sets the timeout before it waits.
+  // The `case` runs before the row is locked, and sets the timeout before it waits.
   now = tx.one<Moment>("""
     select now() from {key.header()}
-    where (select case when set_config('lock_timeout', '100ms', true) is not null then
-      pg_advisory_xact_lock(hashtextextended(current_schema() || ' volume', {key.id})) is not null end)
-    for no key update nowait
+    where case when set_config('lock_timeout', '100ms', true) is not null then
+      pg_advisory_xact_lock(hashtextextended(current_schema() || ' volume', {key.id})) is not null end
+    for no key update skip locked
     """)
-  error.found(now)
+  now else {
+    _ = error.found(tx.one<Int>("select id from {key.header()}"))
+    fail error.unavailable("a volume is stuck", code: "stuck")
+  }
 }
 
 data PathRow is Row { controller: Text, path: Path }

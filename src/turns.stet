@@ -114,10 +114,11 @@ pub inline fn wait_for_caller(f: pure fn(edit Tx) fails error.Error allowing mar
   }
 }
 
-// Returns none if the transaction `f` was rolled back because it couldn't get a lock.
+// Returns none if the transaction `f` was rolled back because it couldn't get a lock. The codes
+// are from `storage.lock`, and from Postgres's `lock_timeout`.
 inline fn unless_locked<R, E>(f: fn() -> R fails E | error.Error) -> R? {
   some(f()) catch error.Error(failure) {
-    if failure.code != "55P03" or not failure.had_no_effect() { fail failure }
+    if failure.code is not "stuck" | "55P03" or not failure.had_no_effect() { fail failure }
     none
   }
 }
