@@ -2203,6 +2203,26 @@ test "a pin that's waiting when a 21st login ends its session isn't saved afterw
   })
 }
 
+test "a waiting pin isn't saved once its session has been refused for being a week old" {
+  with_server(() => {
+    ann = set_up().ann
+    for _ in 0..20 {
+      move_clock(8h)
+      _ = ann.get("/admins")
+    }
+
+    move_clock(8h - 5s)
+    (_, pinned, listed) = tasks.all(
+      () => hold_volume(10s),
+      () => after(100ms, () => pin(ann, "b")),
+      () => after(7s, () => ann.get("/admins")),
+    )
+
+    expect listed.status() == 401 and pinned.status() == 401
+    expect log_in("ann").get("/volumes/1").json_at("pinned_path") == "null"
+  })
+}
+
 test "a change that races with the end of its session or key is saved before it, or not at all" {
   with_server(() => {
     handover = before_handover()
