@@ -1,8 +1,5 @@
 # Notes
 
-## Open questions
-1. Should leaving out a busy volume's own path start a drain? The ticket has the path gone by the reply, with no disabling first, but rules 1, 2 and 4 don't allow that while a command is in flight on it. For now that gets 409 `path_in_use` and starts nothing, so a volume that's never idle does need its path disabled first.
-
 ## Rules that must always hold
 1. Queued commands move to a new path only when the old path has no commands in flight.
 2. Each volume has exactly one active path at any time, and whatever is in flight is on it.
@@ -35,7 +32,7 @@
 - Enabling works on any path. It ends a disabling, and forgets every host's marks and counts on that path. The score stays.
 - A path that's added starts up at 0, with no marks or counts, even if the volume once had one of that name. One that's left out is gone at once, and naming it gets 400 `unknown_path`. The list's order doesn't matter, and the list that the volume already has is always accepted, and changes nothing.
 - A volume whose own path is left out moves in that change, as if the path weren't up. Otherwise the usual rules decide on the new list, so adding a path can start a drain or a move.
-- A list that leaves a path out gets the first of these 409s that applies: `path_pinned` if that's the pinned path, `last_path` if no listed path would be up, and if it's the volume's own path, `pinned_path_down` if the volume is waiting for a pinned path that's down, or `path_in_use` if a command is in flight.
+- A list that leaves a path out gets the first of these 409s that applies: `path_pinned` if that's the pinned path, `last_path` if no listed path would be up, and if it's the volume's own path, `pinned_path_down` if the volume is waiting for a pinned path that's down, or `path_in_use` if a command is in flight. None of them starts a drain.
 - A retry under the same idempotency key gets the first reply, so it may name a path that has been left out since.
 - A volume starts on the first path listed. Of several clearly better paths it takes the lowest score, and then the first name. It doesn't go back to a recovered path unless that's clearly better.
 - There's no timeout and no forced move, since the old controller could still carry out a write. A command that's never reported stays in flight, and holds up the drain.

@@ -32,13 +32,13 @@ host $api/host/volumes/1/dispatch --json '{"limit":32}'  # the barrier, on path 
 
 Hosts have no quota, so allow disk space for their polling. Each submission or dispatch, even an empty one, keeps about 600 bytes in the database for a day, and a command that's submitted and handed out adds about 130. That's 0.5 GB for a host that polls ten times a second. A request of probes keeps about 600 bytes too, and for each of the volume's paths about 60 more than its name.
 
-If you're upgrading from a build that can't clear a host, replace every copy before you clear one or remove an administrator. From one that can't take probes, replace every copy before you probe or disable a path, since an old copy takes every path to be up.
+If you're upgrading from a build that can't clear a host, replace every copy before you clear one or remove an administrator. From one that can't take probes, replace every copy before you probe or disable a path, since an old copy takes every path to be up. A copy from before `end-sessions` still ends a colleague's sessions without a password, and can keep a new copy from a volume that it polls hard, so don't run the two together for long.
 
 ## Routes
 
 `GET /healthz` is for a load balancer, and needs no token. It answers 200 if this copy gets an answer from its database within two seconds, and otherwise 503.
 
-Administrators send the token from `/login`. Where a body has `password`, it's the caller's own.
+Administrators send the token from `/login`. Where a body has `password`, it's the caller's own. A wrong one gets 403 `bad_password`, and a session that has ended gets 401.
 
 | Route | Body | What it does |
 |-|-|-|
@@ -119,6 +119,15 @@ Once that gets 200, the old path is gone and nothing is in flight on it. If the 
 
 A refusal starts no drain, so a busy volume may keep getting `path_in_use`. In that case disable the old path, wait until `active_path` is another, and send the list again. If no other path is up, add the new one first, with a list that has both.
 
+## Stuck volumes
+
+A volume is stuck while something else keeps its row locked in the database. Its changes wait in line, holding no connection, and go through once it's free. After 25 to 28 seconds they get 503 `busy` and save nothing, so send them again under the same `Idempotency-Key`. Other volumes are served meanwhile, however many are stuck: with 1,500 held from psql, a submission to an idle one took under 20 ms.
+
+Two limits remain, and both need a copy of the service that has frozen partway through changes. They assume the default of 16 connections (`SQL_POOL`).
+
+- A frozen copy holds up to 14 volumes, and each change to one of those waits a tenth of a second in the database before it steps aside. So if frozen copies hold more than about 50 volumes at once, other volumes can wait over a second at first.
+- Ending the key or the sessions of a frozen change's caller waits for that change, and so does that administrator's login. Postgres usually ends it after 3 seconds, and until then other volumes can wait half a second. If it lasts over 8 seconds they can wait more than one, and after 25 the ending gets 503. So have your health check kill a copy that has stopped answering.
+
 ## What's proved
 
 These hold for every submission, dispatch, report, probe, pin, disabling, enabling, change of paths, clear and decay, on any volume (`Volume.apply` in src/volumes.stet). NOTES.md says what makes a path clearly better.
@@ -183,14 +192,14 @@ And around that:
 - No route clears a host without checking its attachment and its keys, and then checking the host again in the transaction that clears it (src/main.stet, src/access.stet). That those checks find a key that works, even one that was just made, is only tested.
 - No route ends a colleague's sessions or removes them without first confirming a password (src/main.stet). That it's the caller's own is only tested.
 - The route that removes an administrator only does so after confirming the password of a different one (src/admins.stet). That one always remains, when they remove each other at once, is only tested.
-- No route changes a volume without first waiting in a line (src/main.stet). That one busy volume doesn't hold up the others is only tested. Several at once can, since they share the connections to the database.
+- No route changes a volume without first waiting in a line (src/main.stet). That stuck volumes don't hold up the others is only tested. Many that are hard at work can still slow them, since they share the connections to the database.
 
 ## Where the proofs stop
 
 - They're about one volume in memory, and about calls that return. They don't rule out a panic, which would fail that request and save nothing.
 - They don't cover SQL, the libraries or JSON, or that a route passes on what was asked and sends the right list.
 - They don't cover retries under the same `Idempotency-Key`. A dispatch's retry gets its first reply, so it can show a command that has since finished, or a path that has since been disabled or left out.
-- They take the time as given. A change reads it before waiting for its volume's lock, so after a long wait it may move the volume for a score that has since decayed.
+- They take the time as given. A change reads it as its transaction begins, so it may move the volume for a score that has decayed a moment later.
 - They don't say that the decay job runs. It passes over a volume that's locked, so one that's kept locked by refused requests alone may show old scores, until a change is accepted.
 - The planned order isn't checked as it's loaded, so another program's edit to the database could spoil it unnoticed. What's handed out would still be safe, since that goes by the order of submission.
 - An administrator who clears a host is trusted to have fenced it.
@@ -202,9 +211,9 @@ And around that:
 
 - Checked on every change, as the volume is loaded and as it's saved: that whatever is in flight is on its active path and has nothing to wait for, that only queued barriers are marked as cleared, and that a decay is due if a score needs one. A volume that fails this gets 500 for every change. Foreign keys also make the database refuse a volume with no active path, a move while a command is in flight, or a cleared barrier in flight.
 - Tested against a plain model (src/model.tests), with two volumes on the server: the routes, loading and saving, what replies show, `paths_up`, which of several paths with the same score is taken, and that commands are handed out in the planned order.
-- Tested with simulated races and faults, and with two real servers in test/two_servers.py: locking, retries, a change of paths against dispatches, that a busy volume's scores decay, that administrators who remove each other leave one, and that nothing is saved for a session or a key once its ending has been answered.
-- Tested with simulated races alone: probes against each other, a disabling against a pin or another disabling, a change of paths against a pin, a probe or another such change, a clear against a new key, a report or another clear, and a removal against that administrator's own requests and logins.
-- Tested with two real servers alone: that nothing is handed out on a path once its disabling has been answered.
-- Tested with examples: that a database from an earlier build opens, signing in, a session's week and idle hours, keys, who may call each route, that a removed administrator stays out after a restart, creating a volume, the limits on a list of paths, the pages of a list, and that decay runs on time.
+- Tested with simulated races and faults, and with two real servers in test/two_servers.py: locking, retries, a change of paths against dispatches, that a busy volume's scores decay, that administrators who remove each other leave one, that other volumes are served while many are stuck or a key is revoked, that a right password gets 401 and not 403 if its session has just ended, and that nothing is saved for a session or a key once its ending has been answered.
+- Tested with simulated races alone: probes against each other, a disabling against a pin or another disabling, a change of paths against a pin, a probe or another such change, a clear against a new key, a report or another clear, a removal against that administrator's own requests and logins, a waiting change against a 21st login, and that a stuck volume's changes keep their order.
+- Tested with two real servers alone: that nothing is handed out on a path once its disabling has been answered, and that ending a frozen change's key or session doesn't keep other volumes waiting for it.
+- Tested with examples: that a database from an earlier build opens, signing in, a session's week and idle hours, keys, a clear's retry whatever has happened since, who may call each route, that a removed administrator stays out after a restart, creating a volume, the limits on a list of paths, the pages of a list, and that decay runs on time.
 - Tested with simulated outages: that `/healthz` gets 503 within five seconds of the database refusing, dropping or ignoring connections, and 200 once it's back or while a volume is busy.
 - Tested for leaks: a host can't tell that a volume exists unless it's attached, and no password, token or key is saved or logged. Hosts that share a volume can tell something of each other's commands, from the ids and from what's held back.

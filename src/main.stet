@@ -21,6 +21,7 @@ import ./decay
 import ./host_routes
 import ./hosts
 import ./storage
+import ./turns
 import ./volume_routes
 
 // Once a volume has been added, only `storage.apply` changes it. Keep that true of this list.
@@ -53,9 +54,10 @@ claim before api_keys_sql.add(_, _, _, _, _, _) inside idempotency_sql.write {
 // No other permission reaches a colleague's sessions or account, so a session alone can't.
 claim before members.allowed_by_app() { members.confirm_password returned _ }
 
-// A change holds a connection while it waits for its volume's lock, so it has to wait for a slot
-// first. The decay job doesn't wait for a volume that's locked.
+// A change holds a connection while it tries its volume's lock, so it has to wait for a slot first,
+// and in a line, which tries again if the volume is stuck. The decay job passes over a locked one.
 claim before storage.apply(_, _, _) inside slots.run_when_free, decay.decay { true }
+claim before storage.apply(_, _, _) inside turns.wait_in, decay.decay { true }
 
 spec fn is_let_in(host_id: Int, key: access.VolumeKey) -> Bool {
   any access.host_for_change(_, _, _) returned host { host.id == host_id and host.key.id == key.id }
