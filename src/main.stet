@@ -54,6 +54,10 @@ claim before api_keys_sql.add(_, _, _, _, _, _) inside idempotency_sql.write {
 // No other permission reaches a colleague's sessions or account, so a session alone can't.
 claim before members.allowed_by_app() { members.confirm_password returned _ }
 
+// These two need no permission. The first is only called to wait, and names no session.
+claim before members.end_session(_, _, session_id, _) { session_id.is_empty() }
+claim before session.end_all(_) { false }
+
 // A change holds a connection while it tries its volume's lock, so it has to wait for a slot first,
 // and in a line, which tries again if the volume is stuck. The decay job passes over a locked one.
 claim before storage.apply(_, _, _) inside slots.run_when_free, decay.decay { true }
