@@ -51,5 +51,5 @@
 - All administrators have the same rights. A session lasts a week, or 12 hours if it's idle, and a 21st session ends the least recently used. A colleague whose sessions were ended can sign in again, and the pins and host keys that they made stay. Ending them ignores an idempotency key, so a repeat ends the new ones too.
 - An administrator can remove any colleague, but not themselves. The colleague's login is then refused like an unknown name's, even after a restart with that name in `ADMIN_NAME`. The pins and host keys that they made stay, and a colleague can give the name to a new account.
 - A change that's under way when its session or key is ended is either saved before the ending is answered, or refused. That includes the login that ends a 21st session, so a login waits for its administrator's changes that are being saved. A session that runs out of time counts as ended here once a request has been refused for it.
-- A password that's refused gets 401 if its session has ended by then, and not 403 or 429.
+- A password that's refused gets 401 if its session has ended by then, and not 403 or 429. If the session ends in the instant that the password is looked up, the try still counts toward the limit on wrong ones.
 - A replaced host key works until it's revoked.
