@@ -1,22 +1,17 @@
 # Notes
 
 ## Rules that must always hold
-1. Queued commands move to a new path only when the old path has no commands in flight.
+1. A volume and its queued commands leave a path only once nothing is in flight on it. They leave only for the pinned path, for a clearly better one, or because their own isn't up or is left out of the list. A volume never leaves its pinned path.
 2. Each volume has exactly one active path at any time, and whatever is in flight is on it.
-3. No command passes a barrier or an overlapping write. Replanning returns a permutation of the queue in which every command stays in the same segment.
-4. No command is lost or in flight twice: it stays until its own host reports that it's finished, or an administrator clears that host while it has no working key.
+3. A volume never moves to a path that's down or disabled, and nothing is handed out on a disabled one.
+4. No command is lost, is in flight twice, or passes an overlapping write or a barrier, even a cleared one. A command stays until its own host reports that it's finished, or an administrator clears that host while it has no working key. Replanning returns a permutation of the queue in which every command stays in the same segment.
 5. Decay never increases a score, and eventually takes it to zero, however busy the volume is.
-6. A volume leaves its path only once drained, and only for its pinned path, a clearly better one, or because its own isn't up or is left out of its list. It never leaves a pinned path.
-7. An ended session or a revoked key stops working at once, and a host reaches only its own volumes and commands.
-8. Changes that are waiting for their volumes don't hold up another volume, even while a key or a session is being ended.
-9. Clearing a host never loses another host's command, or lets one pass a barrier, even a cleared one.
-10. A removed administrator can do nothing more, and at least one administrator always remains.
-11. A volume never moves to a path that's down or disabled, and nothing is handed out on a disabled one.
-12. Only the host that marked a path down, or an administrator, can lift that mark.
-13. Once a change of paths is accepted, the volume's paths are exactly those listed. A refused one saves nothing.
-14. A path that stays in the list keeps its score, its state, and every host's marks and counts.
-15. A retry of a saved clear gets the first reply, whatever keys its host has by then, and clears nothing more.
-16. Nobody ends a colleague's sessions without giving their own password.
+6. Only the host that marked a path down, or an administrator, can lift that mark.
+7. Once a change of paths is accepted, the volume's paths are exactly those listed, and those that stay keep their scores, their states, and every host's marks and counts. A refused change saves nothing.
+8. A retry of a saved clear gets the first reply, whatever keys its host has by then, and clears nothing more.
+9. An ended session, a revoked key or a removed administrator can do nothing more. A host reaches only its own volumes and commands.
+10. Nobody ends a colleague's sessions without giving their own password, and at least one administrator always remains.
+11. Changes that are waiting for their volumes don't hold up another volume, even while a key or a session is being ended.
 
 ## Other rules
 - A score is a penalty, so lower is better. It's in thousandths of a millisecond, up to 1,000,000,000. A command that took longer than the score raises it by an eighth of the difference, an error adds 50,000 more, and no report lowers it. A probe charges the path that it names in the same way, whatever that path's state.
