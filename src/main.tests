@@ -29,21 +29,19 @@ fn with_server(scene: fn()) {
 
 fn password_of(name: Str) -> Text { "the password of {name}" }
 
-fn try_password(name: Str, password: Str) -> Reply {
+fn try_login(name: Str, password: Str) -> Reply {
   anonymous().post("/login", json.object().put("name", name).put("password", password).finish())
 }
 
 test "the first administrator signs in, but only with their password" {
   with_server(() => {
-    expect try_password("ann", "a wrong guess").status() == 401
-    expect try_password("bo", password_of("ann")).status() == 401
-    expect try_password("ann", password_of("ann")).text_at("token") != ""
+    expect try_login("ann", "a wrong guess").status() == 401
+    expect try_login("bo", password_of("ann")).status() == 401
+    expect try_login("ann", password_of("ann")).text_at("token") != ""
   })
 }
 
-fn log_in(name: Str) -> TestClient {
-  as_user(name).with_login(try_password(name, password_of(name)))
-}
+fn log_in(name: Str) -> TestClient { as_user(name).with_login(try_login(name, password_of(name))) }
 
 // The caller is ann.
 fn add_colleague(ann: TestClient, name: Str, password: Str = "the password of ann") -> Reply {
@@ -113,8 +111,8 @@ test "a logout ends one session, and a new password ends the rest" {
     body = `{"password":"the password of ann","new_password":"one that's newer"}`
     renewed = as_user("ann").with_login(laptop.put("/password", body))
     expect renewed.get("/admins").status() == 200 and phone.get("/admins").status() == 401
-    expect try_password("ann", password_of("ann")).status() == 401
-    expect try_password("ann", "one that's newer").status() == 200
+    expect try_login("ann", password_of("ann")).status() == 401
+    expect try_login("ann", "one that's newer").status() == 200
   })
 }
 
@@ -204,7 +202,7 @@ test "a removed colleague can't sign in, and their pins and host keys keep worki
 
     expect remove(ann, bo_id).status() == 204
     expect bo.get("/admins").status() == 401 and names_in(ann.get("/admins")) == ["ann"]
-    (login, strangers) = (try_password("bo", password_of("bo")), try_password("cy", "a guess"))
+    (login, strangers) = (try_login("bo", password_of("bo")), try_login("cy", "a guess"))
     expect login.status() == 401 and login.body == strangers.body
     expect dispatch(with_key("db2", key)).text_at("volume.pinned_path") == "b"
     expect clear(ann, 2).status() == 409
@@ -230,7 +228,7 @@ test "a restart with a removed administrator's name in the settings doesn't brin
 
     for name in ["ann", "ANN", "Zoë", "ZOË", "zoe\u{308}"] {
       restart_with_admin(name)
-      expect try_password(name, password_of(name)).status() == 401
+      expect try_login(name, password_of(name)).status() == 401
       expect names_in(bo.get("/admins")) == ["bo"]
     }
 
@@ -377,31 +375,46 @@ fn write_to(block: Int) -> Text {
   json.object().put("kind", "write").put("block", block).put("count", 1).finish()
 }
 
-fn post_once(host: TestClient, route: Str, body: Str, key: Str? = none) -> Reply {
+// Posts to one of a host's routes under an idempotency key, which is new unless it's given.
+fn post_once(
+  host: TestClient,
+  route: Str,
+  body: Str,
+  key: Str? = none,
+  volume_id: Int = 1,
+) -> Reply {
   fresh = "{Random.below(1 << 60)}"
-  host.with_header("idempotency-key", key else fresh).post("/host/volumes/1/{route}", body)
+  host.with_header("idempotency-key", key else fresh)
+    .post("/host/volumes/{volume_id}/{route}", body)
 }
 
-fn submit(host: TestClient, operations: [Text], key: Str? = none) -> Reply {
-  post_once(host, "commands", `{"operations":[` + operations.join(",") + "]\}", key)
+fn submit(host: TestClient, operations: [Text], key: Str? = none, volume_id: Int = 1) -> Reply {
+  post_once(host, "commands", `{"operations":[` + operations.join(",") + "]\}", key, volume_id)
 }
 
-fn dispatch(host: TestClient, limit: Int = 100, key: Str? = none) -> Reply {
-  post_once(host, "dispatch", json.object().put("limit", limit).finish(), key)
+fn dispatch(host: TestClient, limit: Int = 100, key: Str? = none, volume_id: Int = 1) -> Reply {
+  post_once(host, "dispatch", json.object().put("limit", limit).finish(), key, volume_id)
 }
 
 fn ids_in(reply: Reply) -> List<Int> {
   List.filled_by(reply.int_at("commands.size"), at => reply.int_at("commands.{at}.id"))
 }
 
-fn report(host: TestClient, id: Int, outcome: Str, attempt: Int = 1, latency_us: Int = 0) -> Reply {
+fn report(
+  host: TestClient,
+  id: Int,
+  outcome: Str,
+  attempt: Int = 1,
+  latency_us: Int = 0,
+  volume_id: Int = 1,
+) -> Reply {
   one = json.object()
     .put("id", id)
     .put("attempt", attempt)
     .put("outcome", outcome)
     .put("latency_us", latency_us)
     .finish()
-  host.post("/host/volumes/1/reports", `{"reports":[` + one + "]\}")
+  host.post("/host/volumes/{volume_id}/reports", `{"reports":[` + one + "]\}")
 }
 
 test "a flaky path drains before the queue moves, and the barrier holds throughout" {
@@ -479,8 +492,12 @@ test "a malformed command or report is refused" {
 
 // ## Pins
 
-fn pin(ann: TestClient, path: Str) -> Reply {
-  ann.put("/volumes/1/pin", json.object().put("path", path).finish())
+fn pin(admin: TestClient, path: Str, volume_id: Int = 1) -> Reply {
+  admin.put("/volumes/{volume_id}/pin", json.object().put("path", path).finish())
+}
+
+fn unpin(admin: TestClient, volume_id: Int = 1) -> Reply {
+  admin.delete("/volumes/{volume_id}/pin")
 }
 
 test "a pin waits for every host's commands, and holds until it's lifted" {
@@ -494,16 +511,16 @@ test "a pin waits for every host's commands, and holds until it's lifted" {
 
     expect ids_in(dispatch(db1)) == [1]
     expect report(db1, 1, "error", 2, latency_us: 30_000_000).text_at("volume.active_path") == "b"
-    expect ann.delete("/volumes/1/pin").text_at("active_path") == "a"
+    expect unpin(ann).text_at("active_path") == "a"
   })
 }
 
 test "only an administrator pins, and only to one of the volume's paths" {
   with_server(() => {
     Site { ann, db1, db2: _ } = set_up()
-    expect pin(db1, "b").status() == 401 and db1.delete("/volumes/1/pin").status() == 401
+    expect pin(db1, "b").status() == 401 and unpin(db1).status() == 401
     expect pin(ann, "z").status() == 400
-    expect ann.delete("/volumes/2/pin").status() == 404
+    expect unpin(ann, volume_id: 2).status() == 404
     expect ann.get("/volumes/1").json_at("pinned_path") == "null"
   })
 }
@@ -530,8 +547,7 @@ test "a host with no key is cleared at no cost to any path, and can work again" 
   with_server(() => {
     Site { ann, db1: live, db2: dead } = set_up()
     _ = add_volume(ann, "logs", [2])
-    _ = dead.with_header("idempotency-key", "1")
-      .post("/host/volumes/2/commands", `{"operations":[{"kind":"barrier"}]}`)
+    _ = submit(dead, [barrier], "1", volume_id: 2)
     logs = ann.get("/volumes/2")
     expect states_in(logs) == "1 queued"
 
@@ -661,12 +677,12 @@ test "a clear's retry gets the first reply after its host has a new key, and cle
 
 const three_paths: [Str; 3] = ["a", "b", "c"]
 
-fn disable(ann: TestClient, path: Str) -> Reply {
-  ann.post("/volumes/1/disable", json.object().put("path", path).finish())
+fn disable(admin: TestClient, path: Str, volume_id: Int = 1) -> Reply {
+  admin.post("/volumes/{volume_id}/disable", json.object().put("path", path).finish())
 }
 
-fn enable(ann: TestClient, path: Str) -> Reply {
-  ann.post("/volumes/1/enable", json.object().put("path", path).finish())
+fn enable(admin: TestClient, path: Str, volume_id: Int = 1) -> Reply {
+  admin.post("/volumes/{volume_id}/enable", json.object().put("path", path).finish())
 }
 
 fn is_refused(reply: Reply, status: Int, code: Str) -> Bool {
@@ -737,8 +753,8 @@ fn probes_of(path: Str, outcomes: Str, latency_us: Int = 0) -> List<Text> {
 
 fn three_errors(path: Str) -> List<Text> { probes_of(path, "error error error") }
 
-fn probe(host: TestClient, probes: [Text], key: Str? = none) -> Reply {
-  post_once(host, "probes", `{"probes":[` + probes.join(",") + "]\}", key)
+fn probe(host: TestClient, probes: [Text], key: Str? = none, volume_id: Int = 1) -> Reply {
+  post_once(host, "probes", `{"probes":[` + probes.join(",") + "]\}", key, volume_id)
 }
 
 // Which hosts have marked each path.
@@ -877,7 +893,7 @@ test "a volume stays on its pinned path when that goes down" {
     expect routing_of(ann) == ("a", none) and ids_in(dispatch(db1)) == [1]
     _ = report(db1, 1, "ok")
     expect is_refused(disable(ann, "a"), 409, "path_pinned")
-    expect ann.delete("/volumes/1/pin").text_at("active_path") == "b"
+    expect unpin(ann).text_at("active_path") == "b"
     expect is_refused(pin(ann, "a"), 409, "path_not_up")
   })
 }
@@ -1009,7 +1025,7 @@ test "the pinned path can't be left out, and every path can be replaced once the
     ann = set_up(three_paths).ann
     expect pin(ann, "b").text_at("active_path") == "b"
     expect_refusal_of(ann, "a c d", "path_pinned")
-    _ = ann.delete("/volumes/1/pin")
+    _ = unpin(ann)
     expect set_paths(ann, "y x").text_at("active_path") == "x"
     expect paths_in(ann.get("/volumes/1")) == "x up 0, y up 0"
   })
@@ -1061,7 +1077,7 @@ test "a volume that's waiting for a pinned path that's down can't have its own l
     expect_refusal_of(ann, "b c d", "pinned_path_down")
 
     expect set_paths(ann, "a b d").text_at("active_path") == "a"
-    _ = ann.delete("/volumes/1/pin")
+    _ = unpin(ann)
     expect set_paths(ann, "b d").text_at("active_path") == "d"
   })
 }
@@ -1181,24 +1197,23 @@ fn read_at<T: json.Json + Owned>(reply: Reply, field: Str) -> T {
 // Takes one step on the server and in the model, and compares their answers.
 fn Site.take_random_step(edit self, id: Int, edit volume: Model, edit rng: random.Rng) {
   host_id = 1 + rng.below(2)
-  client = if host_id == 1 { @db1 } else { @db2 }
-  host = client.with_header("idempotency-key", "{Random.below(1 << 60)}")
-  routes = "/host/volumes/{id}"
+  host = if host_id == 1 { @db1 } else { @db2 }
   match rng.below(13) {
     0..=2 => {
       operations = List.filled_by(rng.below(6), _ => random_operation(edit rng))
-      reply = host.post("{routes}/commands", json.object().put("operations", operations).finish())
+      reply = submit(host, operations.map(operation => json.encode(operation)), volume_id: id)
       expect read_at<List<Int>>(reply, "ids") == volume.submit(host_id, operations)
     }
     3..=6 => {
       limit = 1 + rng.below(4)
-      reply = host.post("{routes}/dispatch", json.object().put("limit", limit).finish())
+      reply = dispatch(host, limit, volume_id: id)
       expect read_at<List<model.Command>>(reply, "commands") == volume.dispatch(host_id, limit)
       expect read_at<model.Routing>(reply, "volume") == volume.routing()
     }
     7..=9 => {
       reports = random_reports(edit rng, volume)
-      reply = host.post("{routes}/reports", json.object().put("reports", reports).finish())
+      body = json.object().put("reports", reports).finish()
+      reply = post_once(host, "reports", body, volume_id: id)
       expect read_at<List<Int>>(reply, "recorded") == volume.report(host_id, reports)
       expect read_at<model.Routing>(reply, "volume") == volume.routing()
     }
@@ -1214,8 +1229,8 @@ fn Site.take_random_step(edit self, id: Int, edit volume: Model, edit rng: rando
       path: Text? = if volume.pinned_path is none { random_path(edit rng, volume) } else { none }
       refusal = volume.pin(path)
       reply = match path {
-        some(name) => @ann.put("/volumes/{id}/pin", json.object().put("path", name).finish())
-        none => @ann.delete("/volumes/{id}/pin")
+        some(name) => pin(@ann, name, id)
+        none => unpin(@ann, id)
       }
 
       expect_routing_or(refusal, reply, volume)
@@ -1233,21 +1248,19 @@ fn expect_routing_or(refusal: Text?, reply: Reply, volume: Model) {
 // Like `take_random_step`, for the routes that change a path's state.
 fn Site.take_random_path_step(self, id: Int, edit volume: Model, edit rng: random.Rng) {
   path = random_path(edit rng, volume)
-  body = json.object().put("path", path).finish()
   match rng.below(6) {
     0 => {
       refusal = volume.disable(path)
-      expect_routing_or(refusal, @ann.post("/volumes/{id}/disable", body), volume)
+      expect_routing_or(refusal, disable(@ann, path, id), volume)
     }
     1 => {
       volume.enable(path)
-      expect_routing_or(none, @ann.post("/volumes/{id}/enable", body), volume)
+      expect_routing_or(none, enable(@ann, path, id), volume)
     }
     else => {
       (host_id, probes) = (1 + rng.below(2), random_probes(edit rng, volume))
-      client = if host_id == 1 { @db1 } else { @db2 }
-      reply = client.with_header("idempotency-key", "{Random.below(1 << 60)}")
-        .post("/host/volumes/{id}/probes", json.object().put("probes", probes).finish())
+      host = if host_id == 1 { @db1 } else { @db2 }
+      reply = probe(host, probes.map(one => json.encode(one)), volume_id: id)
       volume.probe(host_id, probes)
       expect read_at<model.Routing>(reply, "volume") == volume.routing()
       expect read_at<List<model.Path>>(reply, "paths")
@@ -1375,15 +1388,13 @@ fn hold(time: Duration, statement: Sql) {
   }
 }
 
-fn hold_volume(time: Duration) { hold(time, "select id from volume where id = 1 for update") }
-
 test "a report and the decay job that wait for one volume each count once" {
   with_server(() => {
     Site { ann, db1, db2: _ } = set_up()
     _ = (submit(db1, [write_to(1), write_to(2)]), dispatch(db1), report(db1, 1, "error"))
     wait(9s)
     (_, reply) = tasks.all(
-      () => hold_volume(2500ms),
+      () => hold_volumes(2500ms),
       () => {
         wait(2s)
         report(db1, 2, "error")
@@ -1402,7 +1413,7 @@ test "a report and the decay job that wait for one volume each count once" {
 fn when_too_busy_to_decay(request: fn() -> Reply) -> Reply {
   wait(9s)
   (_, reply) = tasks.all(
-    () => hold_volume(2500ms),
+    () => hold_volumes(2500ms),
     () => {
       wait(2s)
       request()
@@ -1426,7 +1437,7 @@ test "lifting a busy volume's pin doesn't move it for errors that have decayed" 
     Site { ann, db1, db2: _ } = set_up()
     _ = (pin(ann, "a"), submit(db1, [write_to(1), write_to(2)]), dispatch(db1))
     _ = (report(db1, 1, "error"), report(db1, 2, "error"))
-    expect when_too_busy_to_decay(() => ann.delete("/volumes/1/pin")).text_at("active_path") == "a"
+    expect when_too_busy_to_decay(() => unpin(ann)).text_at("active_path") == "a"
   })
 }
 
@@ -1434,7 +1445,7 @@ test "lifting a busy volume's pin doesn't move it for errors that have decayed" 
 fn Site.change_volume(self, route: Int) -> Reply {
   match route {
     0 => pin(@ann, "a")
-    1 => @ann.delete("/volumes/1/pin")
+    1 => unpin(@ann)
     2 => clear(@ann, 2)
     3 => disable(@ann, "b")
     4 => enable(@ann, "b")
@@ -1488,7 +1499,7 @@ test "changes that are waiting for one volume hold up no other" {
     revoke_oldest_key(site.ann, 2)
     route = each(0..10)
     (_, replies, _) = tasks.all(
-      () => hold_volume(2500ms),
+      () => hold_volumes(2500ms),
       () => {
         wait(100ms)
         tasks.map_index(20, _ => site.change_volume(route))
@@ -1497,7 +1508,7 @@ test "changes that are waiting for one volume hold up no other" {
         wait(1s)
         began = Clock.monotonic()
         expect db3.post("/host/volumes/2/reports", `{"reports":[]}`).status() == 200
-        expect site.ann.put("/volumes/2/pin", `{"path":"b"}`).status() == 200
+        expect pin(site.ann, "b", volume_id: 2).status() == 200
         expect site.ann.get("/volumes/1").status() == 200
 
         // Nor can a host that isn't attached tell that it's busy.
@@ -1514,7 +1525,7 @@ test "a change that gets no turn in 25 seconds is refused, and can be sent again
   with_server(() => {
     Site { ann, db1, db2: _ } = set_up()
     (_, replies) = tasks.all(
-      () => hold_volume(27s),
+      () => hold_volumes(27s),
       () => {
         wait(100ms)
         tasks.map_index(3, i => submit(db1, [barrier], "{i}"))
@@ -1564,7 +1575,7 @@ test "a host that gets a key while its clear is waiting isn't cleared afterward"
     site = with_db2_dead()
     pins = each(0, 2)
     _ = tasks.all(
-      () => hold_volume(2500ms),
+      () => hold_volumes(2500ms),
       () => {
         wait(100ms)
         tasks.map_index(pins, _ => pin(site.ann, "a"))
@@ -1679,7 +1690,7 @@ test "a dispatch that races with leaving out its path gets its command on a path
     (_, set, sent) = simulate(
       only: [],
       () => tasks.all(
-        () => hold_volume(1s),
+        () => hold_volumes(1s),
         () => {
           wait(delay)
           set_paths(ann, "c")
@@ -1917,7 +1928,7 @@ test "the health check passes while changes are waiting for a volume" {
     site = set_up()
     revoke_oldest_key(site.ann, 2)
     _ = tasks.all(
-      () => hold_volume(10s),
+      () => hold_volumes(10s),
       () => {
         wait(100ms)
         tasks.map_index(40, i => site.change_volume(i % 10))
@@ -1970,7 +1981,7 @@ fn Handover.end(self, ending: Ending) {
     )
     :by_logins => {
       for _ in 0..19 { _ = log_in("ann") }
-      try_password("ann", password_of("ann"))
+      try_login("ann", password_of("ann"))
     }
     :by_removal => remove(@bo, @ann_id, password_of("bo"))
     :by_revoking => @bo.delete("/hosts/1/keys/{@key_id}")
@@ -2037,7 +2048,7 @@ test "a request that's still arriving when its session ends changes nothing" {
 
     expect replies.map(reply => reply.status()) == List.filled(14, 401)
     expect saved_rows() == before and handover.bo.get("/admins").status() == 200
-    expect try_password("ann", "a thief chose this").status() == 401
+    expect try_login("ann", "a thief chose this").status() == 401
   })
 }
 
@@ -2139,7 +2150,7 @@ test "a change that's waiting for its volume isn't saved after its session or ke
     handover = before_handover()
     ending = each(Ending.all)
     _ = tasks.all(
-      () => hold_volume(5s),
+      () => hold_volumes(5s),
       () => {
         wait(500ms)
         handover.race(ending, 500ms)
@@ -2185,7 +2196,7 @@ test "a pin that's waiting when a 21st login ends its session isn't saved afterw
     _ = add_colleague(ann, "bo")
     bo = log_in("bo")
     (_, pinned, when_ended) = tasks.all(
-      () => hold_volume(6s),
+      () => hold_volumes(6s),
       () => {
         wait(100ms)
         pin(bo, "b")
@@ -2213,7 +2224,7 @@ test "a waiting pin isn't saved once its session has been refused for being a we
 
     move_clock(8h - 5s)
     (_, pinned, listed) = tasks.all(
-      () => hold_volume(10s),
+      () => hold_volumes(10s),
       () => after(100ms, () => pin(ann, "b")),
       () => after(7s, () => ann.get("/admins")),
     )
@@ -2265,7 +2276,7 @@ test "when colleagues remove each other at once, one remains and can sign in" {
     expect (anns, bos) is (204, 401) | (401, 204)
     (winner, loser) = if anns == 204 { ("ann", "bo") } else { ("bo", "ann") }
     expect names_in(log_in(winner).get("/admins")) == [copy winner]
-    expect try_password(loser, password_of(loser)).status() == 401
+    expect try_login(loser, password_of(loser)).status() == 401
   })
 }
 
@@ -2274,10 +2285,7 @@ test "a login that races with its administrator's removal gives no session that 
     handover = before_handover()
     (login, _) = simulate(
       only: [],
-      () => tasks.all(
-        () => try_password("ann", password_of("ann")),
-        () => handover.end(:by_removal),
-      ),
+      () => tasks.all(() => try_login("ann", password_of("ann")), () => handover.end(:by_removal)),
     )
 
     expect login.status() == 401 or as_user("ann").with_login(login).get("/admins").status() == 401
@@ -2292,15 +2300,6 @@ fn add_volumes(ann: TestClient, last: Int) {
     host_ids: List<Int> = if id <= last { [1] } else if id == last + 1 { [1, 2] } else { [2] }
     expect add_volume(ann, "data{id}", host_ids, three_paths).int_at("id") == id
   }
-}
-
-fn post_to(host: TestClient, volume_id: Int, route: Str, body: Str) -> Reply {
-  host.with_header("idempotency-key", "{Random.below(1 << 60)}")
-    .post("/host/volumes/{volume_id}/{route}", body)
-}
-
-fn submit_to(host: TestClient, volume_id: Int) -> Reply {
-  post_to(host, volume_id, "commands", `{"operations":[` + write_to(1) + "]\}")
 }
 
 fn after<R>(delay: Duration, f: fn() -> R) -> R {
@@ -2325,21 +2324,21 @@ test "revoking the key of a host that's waiting for a stuck volume holds up no o
     add_volumes(ann, 13)
     is_shared = each(true, false)
     (_, first, when_revoked, (others, _)) = tasks.all(
-      () => hold_volume(6s),
-      () => after(400ms, () => submit_to(db1, 1)),
+      () => hold_volumes(6s),
+      () => after(400ms, () => submit(db1, [write_to(1)])),
       () => after(800ms, () => {
         revoke_oldest_key(ann, 1)
         count_commands_of_db1()
       }),
       () => tasks.all(
         () => after(1200ms, () => if is_shared {
-          tasks.map_index(2, _ => submit_to(db1, 14))
+          tasks.map_index(2, _ => submit(db1, [write_to(1)], volume_id: 14))
         } else {
-          tasks.map_index(12, i => post_to(db1, 2 + i, "dispatch", `{"limit":1}`))
+          tasks.map_index(12, i => dispatch(db1, 1, volume_id: 2 + i))
         }),
         () => after(1600ms, () => {
-          expect within_a_second(() => submit_to(db2, if is_shared { 14 } else { 15 })).status()
-            == 201
+          id = if is_shared { 14 } else { 15 }
+          expect within_a_second(() => submit(db2, [write_to(1)], volume_id: id)).status() == 201
         }),
       ),
     )
@@ -2351,12 +2350,9 @@ test "revoking the key of a host that's waiting for a stuck volume holds up no o
   })
 }
 
-fn hold_volumes(last: Int, time: Duration) {
+// Makes volumes 1 to `last` stuck.
+fn hold_volumes(time: Duration, last: Int = 1) {
   hold(time, "select id from volume where id <= {last} for update")
-}
-
-fn pin_volume(admin: TestClient, volume_id: Int) -> Reply {
-  admin.put("/volumes/{volume_id}/pin", `{"path":"b"}`)
 }
 
 test "fifty stuck volumes hold up no other, and their changes go through once they're free" {
@@ -2365,11 +2361,14 @@ test "fifty stuck volumes hold up no other, and their changes go through once th
     Site { ann, db1, db2 } = set_up(three_paths)
     add_volumes(ann, 50)
     (_, replies, _) = tasks.all(
-      () => hold_volumes(50, 5s),
-      () => after(100ms, () => tasks.map_index(100, i => submit_to(db1, 1 + i / 2))),
+      () => hold_volumes(5s, last: 50),
+      () => after(
+        100ms,
+        () => tasks.map_index(100, i => submit(db1, [write_to(1)], volume_id: 1 + i / 2)),
+      ),
       () => after(200ms, () => {
-        expect within_a_second(() => submit_to(db2, 52)).status() == 201
-        expect within_a_second(() => pin_volume(ann, 52)).status() == 200
+        expect within_a_second(() => submit(db2, [write_to(1)], volume_id: 52)).status() == 201
+        expect within_a_second(() => pin(ann, "b", volume_id: 52)).status() == 200
       }),
     )
 
@@ -2383,7 +2382,7 @@ test "changes to a volume that stays stuck get 503, save nothing, and can be sen
   with_server(() => {
     Site { ann, db1, db2: _ } = set_up(three_paths)
     (_, replies) = tasks.all(
-      () => hold_volume(35s),
+      () => hold_volumes(35s),
       () => after(100ms, () => tasks.map_index(4, i => submit(db1, [write_to(i)], "{i}"))),
     )
 
@@ -2398,7 +2397,7 @@ test "changes that waited for a stuck volume are made in the order that they cam
   with_server(() => {
     Site { ann, db1, db2: _ } = set_up(three_paths)
     (_, ids, _) = tasks.all(
-      () => hold_volume(3s + 37ms * each(0..6)),
+      () => hold_volumes(3s + 37ms * each(0..6)),
       () => tasks.map_index(8, i => after(400ms * (i + 1), () => {
         submit(db1, [write_to(1)]).int_at("ids.0")
       })),
@@ -2412,16 +2411,16 @@ test "changes that waited for a stuck volume are made in the order that they cam
 // Any of the ten changes, by ann or db1.
 fn Site.change_any_volume(self, id: Int, route: Int) -> Reply {
   match route {
-    0 => pin_volume(@ann, id)
-    1 => @ann.delete("/volumes/{id}/pin")
+    0 => pin(@ann, "b", volume_id: id)
+    1 => unpin(@ann, id)
     2 => clear(@ann, 1, id)
-    3 => @ann.post("/volumes/{id}/disable", `{"path":"c"}`)
-    4 => @ann.post("/volumes/{id}/enable", `{"path":"c"}`)
+    3 => disable(@ann, "c", id)
+    4 => enable(@ann, "c", id)
     5 => set_paths(@ann, "a b c", id)
-    6 => submit_to(@db1, id)
-    7 => post_to(@db1, id, "dispatch", `{"limit":1}`)
-    8 => post_to(@db1, id, "reports", `{"reports":[]}`)
-    else => post_to(@db1, id, "probes", `{"probes":[]}`)
+    6 => submit(@db1, [write_to(1)], volume_id: id)
+    7 => dispatch(@db1, 1, volume_id: id)
+    8 => post_once(@db1, "reports", `{"reports":[]}`, volume_id: id)
+    else => probe(@db1, [], volume_id: id)
   }
 }
 
@@ -2437,7 +2436,7 @@ test "whichever changes are waiting, and whatever is being ended, other volumes 
     changes =
       List.filled_by(80, i => (1 + if i < 20 { i % stuck } else { rng.below(21) }, rng.below(10)))
     (_, replies, _, _) = tasks.all(
-      () => hold_volumes(stuck, 4s),
+      () => hold_volumes(4s, last: stuck),
       () => tasks.map_index(80, i => after(100ms + 20ms * i, () => {
         handover.site.change_any_volume(changes[i].0, changes[i].1)
       })),
@@ -2445,8 +2444,8 @@ test "whichever changes are waiting, and whatever is being ended, other volumes 
       () => for _ in 0..4 {
         wait(600ms)
         for id in [21, 22] {
-          expect within_a_second(() => submit_to(db2, id)).status() == 201
-          expect within_a_second(() => pin_volume(handover.bo, id)).status() == 200
+          expect within_a_second(() => submit(db2, [write_to(1)], volume_id: id)).status() == 201
+          expect within_a_second(() => pin(handover.bo, "b", volume_id: id)).status() == 200
         }
       },
     )
@@ -2461,10 +2460,8 @@ fn set_up_team(ann: TestClient, name: Str) -> Customer {
   host_id = add_host(ann, name)
   key = add_key(ann, host_id)
   host = with_key(name, key)
-  volume = "/host/volumes/{add_volume(ann, name, [host_id]).int_at("id")}"
-  _ = host.with_header("idempotency-key", "1")
-    .post("{volume}/commands", `{"operations":[{"kind":"barrier"}]}`)
-  _ = host.with_header("idempotency-key", "2").post("{volume}/dispatch", `{"limit":1}`)
+  volume_id = add_volume(ann, name, [host_id]).int_at("id")
+  _ = (submit(host, [barrier], "1", volume_id), dispatch(host, 1, "2", volume_id))
   Customer {
     people: [host],
     staff: [copy ann],
@@ -2497,7 +2494,7 @@ test "a host can't tell that another's volume exists, or what's queued on it" {
       ("reports", `{"reports":[]}`),
       ("probes", `{"probes":[{"path":"x","outcome":"error","latency_us":0}]}`),
     ] {
-      _ = db1.with_header("idempotency-key", route).post("/host/volumes/2/{route}", body)
+      _ = post_once(db1, route, body, key: route, volume_id: 2)
     }
   })
 }
@@ -2505,7 +2502,7 @@ test "a host can't tell that another's volume exists, or what's queued on it" {
 test "no password, session's token or host's key is saved or logged" {
   with_server(() => {
     since = checkpoint()
-    login = try_password("ann", password_of("ann"))
+    login = try_login("ann", password_of("ann"))
 
     // The reply to a request that has an idempotency key is saved.
     ann = as_user("ann").with_login(login)
