@@ -1441,34 +1441,64 @@ test "lifting a busy volume's pin doesn't move it for errors that have decayed" 
   })
 }
 
-// Clearing needs db2 to have no key.
-fn Site.change_volume(self, route: Int) -> Reply {
+// The ten routes that change a volume.
+type VolumeRoute =
+  | pin
+  | unpin
+  | clear
+  | disable
+  | enable
+  | set_paths
+  | submit
+  | dispatch
+  | report
+  | probe
+
+const routes_of_admins: [VolumeRoute; 6] = [:pin, :unpin, :clear, :disable, :enable, :set_paths]
+const routes_of_hosts: [VolumeRoute; 4] = [:submit, :dispatch, :report, :probe]
+
+// What `Site.change` aims at. The spare path is the one that's disabled, enabled or probed.
+data Target { volume_id: Int = 1, pinned: Text = "a", spare: Text = "b", cleared_host: Int = 2 }
+
+// Ann or db1 sends a change by that route. A clear needs its host to have no key.
+fn Site.change(self, route: VolumeRoute, target: Target = Target {}) -> Reply {
+  volume_id = target.volume_id
   match route {
-    0 => pin(@ann, "a")
-    1 => unpin(@ann)
-    2 => clear(@ann, 2)
-    3 => disable(@ann, "b")
-    4 => enable(@ann, "b")
-    5 => set_paths(@ann, "a b c")
-    else => change_as_host(@db1, route - 6)
+    :pin => pin(@ann, target.pinned, volume_id)
+    :unpin => unpin(@ann, volume_id)
+    :clear => clear(@ann, target.cleared_host, volume_id)
+    :disable => disable(@ann, target.spare, volume_id)
+    :enable => enable(@ann, target.spare, volume_id)
+    :set_paths => set_paths(@ann, "a b c", volume_id)
+    :submit => submit(@db1, [barrier], volume_id: volume_id)
+    :dispatch => dispatch(@db1, volume_id: volume_id)
+    :report => report(@db1, 1, "ok", volume_id: volume_id)
+    :probe => probe(@db1, three_errors(target.spare), volume_id: volume_id)
   }
 }
 
-// Like `change_volume`, under an idempotency key that's always the same for that route.
-fn Site.change_once(self, route: Int) -> Reply {
-  Site { ..self, ann: @ann.with_header("idempotency-key", "{route}") }.change_volume(route)
+// Like `change`, under an idempotency key that's always the same for that route.
+fn Site.change_once(self, route: VolumeRoute) -> Reply {
+  Site { ..self, ann: @ann.with_header("idempotency-key", route.name) }.change(route)
 }
 
 // Each of these may make one of an administrator's changes pointless, or get it refused.
-fn Site.move_on(edit self, step: Int) {
-  match step {
-    0 | 1 => @db2 = with_key("db2", add_key(@ann, 2))
-    2 => while @ann.get("/hosts/2/keys").int_at("items.size") > 0 { revoke_oldest_key(@ann, 2) }
-    3 => _ = (submit(@db2, [write_to(2)]), dispatch(@db2))
-    4 => _ = clear(@ann, 2)
-    5 => _ = pin(@ann, "b")
-    6 => _ = set_paths(@ann, "c d")
-    else => @ann = log_in("ann")
+type Event = new_key | keys_revoked | new_work | cleared | pinned | new_paths | new_session
+
+// A new key is twice as likely as the others.
+const events: List<Event> = [Event.new_key] + Event.all
+
+fn Site.move_on(edit self, event: Event) {
+  match event {
+    :new_key => @db2 = with_key("db2", add_key(@ann, 2))
+    :keys_revoked => while @ann.get("/hosts/2/keys").int_at("items.size") > 0 {
+      revoke_oldest_key(@ann, 2)
+    }
+    :new_work => _ = (submit(@db2, [write_to(2)]), dispatch(@db2))
+    :cleared => _ = clear(@ann, 2)
+    :pinned => _ = pin(@ann, "b")
+    :new_paths => _ = set_paths(@ann, "c d")
+    :new_session => @ann = log_in("ann")
   }
 }
 
@@ -1476,14 +1506,14 @@ test "whatever has happened since, an administrator's retry gets the first reply
   set_time_limit(120s)
   with_server(() => {
     var site = with_db2_dead()
-    firsts = List.filled_by(6, route => site.change_once(route))
+    firsts = routes_of_admins.map(route => site.change_once(route))
     expect firsts.all(first => first.status() == 200)
 
     var rng = random.new(each(0..6))
     for _ in 0..8 {
-      site.move_on(rng.below(8))
+      site.move_on(events[rng.below(events.size)])
       before = saved_rows()
-      for route, first in firsts { expect site.change_once(route).body == first.body }
+      for at, route in routes_of_admins { expect site.change_once(route).body == firsts[at].body }
       expect saved_rows() == before
     }
   })
@@ -1497,12 +1527,12 @@ test "changes that are waiting for one volume hold up no other" {
     _ = add_volume(site.ann, "logs", [host_id])
     db3 = with_key("db3", add_key(site.ann, host_id))
     revoke_oldest_key(site.ann, 2)
-    route = each(0..10)
+    route = each(VolumeRoute.all)
     (_, replies, _) = tasks.all(
       () => hold_volumes(2500ms),
       () => {
         wait(100ms)
-        tasks.map_index(20, _ => site.change_volume(route))
+        tasks.map_index(20, _ => site.change(route))
       },
       () => {
         wait(1s)
@@ -1931,7 +1961,7 @@ test "the health check passes while changes are waiting for a volume" {
       () => hold_volumes(10s),
       () => {
         wait(100ms)
-        tasks.map_index(40, i => site.change_volume(i % 10))
+        tasks.map_index(40, i => site.change(VolumeRoute.all[i % VolumeRoute.all.size]))
       },
       () => for _ in 0..4 { site.expect_true_health(true) },
     )
@@ -1988,15 +2018,6 @@ fn Handover.end(self, ending: Ending) {
   }
 
   expect reply.status() is 200 | 204
-}
-
-fn change_as_host(host: TestClient, which: Int) -> Reply {
-  match which {
-    0 => submit(host, [barrier])
-    1 => dispatch(host)
-    2 => report(host, 1, "ok")
-    else => probe(host, three_errors("b"))
-  }
 }
 
 test "a slow request is accepted, as long as its session or key lasts" {
@@ -2069,15 +2090,18 @@ test "a right password whose session has just been ended gets 401, and isn't hel
   })
 }
 
-// Each route that takes ann's password, and what it answers while her session lasts.
-fn give_password(ann: TestClient, route: Int) -> (Reply, Int) {
+// The routes that take the caller's password.
+type PasswordRoute = add_key | add_colleague | remove | end_sessions | change_password
+
+// Returns the reply to ann's right password, and the status that it has while her session lasts.
+fn give_password(ann: TestClient, route: PasswordRoute) -> (Reply, Int) {
   same = `{"password":"the password of ann","new_password":"the password of ann"}`
   match route {
-    0 => (add_key(ann, 1), 201)
-    1 => (add_colleague(ann, "colleague{Random.below(1 << 60)}"), 201)
-    2 => (remove(ann, "nobody"), 404)
-    3 => (end_sessions(ann, "nobody"), 404)
-    else => (ann.put("/password", same), 200)
+    :add_key => (add_key(ann, 1), 201)
+    :add_colleague => (add_colleague(ann, "colleague{Random.below(1 << 60)}"), 201)
+    :remove => (remove(ann, "nobody"), 404)
+    :end_sessions => (end_sessions(ann, "nobody"), 404)
+    :change_password => (ann.put("/password", same), 200)
   }
 }
 
@@ -2085,7 +2109,7 @@ test "whenever its session is ended, a request with the right password is served
   set_time_limit(120s)
   with_server(() => {
     handover = before_handover()
-    route = each(0..5)
+    route = each(PasswordRoute.all)
     var served = 0, refused = 0
     for step in 0..60 {
       ann = log_in("ann")
@@ -2106,16 +2130,16 @@ test "whenever its session is ended, a request with the right password is served
 
     expect served > 0 and refused > 0
     expect handover.bo.get("/hosts/1/keys").int_at("items.size")
-      == 1 + if route == 0 { served } else { 0 }
+      == 1 + if route == :add_key { served } else { 0 }
   })
 }
 
 test "a request that's still arriving when its key is revoked changes nothing" {
   with_server(() => {
     handover = before_handover()
-    db1 = handover.site.db1.with_slow_body(2s)
+    slow = Site { ..handover.site, db1: handover.site.db1.with_slow_body(2s) }
     (replies, before) = tasks.all(
-      () => tasks.map_index(4, i => change_as_host(db1, i)),
+      () => tasks.map_index(routes_of_hosts.size, at => slow.change(routes_of_hosts[at])),
       () => {
         wait(1s)
         handover.end(:by_revoking)
@@ -2408,22 +2432,6 @@ test "changes that waited for a stuck volume are made in the order that they cam
   })
 }
 
-// Any of the ten changes, by ann or db1.
-fn Site.change_any_volume(self, id: Int, route: Int) -> Reply {
-  match route {
-    0 => pin(@ann, "b", volume_id: id)
-    1 => unpin(@ann, id)
-    2 => clear(@ann, 1, id)
-    3 => disable(@ann, "c", id)
-    4 => enable(@ann, "c", id)
-    5 => set_paths(@ann, "a b c", id)
-    6 => submit(@db1, [write_to(1)], volume_id: id)
-    7 => dispatch(@db1, 1, volume_id: id)
-    8 => post_once(@db1, "reports", `{"reports":[]}`, volume_id: id)
-    else => probe(@db1, [], volume_id: id)
-  }
-}
-
 // Ann and db1 keep sending changes, to stuck volumes and to others, before and after the ending.
 test "whichever changes are waiting, and whatever is being ended, other volumes are served" {
   set_time_limit(120s)
@@ -2433,12 +2441,16 @@ test "whichever changes are waiting, and whatever is being ended, other volumes 
     add_volumes(ann, 20)
     (ending, stuck) = (each(Ending.all), each(1, 20))
     var rng = random.new(Int(ending) * 100 + stuck)
-    changes =
-      List.filled_by(80, i => (1 + if i < 20 { i % stuck } else { rng.below(21) }, rng.below(10)))
+    changes = List.filled_by(80, i => {
+      volume_id = 1 + if i < 20 { i % stuck } else { rng.below(21) }
+      route = VolumeRoute.all[rng.below(VolumeRoute.all.size)]
+      (route, Target { volume_id, pinned: "b", spare: "c", cleared_host: 1 })
+    })
+
     (_, replies, _, _) = tasks.all(
       () => hold_volumes(4s, last: stuck),
       () => tasks.map_index(80, i => after(100ms + 20ms * i, () => {
-        handover.site.change_any_volume(changes[i].0, changes[i].1)
+        handover.site.change(changes[i].0, changes[i].1)
       })),
       () => after(600ms, () => handover.end(ending)),
       () => for _ in 0..4 {
