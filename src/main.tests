@@ -1392,14 +1392,7 @@ test "a report and the decay job that wait for one volume each count once" {
   with_server(() => {
     Site { ann, db1, db2: _ } = set_up()
     _ = (submit(db1, [write_to(1), write_to(2)]), dispatch(db1), report(db1, 1, "error"))
-    wait(9s)
-    (_, reply) = tasks.all(
-      () => hold_volumes(2500ms),
-      () => {
-        wait(2s)
-        report(db1, 2, "error")
-      },
-    )
+    reply = when_too_busy_to_decay(() => report(db1, 2, "error"))
     expect reply.json_at("recorded") == "[2]"
     wait(3s)
     expect score_of_a(ann) == 43_750 + 50_000
@@ -1412,13 +1405,7 @@ test "a report and the decay job that wait for one volume each count once" {
 // 11 seconds from now, on a volume that has been locked since before its next decay was due.
 fn when_too_busy_to_decay(request: fn() -> Reply) -> Reply {
   wait(9s)
-  (_, reply) = tasks.all(
-    () => hold_volumes(2500ms),
-    () => {
-      wait(2s)
-      request()
-    },
-  )
+  (_, reply) = tasks.all(() => hold_volumes(2500ms), () => after(2s, () => request()))
 
   reply
 }
@@ -1530,12 +1517,8 @@ test "changes that are waiting for one volume hold up no other" {
     route = each(VolumeRoute.all)
     (_, replies, _) = tasks.all(
       () => hold_volumes(2500ms),
-      () => {
-        wait(100ms)
-        tasks.map_index(20, _ => site.change(route))
-      },
-      () => {
-        wait(1s)
+      () => after(100ms, () => tasks.map_index(20, _ => site.change(route))),
+      () => after(1s, () => {
         began = Clock.monotonic()
         expect db3.post("/host/volumes/2/reports", `{"reports":[]}`).status() == 200
         expect pin(site.ann, "b", volume_id: 2).status() == 200
@@ -1544,7 +1527,7 @@ test "changes that are waiting for one volume hold up no other" {
         // Nor can a host that isn't attached tell that it's busy.
         expect dispatch(db3).status() == 404
         expect Clock.monotonic() - began < 500ms
-      },
+      }),
     )
 
     expect replies.all(reply => reply.status() is 200 | 201)
@@ -1556,10 +1539,7 @@ test "a change that gets no turn in 25 seconds is refused, and can be sent again
     Site { ann, db1, db2: _ } = set_up()
     (_, replies) = tasks.all(
       () => hold_volumes(27s),
-      () => {
-        wait(100ms)
-        tasks.map_index(3, i => submit(db1, [barrier], "{i}"))
-      },
+      () => after(100ms, () => tasks.map_index(3, i => submit(db1, [barrier], "{i}"))),
     )
 
     expect replies.map(reply => reply.status()).sorted() == [201, 201, 503]
@@ -1573,11 +1553,10 @@ test "a change that gets no turn in 25 seconds is refused, and can be sent again
 fn Site.race_clear_with_new_key(self, delay: Duration) {
   (cleared, (listed, ids)) = tasks.all(
     () => clear(@ann, 2),
-    () => {
-      wait(delay)
+    () => after(delay, () => {
       revived = with_key("db2", add_key(@ann, 2))
       (revived.get("/host/volumes/1/commands"), submit(revived, [write_to(2)]).json_at("ids"))
-    },
+    }),
   )
 
   // Nothing that the host has seen or sent under a working key is then taken from it.
@@ -1606,14 +1585,8 @@ test "a host that gets a key while its clear is waiting isn't cleared afterward"
     pins = each(0, 2)
     _ = tasks.all(
       () => hold_volumes(2500ms),
-      () => {
-        wait(100ms)
-        tasks.map_index(pins, _ => pin(site.ann, "a"))
-      },
-      () => {
-        wait(500ms)
-        site.race_clear_with_new_key(500ms)
-      },
+      () => after(100ms, () => tasks.map_index(pins, _ => pin(site.ann, "a"))),
+      () => after(500ms, () => site.race_clear_with_new_key(500ms)),
     )
   })
 }
@@ -1721,14 +1694,8 @@ test "a dispatch that races with leaving out its path gets its command on a path
       only: [],
       () => tasks.all(
         () => hold_volumes(1s),
-        () => {
-          wait(delay)
-          set_paths(ann, "c")
-        },
-        () => {
-          wait(200ms)
-          dispatch(db1)
-        },
+        () => after(delay, () => set_paths(ann, "c")),
+        () => after(200ms, () => dispatch(db1)),
       ),
     )
 
@@ -1959,10 +1926,10 @@ test "the health check passes while changes are waiting for a volume" {
     revoke_oldest_key(site.ann, 2)
     _ = tasks.all(
       () => hold_volumes(10s),
-      () => {
-        wait(100ms)
-        tasks.map_index(40, i => site.change(VolumeRoute.all[i % VolumeRoute.all.size]))
-      },
+      () => after(
+        100ms,
+        () => tasks.map_index(40, i => site.change(VolumeRoute.all[i % VolumeRoute.all.size])),
+      ),
       () => for _ in 0..4 { site.expect_true_health(true) },
     )
   })
@@ -2061,10 +2028,7 @@ test "a request that's still arriving when its session ends changes nothing" {
           `{"password":"the password of ann","new_password":"a thief chose this"}`,
         )
       }),
-      () => {
-        wait(500ms)
-        handover.end(ending)
-      },
+      () => after(500ms, () => handover.end(ending)),
     )
 
     expect replies.map(reply => reply.status()) == List.filled(14, 401)
@@ -2078,10 +2042,7 @@ test "a right password whose session has just been ended gets 401, and isn't hel
     handover = before_handover()
     (replies, _) = tasks.all(
       () => tasks.map_index(12, _ => add_key(handover.site.ann.with_slow_body(2s), 1)),
-      () => {
-        wait(1s)
-        handover.end(:by_colleague)
-      },
+      () => after(1s, () => handover.end(:by_colleague)),
     )
 
     expect replies.map(reply => reply.status()) == List.filled(12, 401)
@@ -2114,14 +2075,8 @@ test "whenever its session is ended, a request with the right password is served
     for step in 0..60 {
       ann = log_in("ann")
       (_, (reply, usual)) = tasks.all(
-        () => {
-          wait(20ms)
-          handover.end(:by_colleague)
-        },
-        () => {
-          wait(1500us * step)
-          give_password(ann, route)
-        },
+        () => after(20ms, () => handover.end(:by_colleague)),
+        () => after(1500us * step, () => give_password(ann, route)),
       )
 
       expect reply.status() == usual or reply.status() == 401
@@ -2140,11 +2095,10 @@ test "a request that's still arriving when its key is revoked changes nothing" {
     slow = Site { ..handover.site, db1: handover.site.db1.with_slow_body(2s) }
     (replies, before) = tasks.all(
       () => tasks.map_index(routes_of_hosts.size, at => slow.change(routes_of_hosts[at])),
-      () => {
-        wait(1s)
+      () => after(1s, () => {
         handover.end(:by_revoking)
         saved_rows()
-      },
+      }),
     )
 
     expect replies.all(reply => reply.status() == 401) and saved_rows() == before
@@ -2156,11 +2110,10 @@ test "a request that's still arriving when its key is revoked changes nothing" {
 fn Handover.race(self, ending: Ending, delay: Duration) {
   (reply, when_ended) = tasks.all(
     () => if ending == :by_revoking { submit(@site.db1, [barrier]) } else { pin(@site.ann, "b") },
-    () => {
-      wait(delay)
+    () => after(delay, () => {
       @end(ending)
       saved_rows()
-    },
+    }),
   )
 
   expect saved_rows() == when_ended
@@ -2173,13 +2126,7 @@ test "a change that's waiting for its volume isn't saved after its session or ke
   with_server(() => {
     handover = before_handover()
     ending = each(Ending.all)
-    _ = tasks.all(
-      () => hold_volumes(5s),
-      () => {
-        wait(500ms)
-        handover.race(ending, 500ms)
-      },
-    )
+    _ = tasks.all(() => hold_volumes(5s), () => after(500ms, () => handover.race(ending, 500ms)))
   })
 }
 
@@ -2192,21 +2139,17 @@ test "however a session ends, and whatever its change is waiting for, that isn't
     ending = each(Ending.by_colleague, :by_logout, :by_new_password, :by_logins, :by_removal)
     (_, replies, when_ended) = tasks.all(
       () => hold(3s, "lock table volume, host in exclusive mode"),
-      () => {
-        wait(100ms)
-        tasks.map_index(5, i => match i {
-          0 => ann.post("/hosts", `{"name":"db3"}`)
-          1 => add_volume(ann, "logs", [1])
-          2 => add_key(ann, 1)
-          3 => set_paths(ann, "a c")
-          else => clear(ann, 2)
-        })
-      },
-      () => {
-        wait(500ms)
+      () => after(100ms, () => tasks.map_index(5, i => match i {
+        0 => ann.post("/hosts", `{"name":"db3"}`)
+        1 => add_volume(ann, "logs", [1])
+        2 => add_key(ann, 1)
+        3 => set_paths(ann, "a c")
+        else => clear(ann, 2)
+      })),
+      () => after(500ms, () => {
         handover.end(ending)
         saved_rows()
-      },
+      }),
     )
 
     expect saved_rows() == when_ended and ann.get("/admins").status() == 401
@@ -2221,16 +2164,12 @@ test "a pin that's waiting when a 21st login ends its session isn't saved afterw
     bo = log_in("bo")
     (_, pinned, when_ended) = tasks.all(
       () => hold_volumes(6s),
-      () => {
-        wait(100ms)
-        pin(bo, "b")
-      },
-      () => {
-        wait(500ms)
+      () => after(100ms, () => pin(bo, "b")),
+      () => after(500ms, () => {
         for _ in 0..20 { _ = log_in("bo") }
         expect bo.get("/admins").status() == 401
         ann.get("/volumes/1").json_at("pinned_path")
-      },
+      }),
     )
 
     expect ann.get("/volumes/1").json_at("pinned_path") == when_ended
