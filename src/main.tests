@@ -1,37 +1,36 @@
 // These tests run the real server beside an empty database, on a simulated network and clock.
 import error
 import json
-import keys { FakeKeys }
 import random
 import sql
 import tasks
 import server/access_test { Customer }
-import server/db { Schema }
+import server/db
 import server/scenarios {
   PeerResponse, Reply, TestClient, anonymous, as_user, becomes_true, checkpoint, kill, move_clock,
   set_peer, start, wait,
 }
 import server/test_db
 import server/two_worlds
-import ./model { Model }
-
-with scenarios
-
-// The test database accepts any client, so its password is empty.
-with Keys, KeyChecks = FakeKeys.with_keys([("DATABASE_URL", "".bytes)])
-
-fn with_server(scene: fn()) {
-  settings: [Str; 2] = ["ADMIN_NAME=ann", "ADMIN_PASSWORD=the password of ann"]
-  test_db.run(main, database.Migrations.steps, settings: settings, scene)
+import /src/model { Model }
+import ./scenes/helpers/handover { Ending, Handover, before_handover }
+import ./scenes/helpers/replies {
+  ids_in, is_refused, marks_on, names_in, paths_in, paths_up, read_at, routing_of, saved_rows,
+  score_of_a, states_in,
 }
+import ./scenes/helpers/requests {
+  add_colleague, add_host, add_key, add_volume, barrier, clear, disable, dispatch, enable,
+  end_sessions, log_in, password_of, pin, post_once, probe, probes_of, remove, report,
+  revoke_oldest_key, set_paths, submit, three_errors, try_login, unpin, with_key, write_to,
+}
+import ./scenes/helpers/site {
+  Site, Target, VolumeRoute, routes_of_admins, routes_of_hosts, set_up, three_paths, with_db2_dead,
+}
+import ./scenes/helpers/timing { after, hold, hold_volumes, within_a_second }
+
+with main
 
 // ## Administrators
-
-fn password_of(name: Str) -> Text { "the password of {name}" }
-
-fn try_login(name: Str, password: Str) -> Reply {
-  anonymous().post("/login", json.object().put("name", name).put("password", password).finish())
-}
 
 test "the first administrator signs in, but only with their password" {
   with_server(() => {
@@ -39,14 +38,6 @@ test "the first administrator signs in, but only with their password" {
     expect try_login("bo", password_of("ann")).status() == 401
     expect try_login("ann", password_of("ann")).text_at("token") != ""
   })
-}
-
-fn log_in(name: Str) -> TestClient { as_user(name).with_login(try_login(name, password_of(name))) }
-
-// The caller is ann.
-fn add_colleague(ann: TestClient, name: Str, password: Str = "the password of ann") -> Reply {
-  body = json.object().put("name", name).put("initial_password", password_of(name))
-  ann.post("/admins", body.put("password", password).finish())
 }
 
 test "adding a colleague takes the caller's password, and a free name" {
@@ -58,11 +49,6 @@ test "adding a colleague takes the caller's password, and a free name" {
     expect add_colleague(ann, "bo").status() == 409
     expect log_in("bo").get("/admins").text_at("items.1.name") == "bo"
   })
-}
-
-// The caller is ann, unless the password says otherwise.
-fn end_sessions(admin: TestClient, id: Str, password: Str = "the password of ann") -> Reply {
-  admin.post("/admins/{id}/end-sessions", json.object().put("password", password).finish())
 }
 
 test "a handover ends all of a colleague's sessions, and nobody else's" {
@@ -177,15 +163,6 @@ test "a colleague who was added has every right, and what they did outlasts thei
   })
 }
 
-// The caller is ann, unless the password says otherwise.
-fn remove(admin: TestClient, id: Str, password: Str = "the password of ann") -> Reply {
-  admin.post("/admins/{id}/remove", json.object().put("password", password).finish())
-}
-
-fn names_in(admins: Reply) -> List<Text> {
-  List.filled_by(admins.int_at("items.size"), at => admins.text_at("items.{at}.name"))
-}
-
 test "a removed colleague can't sign in, and their pins and host keys keep working" {
   with_server(() => {
     Site { ann, db1, db2: _ } = set_up()
@@ -251,18 +228,6 @@ test "a colleague can give out a removed name again, and its old sessions stay e
 
 // ## Hosts
 
-fn add_host(ann: TestClient, name: Str) -> Int {
-  ann.post("/hosts", json.object().put("name", name).finish()).int_at("id")
-}
-
-fn add_key(ann: TestClient, host_id: Int) -> Reply {
-  ann.post("/hosts/{host_id}/keys", `{"password":"the password of ann"}`)
-}
-
-fn with_key(name: Str, key: Reply) -> TestClient {
-  as_user(name).with_header("authorization", "Bearer {key.text_at("key")}")
-}
-
 test "a host's name is checked, and can't be used twice" {
   with_server(() => {
     ann = log_in("ann")
@@ -292,11 +257,6 @@ test "a key takes a password, is shown once, and gives no administrator's rights
 }
 
 // ## Volumes
-
-fn add_volume(ann: TestClient, name: Str, host_ids: [Int], paths: [Str] = ["a", "b"]) -> Reply {
-  body = json.object().put("name", name).put("paths", paths).put("host_ids", host_ids)
-  ann.post("/volumes", body.finish())
-}
 
 test "a new volume starts on its first path, with nothing queued" {
   with_server(() => {
@@ -354,68 +314,6 @@ test "the pages of a list have each host or volume once, 100 at a time" {
 }
 
 // ## Commands
-
-// Volume 1 starts on the path a, and has the hosts db1 and db2, whose ids are 1 and 2.
-data Site { ann: TestClient, db1: TestClient, db2: TestClient }
-
-fn set_up(paths: [Str] = ["a", "b"]) -> Site {
-  ann = log_in("ann")
-  ids = [add_host(ann, "db1"), add_host(ann, "db2")]
-  _ = add_volume(ann, "data", ids, paths)
-  Site {
-    db1: with_key("db1", add_key(ann, ids[0])),
-    db2: with_key("db2", add_key(ann, ids[1])),
-    ann,
-  }
-}
-
-const barrier: Str = `{"kind":"barrier"}`
-
-fn write_to(block: Int) -> Text {
-  json.object().put("kind", "write").put("block", block).put("count", 1).finish()
-}
-
-// Posts to one of a host's routes under an idempotency key, which is new unless it's given.
-fn post_once(
-  host: TestClient,
-  route: Str,
-  body: Str,
-  key: Str? = none,
-  volume_id: Int = 1,
-) -> Reply {
-  fresh = "{Random.below(1 << 60)}"
-  host.with_header("idempotency-key", key else fresh)
-    .post("/host/volumes/{volume_id}/{route}", body)
-}
-
-fn submit(host: TestClient, operations: [Text], key: Str? = none, volume_id: Int = 1) -> Reply {
-  post_once(host, "commands", `{"operations":[` + operations.join(",") + "]\}", key, volume_id)
-}
-
-fn dispatch(host: TestClient, limit: Int = 100, key: Str? = none, volume_id: Int = 1) -> Reply {
-  post_once(host, "dispatch", json.object().put("limit", limit).finish(), key, volume_id)
-}
-
-fn ids_in(reply: Reply) -> List<Int> {
-  List.filled_by(reply.int_at("commands.size"), at => reply.int_at("commands.{at}.id"))
-}
-
-fn report(
-  host: TestClient,
-  id: Int,
-  outcome: Str,
-  attempt: Int = 1,
-  latency_us: Int = 0,
-  volume_id: Int = 1,
-) -> Reply {
-  one = json.object()
-    .put("id", id)
-    .put("attempt", attempt)
-    .put("outcome", outcome)
-    .put("latency_us", latency_us)
-    .finish()
-  host.post("/host/volumes/{volume_id}/reports", `{"reports":[` + one + "]\}")
-}
 
 test "a flaky path drains before the queue moves, and the barrier holds throughout" {
   with_server(() => {
@@ -492,14 +390,6 @@ test "a malformed command or report is refused" {
 
 // ## Pins
 
-fn pin(admin: TestClient, path: Str, volume_id: Int = 1) -> Reply {
-  admin.put("/volumes/{volume_id}/pin", json.object().put("path", path).finish())
-}
-
-fn unpin(admin: TestClient, volume_id: Int = 1) -> Reply {
-  admin.delete("/volumes/{volume_id}/pin")
-}
-
 test "a pin waits for every host's commands, and holds until it's lifted" {
   with_server(() => {
     Site { ann, db1, db2 } = set_up()
@@ -526,22 +416,6 @@ test "only an administrator pins, and only to one of the volume's paths" {
 }
 
 // ## Clearing a host
-
-fn clear(ann: TestClient, host_id: Int, volume_id: Int = 1) -> Reply {
-  ann.post("/volumes/{volume_id}/hosts/{host_id}/clear", "")
-}
-
-fn revoke_oldest_key(ann: TestClient, host_id: Int) {
-  key_id = ann.get("/hosts/{host_id}/keys").text_at("items.0.id")
-  expect ann.delete("/hosts/{host_id}/keys/{key_id}").status() == 204
-}
-
-// As in "1 in_flight, 2 queued".
-fn states_in(reply: Reply, list: Str = "commands") -> Text {
-  read_at<List<model.Command>>(reply, list)
-    .map(command => "{command.id} {command.state.name}")
-    .join(", ")
-}
 
 test "a host with no key is cleared at no cost to any path, and can work again" {
   with_server(() => {
@@ -675,31 +549,6 @@ test "a clear's retry gets the first reply after its host has a new key, and cle
 
 // ## Disabling a path
 
-const three_paths: [Str; 3] = ["a", "b", "c"]
-
-fn disable(admin: TestClient, path: Str, volume_id: Int = 1) -> Reply {
-  admin.post("/volumes/{volume_id}/disable", json.object().put("path", path).finish())
-}
-
-fn enable(admin: TestClient, path: Str, volume_id: Int = 1) -> Reply {
-  admin.post("/volumes/{volume_id}/enable", json.object().put("path", path).finish())
-}
-
-fn is_refused(reply: Reply, status: Int, code: Str) -> Bool {
-  reply.status() == status and reply.contains(code)
-}
-
-// As in "a up 0, b disabled 50000".
-fn paths_in(reply: Reply) -> Text {
-  List
-    .filled_by(reply.int_at("paths.size"), at => {
-      ["name", "state", "score"].map(field => reply.text_at("paths.{at}.{field}")).join(" ")
-    })
-    .join(", ")
-}
-
-fn paths_up(ann: TestClient) -> Int { ann.get("/volumes").int_at("items.0.paths_up") }
-
 test "a disabled path is drained and left, and isn't used again until it's enabled" {
   with_server(() => {
     Site { ann, db1, db2: _ } = set_up()
@@ -743,25 +592,6 @@ test "only an administrator disables or enables, and only one of the volume's pa
 }
 
 // ## Probes
-
-// One probe for each word of `outcomes`.
-fn probes_of(path: Str, outcomes: Str, latency_us: Int = 0) -> List<Text> {
-  outcomes.words().map(outcome => {
-    json.object().put("path", path).put("outcome", outcome).put("latency_us", latency_us).finish()
-  })
-}
-
-fn three_errors(path: Str) -> List<Text> { probes_of(path, "error error error") }
-
-fn probe(host: TestClient, probes: [Text], key: Str? = none, volume_id: Int = 1) -> Reply {
-  post_once(host, "probes", `{"probes":[` + probes.join(",") + "]\}", key, volume_id)
-}
-
-// Which hosts have marked each path.
-fn marks_on(ann: TestClient) -> List<List<Int>> {
-  shown = ann.get("/volumes/1")
-  List.filled_by(shown.int_at("paths.size"), at => read_at<List<Int>>(shown, "paths.{at}.down_for"))
-}
 
 test "a host's three errors in a row mark a path, and only its three oks lift that" {
   with_server(() => {
@@ -820,11 +650,6 @@ test "a bad request of probes saves nothing, and an empty one shows the paths" {
 }
 
 // ## Paths that aren't up
-
-fn routing_of(ann: TestClient) -> (Text, Text?) {
-  routing = json.decode<model.Routing>(ann.get("/volumes/1").body)
-  (routing.active_path, routing.draining_to)
-}
 
 test "a path that's down isn't clearly better, however low it scores" {
   with_server(() => {
@@ -930,11 +755,6 @@ test "a clear or an enabling forgets a count that was under way, and nothing els
 }
 
 // ## Changing a volume's paths
-
-// The names are the words of `paths`.
-fn set_paths(ann: TestClient, paths: Str, volume_id: Int = 1) -> Reply {
-  ann.put("/volumes/{volume_id}/paths", json.object().put("paths", paths.words().list()).finish())
-}
 
 fn expect_refusal_of(ann: TestClient, paths: Str, code: Str) {
   before = (ann.get("/volumes/1").body, saved_rows())
@@ -1107,8 +927,6 @@ test "a probe's retry gets its first reply, and doesn't count against a path tha
 
 // ## Decay
 
-fn score_of_a(ann: TestClient) -> Int { ann.get("/volumes/1").int_at("paths.0.score") }
-
 test "a score decays on schedule, and catches up on time that the server was down" {
   with_server(() => {
     Site { ann, db1, db2: _ } = set_up()
@@ -1188,10 +1006,6 @@ fn random_probes(edit rng: random.Rng, volume: Model) -> List<model.Probe> {
       latency_us: [0, 900, 30_000, 900_000][rng.below(4)],
     })
     .flat_map(run => List.filled(1 + rng.below(4), run))
-}
-
-fn read_at<T: json.Json + Owned>(reply: Reply, field: Str) -> T {
-  json.decode<T>(reply.json_at(field))
 }
 
 // Takes one step on the server and in the model, and compares their answers.
@@ -1375,19 +1189,6 @@ test "when a pin races with dispatches, nothing is sent twice or left on the old
   })
 }
 
-// Keeps the locks that `statement` takes, as a slow change would.
-fn hold(time: Duration, statement: Sql) {
-  with db.Pool = db.new_pool(), db.Db = test_db.of_scene() {
-    db.transaction_no_retry(tx => {
-      // The database would end a transaction that's idle for long.
-      for _ in 0..20 {
-        _ = tx.execute_and_count(db.unchecked(statement))
-        _ = tasks.sleep(time / 20)
-      }
-    })
-  }
-}
-
 test "a report and the decay job that wait for one volume each count once" {
   with_server(() => {
     Site { ann, db1, db2: _ } = set_up()
@@ -1426,42 +1227,6 @@ test "lifting a busy volume's pin doesn't move it for errors that have decayed" 
     _ = (report(db1, 1, "error"), report(db1, 2, "error"))
     expect when_too_busy_to_decay(() => unpin(ann)).text_at("active_path") == "a"
   })
-}
-
-// The ten routes that change a volume.
-type VolumeRoute =
-  | pin
-  | unpin
-  | clear
-  | disable
-  | enable
-  | set_paths
-  | submit
-  | dispatch
-  | report
-  | probe
-
-const routes_of_admins: [VolumeRoute; 6] = [:pin, :unpin, :clear, :disable, :enable, :set_paths]
-const routes_of_hosts: [VolumeRoute; 4] = [:submit, :dispatch, :report, :probe]
-
-// What `Site.change` aims at. The spare path is the one that's disabled, enabled or probed.
-data Target { volume_id: Int = 1, pinned: Text = "a", spare: Text = "b", cleared_host: Int = 2 }
-
-// Ann or db1 sends a change by that route. A clear needs its host to have no key.
-fn Site.change(self, route: VolumeRoute, target: Target = Target {}) -> Reply {
-  volume_id = target.volume_id
-  match route {
-    :pin => pin(@ann, target.pinned, volume_id)
-    :unpin => unpin(@ann, volume_id)
-    :clear => clear(@ann, target.cleared_host, volume_id)
-    :disable => disable(@ann, target.spare, volume_id)
-    :enable => enable(@ann, target.spare, volume_id)
-    :set_paths => set_paths(@ann, "a b c", volume_id)
-    :submit => submit(@db1, [barrier], volume_id: volume_id)
-    :dispatch => dispatch(@db1, volume_id: volume_id)
-    :report => report(@db1, 1, "ok", volume_id: volume_id)
-    :probe => probe(@db1, three_errors(target.spare), volume_id: volume_id)
-  }
 }
 
 // Like `change`, under an idempotency key that's always the same for that route.
@@ -1564,13 +1329,6 @@ fn Site.race_clear_with_new_key(self, delay: Duration) {
   expect cleared.status() == if ids_in(listed).is_empty() { 200 } else { 409 }
 }
 
-fn with_db2_dead() -> Site {
-  site = set_up()
-  _ = (submit(site.db2, [write_to(1)]), dispatch(site.db2))
-  revoke_oldest_key(site.ann, 2)
-  site
-}
-
 test "a clear that races with a new key comes before it, or is refused" {
   with_server(() => {
     site = with_db2_dead()
@@ -1611,7 +1369,6 @@ test "clears that race with another host's report list each command once, and le
 }
 
 test "a queue from before hosts could be cleared still opens, and can be cleared" {
-  settings: [Str; 2] = ["ADMIN_NAME=ann", "ADMIN_PASSWORD=the password of ann"]
   rows: [Sql; 1] = [
     """
       insert into host (name) values ('db1');
@@ -1622,13 +1379,12 @@ test "a queue from before hosts could be cleared still opens, and can be cleared
       """,
   ]
 
-  test_db.run(main, database.Migrations.steps[..9], settings: settings, inserts: rows, () => {
+  with_old_database(steps: 9, rows: rows, () => {
     expect states_in(clear(log_in("ann"), 1), "cleared") == "1 in_flight"
   })
 }
 
 test "paths from before they had states start up, and can be probed and disabled" {
-  settings: [Str; 2] = ["ADMIN_NAME=ann", "ADMIN_PASSWORD=the password of ann"]
   rows: [Sql; 1] = [
     """
       insert into host (name) values ('db1');
@@ -1638,7 +1394,7 @@ test "paths from before they had states start up, and can be probed and disabled
       """,
   ]
 
-  test_db.run(main, database.Migrations.steps[..12], settings: settings, inserts: rows, () => {
+  with_old_database(steps: 12, rows: rows, () => {
     ann = log_in("ann")
     expect paths_in(ann.get("/volumes/1")) == "a up 0, b up 0, c up 0" and paths_up(ann) == 3
     _ = probe(with_key("db1", add_key(ann, 1)), three_errors("b"))
@@ -1937,56 +1693,6 @@ test "the health check passes while changes are waiting for a volume" {
 
 // ## When a session or a key ends
 
-// Everything that a caller could have changed, but for sessions and scores.
-fn saved_rows() -> List<List<Text?>> {
-  test_db.rows("""
-    select volume::text from (select id, active_path, pinned_path, last_command_id from volume) volume
-    union all select path::text from (select volume_id, controller, is_disabled, marks from path) path
-    union all select command::text from command
-    union all select host::text from host
-    union all select id from st_key
-    union all select id from st_member
-    order by 1
-    """)
-}
-
-type Ending = by_colleague | by_logout | by_new_password | by_logins | by_removal | by_revoking
-
-// Ann is the one who loses her session, or db1 its key. Command 1 is in flight, and 2 is queued.
-data Handover { site: Site, bo: TestClient, anns_phone: TestClient, ann_id: Text, key_id: Text }
-
-fn before_handover() -> Handover {
-  site = set_up()
-  _ = (add_colleague(site.ann, "bo"), pin(site.ann, "a"))
-  _ = (submit(site.db1, [write_to(1), write_to(2)]), dispatch(site.db1, 1))
-  Handover {
-    bo: log_in("bo"),
-    anns_phone: log_in("ann"),
-    ann_id: site.ann.get("/admins").text_at("items.0.id"),
-    key_id: site.ann.get("/hosts/1/keys").text_at("items.0.id"),
-    site,
-  }
-}
-
-fn Handover.end(self, ending: Ending) {
-  reply = match ending {
-    :by_colleague => end_sessions(@bo, @ann_id, password_of("bo"))
-    :by_logout => @site.ann.post("/logout", "")
-    :by_new_password => @anns_phone.put(
-      "/password",
-      `{"password":"the password of ann","new_password":"one that's newer"}`,
-    )
-    :by_logins => {
-      for _ in 0..19 { _ = log_in("ann") }
-      try_login("ann", password_of("ann"))
-    }
-    :by_removal => remove(@bo, @ann_id, password_of("bo"))
-    :by_revoking => @bo.delete("/hosts/1/keys/{@key_id}")
-  }
-
-  expect reply.status() is 200 | 204
-}
-
 test "a slow request is accepted, as long as its session or key lasts" {
   with_server(() => {
     Site { ann, db1, db2: _ } = set_up()
@@ -2265,18 +1971,6 @@ fn add_volumes(ann: TestClient, last: Int) {
   }
 }
 
-fn after<R>(delay: Duration, f: fn() -> R) -> R {
-  wait(delay)
-  f()
-}
-
-fn within_a_second(request: fn() -> Reply) -> Reply {
-  began = Clock.monotonic()
-  reply = request()
-  expect Clock.monotonic() - began < 1s
-  reply
-}
-
 fn count_commands_of_db1() -> List<List<Text?>> {
   test_db.rows("select count(*) from command where host_id = 1")
 }
@@ -2311,11 +2005,6 @@ test "revoking the key of a host that's waiting for a stuck volume holds up no o
     expect when_revoked == [[some("{statuses.count(status => status == 201)}")]]
     expect count_commands_of_db1() == when_revoked
   })
-}
-
-// Makes volumes 1 to `last` stuck.
-fn hold_volumes(time: Duration, last: Int = 1) {
-  hold(time, "select id from volume where id <= {last} for update")
 }
 
 test "fifty stuck volumes hold up no other, and their changes go through once they're free" {
