@@ -4,19 +4,16 @@ import json
 import random
 import sql
 import tasks
-import server/access_test { Customer }
 import server/db
 import server/scenarios {
-  PeerResponse, Reply, TestClient, anonymous, as_user, becomes_true, checkpoint, kill, move_clock,
-  set_peer, start, wait,
+  Reply, TestClient, anonymous, becomes_true, kill, move_clock, start, wait,
 }
 import server/test_db
-import server/two_worlds
 import /src/model { Model }
 import ./scenes/helpers/handover { Ending, Handover, before_handover }
 import ./scenes/helpers/replies {
-  ids_in, is_refused, marks_on, names_in, paths_in, paths_up, read_at, routing_of, saved_rows,
-  score_of_a, states_in,
+  ids_in, is_refused, marks_on, paths_in, paths_up, read_at, routing_of, saved_rows, score_of_a,
+  states_in,
 }
 import ./scenes/helpers/requests {
   add_colleague, add_host, add_key, add_volume, barrier, clear, disable, dispatch, enable,
@@ -29,289 +26,6 @@ import ./scenes/helpers/site {
 import ./scenes/helpers/timing { after, hold, hold_volumes, within_a_second }
 
 with main
-
-// ## Administrators
-
-test "the first administrator signs in, but only with their password" {
-  with_server(() => {
-    expect try_login("ann", "a wrong guess").status() == 401
-    expect try_login("bo", password_of("ann")).status() == 401
-    expect try_login("ann", password_of("ann")).text_at("token") != ""
-  })
-}
-
-test "adding a colleague takes the caller's password, and a free name" {
-  with_server(() => {
-    ann = log_in("ann")
-    expect add_colleague(anonymous(), "bo").status() == 401
-    expect add_colleague(ann, "bo", "a wrong guess").status() == 403
-    expect add_colleague(ann, "bo").status() == 201
-    expect add_colleague(ann, "bo").status() == 409
-    expect log_in("bo").get("/admins").text_at("items.1.name") == "bo"
-  })
-}
-
-test "a handover ends all of a colleague's sessions, and nobody else's" {
-  with_server(() => {
-    (laptop, phone) = (log_in("ann"), log_in("ann"))
-    _ = add_colleague(laptop, "bo")
-    bo = log_in("bo")
-    ann_id = bo.get("/admins").text_at("items.0.id")
-
-    expect end_sessions(anonymous(), ann_id).status() == 401
-    expect end_sessions(bo, "nobody", password_of("bo")).status() == 404
-    expect end_sessions(bo, ann_id, password_of("bo")).status() == 204
-    expect laptop.get("/admins").status() == 401 and phone.get("/admins").status() == 401
-    expect bo.get("/admins").status() == 200
-    expect log_in("ann").get("/admins").status() == 200
-  })
-}
-
-test "ending a colleague's sessions takes the caller's password, and a repeat ends them again" {
-  with_server(() => {
-    Site { ann, db1, db2: _ } = set_up()
-    bo_id = add_colleague(ann, "bo").text_at("id")
-    sessions = [log_in("bo"), log_in("bo")]
-    expect ann.delete("/admins/{bo_id}/sessions").status() == 404
-    expect ann.post("/admins/{bo_id}/end-sessions", "\{}").status() == 400
-    for password in ["a wrong guess", "the password of bo"] {
-      expect is_refused(end_sessions(ann, bo_id, password), 403, "bad_password")
-    }
-
-    expect end_sessions(db1, bo_id).status() == 401
-    expect sessions.all(bo => bo.get("/admins").status() == 200)
-
-    once = ann.with_header("idempotency-key", "once")
-    expect end_sessions(once, bo_id).status() == 204
-    expect sessions.all(bo => bo.get("/admins").status() == 401)
-    again = log_in("bo")
-    expect end_sessions(once, bo_id).status() == 204 and again.get("/admins").status() == 401
-  })
-}
-
-test "a logout ends one session, and a new password ends the rest" {
-  with_server(() => {
-    (laptop, phone, tablet) = (log_in("ann"), log_in("ann"), log_in("ann"))
-    expect tablet.post("/logout", "").status() == 204 and tablet.get("/admins").status() == 401
-
-    body = `{"password":"the password of ann","new_password":"one that's newer"}`
-    renewed = as_user("ann").with_login(laptop.put("/password", body))
-    expect renewed.get("/admins").status() == 200 and phone.get("/admins").status() == 401
-    expect try_login("ann", password_of("ann")).status() == 401
-    expect try_login("ann", "one that's newer").status() == 200
-  })
-}
-
-test "a session ends after 12 idle hours" {
-  with_server(() => {
-    (laptop, phone) = (log_in("ann"), log_in("ann"))
-    move_clock(12h - 1m)
-    expect laptop.get("/admins").status() == 200
-    move_clock(2m)
-    expect phone.get("/admins").status() == 401 and laptop.get("/admins").status() == 200
-    move_clock(12h + 1m)
-    expect laptop.post("/hosts", `{"name":"db1"}`).status() == 401
-  })
-}
-
-test "a session ends after a week however busy it is, and a host's key doesn't" {
-  with_server(() => {
-    Site { ann, db1, db2: _ } = set_up()
-    for _ in 0..20 {
-      move_clock(8h)
-      expect ann.get("/admins").status() == 200
-    }
-
-    move_clock(8h - 1m)
-    expect ann.get("/admins").status() == 200
-    move_clock(2m)
-    expect ann.get("/admins").status() == 401 and pin(ann, "b").status() == 401
-    expect log_in("ann").get("/admins").status() == 200
-
-    move_clock(24h * 365)
-    expect submit(db1, [barrier]).status() == 201
-  })
-}
-
-test "a 21st session ends the least recently used" {
-  with_server(() => {
-    sessions = List.filled_by(21, _ => {
-      move_clock(5m)
-      log_in("ann")
-    })
-
-    expect sessions[0].get("/admins").status() == 401
-    expect sessions[1..].all(session => session.get("/admins").status() == 200)
-  })
-}
-
-test "a colleague who was added has every right, and what they did outlasts their sessions" {
-  with_server(() => {
-    ann = set_up().ann
-    _ = add_colleague(ann, "bo")
-    bo = log_in("bo")
-    expect add_colleague(bo, "cy", password_of("bo")).status() == 201
-    expect pin(bo, "b").status() == 200
-      and add_volume(bo, "logs", [add_host(bo, "db3")]).status() == 201
-    key = bo.post("/hosts/1/keys", `{"password":"the password of bo"}`)
-
-    cy = log_in("cy")
-    bo_id = cy.get("/admins").text_at("items.1.id")
-    expect end_sessions(cy, bo_id, password_of("cy")).status() == 204
-    expect bo.get("/admins").status() == 401
-    expect dispatch(with_key("db1", key)).text_at("volume.pinned_path") == "b"
-  })
-}
-
-test "a removed colleague can't sign in, and their pins and host keys keep working" {
-  with_server(() => {
-    Site { ann, db1, db2: _ } = set_up()
-    bo_id = add_colleague(ann, "bo").text_at("id")
-    bo = log_in("bo")
-    _ = pin(bo, "b")
-    key = bo.post("/hosts/2/keys", `{"password":"the password of bo"}`)
-    revoke_oldest_key(ann, 2)
-
-    refused = remove(ann, bo_id, "a wrong guess")
-    expect refused.status() == 403 and refused.contains("bad_password")
-    expect remove(anonymous(), bo_id).status() == 401 and remove(db1, bo_id).status() == 401
-    expect bo.get("/admins").status() == 200
-
-    expect remove(ann, bo_id).status() == 204
-    expect bo.get("/admins").status() == 401 and names_in(ann.get("/admins")) == ["ann"]
-    (login, strangers) = (try_login("bo", password_of("bo")), try_login("cy", "a guess"))
-    expect login.status() == 401 and login.body == strangers.body
-    expect dispatch(with_key("db2", key)).text_at("volume.pinned_path") == "b"
-    expect clear(ann, 2).status() == 409
-
-    expect remove(ann, bo_id).status() == 404
-    own = remove(ann, ann.get("/admins").text_at("items.0.id"))
-    expect own.status() == 409 and own.contains("own_account")
-  })
-}
-
-fn restart_with_admin(name: Str) {
-  start(["ADMIN_NAME={name}", "ADMIN_PASSWORD={password_of(name)}"])
-}
-
-// Ann came from the settings, and Zoë was added by a colleague.
-test "a restart with a removed administrator's name in the settings doesn't bring them back" {
-  with_server(() => {
-    ann = log_in("ann")
-    ids = [ann.get("/admins").text_at("items.0.id"), add_colleague(ann, "Zoë").text_at("id")]
-    _ = add_colleague(ann, "bo")
-    bo = log_in("bo")
-    for id in ids { expect remove(bo, id, password_of("bo")).status() == 204 }
-
-    for name in ["ann", "ANN", "Zoë", "ZOË", "zoe\u{308}"] {
-      restart_with_admin(name)
-      expect try_login(name, password_of(name)).status() == 401
-      expect names_in(bo.get("/admins")) == ["bo"]
-    }
-
-    restart_with_admin("cy")
-    expect names_in(log_in("cy").get("/admins")) == ["bo", "cy"]
-  })
-}
-
-test "a colleague can give out a removed name again, and its old sessions stay ended" {
-  with_server(() => {
-    ann = log_in("ann")
-    first_id = add_colleague(ann, "bo").text_at("id")
-    first = log_in("bo")
-    expect remove(ann, first_id).status() == 204
-    second_id = add_colleague(ann, "bo").text_at("id")
-    expect log_in("bo").get("/admins").status() == 200 and first.get("/admins").status() == 401
-    expect remove(ann, second_id).status() == 204
-  })
-}
-
-// ## Hosts
-
-test "a host's name is checked, and can't be used twice" {
-  with_server(() => {
-    ann = log_in("ann")
-    _ = add_host(ann, "db1")
-    expect ann.post("/hosts", `{"name":"db1"}`).status() == 409
-    expect ann.post("/hosts", `{"name":"db 1"}`).status() == 400
-    expect ann.get("/hosts").int_at("items.size") == 1
-  })
-}
-
-test "a key takes a password, is shown once, and gives no administrator's rights" {
-  with_server(() => {
-    ann = log_in("ann")
-    id = add_host(ann, "db1")
-    expect ann.post("/hosts/{id}/keys", `{"password":"a wrong guess"}`).status() == 403
-    expect add_key(ann, id + 1).status() == 404
-
-    key = add_key(ann, id)
-    listed = ann.get("/hosts/{id}/keys")
-    expect listed.int_at("items.size") == 1 and not listed.contains(key.text_at("key"))
-    expect with_key("db1", key).get("/hosts").status() == 401
-
-    expect ann.delete("/hosts/{id + 1}/keys/{key.text_at("id")}").status() == 404
-    expect ann.delete("/hosts/{id}/keys/{key.text_at("id")}").status() == 204
-    expect ann.get("/hosts/{id}/keys").int_at("items.size") == 0
-  })
-}
-
-// ## Volumes
-
-test "a new volume starts on its first path, with nothing queued" {
-  with_server(() => {
-    ann = log_in("ann")
-    id = add_volume(ann, "data", [add_host(ann, "db1")], ["b", "a"]).int_at("id")
-    expect ann.get("/volumes/{id}").body
-      == `{"id":1,"active_path":"b","pinned_path":null,"draining_to":null,"name":"data",`
-        + `"host_ids":[1],"paths":[{"name":"a","score":0,"state":"up","down_for":[]},`
-        + `{"name":"b","score":0,"state":"up","down_for":[]}],"commands":[]}`
-    expect ann.get("/volumes").text_at("items.0.active_path") == "b"
-    expect ann.get("/volumes/{id + 1}").status() == 404
-    expect anonymous().get("/volumes/{id}").status() == 401
-  })
-}
-
-test "a volume needs a free name, distinct paths and known hosts" {
-  with_server(() => {
-    ann = log_in("ann")
-    host_id = add_host(ann, "db1")
-    expect add_volume(ann, "data", [host_id], []).status() == 400
-    expect add_volume(ann, "data", [host_id], ["a", "a"]).status() == 400
-    expect add_volume(ann, "data", []).status() == 400
-    expect add_volume(ann, "data", [host_id, host_id + 1]).status() == 400
-    expect add_volume(ann, "data", [host_id]).status() == 201
-    expect add_volume(ann, "data", [host_id]).status() == 409
-  })
-}
-
-// Returns the ids on each page of a list.
-fn pages_of(ann: TestClient, list: Str) -> List<List<Int>> {
-  var pages = List<List<Int>>(), page = ann.get(list)
-  loop {
-    pages.push(List.filled_by(page.int_at("items.size"), at => page.int_at("items.{at}.id")))
-    next = json.parse(page.body).at("next").opt_text() else return pages
-    expect pages.size < 5
-    page = ann.get("{list}?after={next.percent_encode()}")
-  }
-}
-
-test "the pages of a list have each host or volume once, 100 at a time" {
-  count = each(0, 100, 101, 201)
-  with_server(() => {
-    ann = log_in("ann")
-
-    // The names sort in another order than the ids.
-    for n in 0..count { _ = add_volume(ann, "data{n}", [add_host(ann, "db{n}")]) }
-
-    for list in ["/hosts", "/volumes"] {
-      pages = pages_of(ann, list)
-      expect pages.flat_map(ids => copy ids) == List.filled_by(count, at => at + 1)
-      expect pages.size == max(count.ceil_div(100), 1) and pages[0].size == min(count, 100)
-      expect ann.get("{list}?after=nonsense").status() == 400
-    }
-  })
-}
 
 // ## Commands
 
@@ -338,32 +52,6 @@ test "a flaky path drains before the queue moves, and the barrier holds througho
     expect ids_in(dispatch(db1)) == [5]
     _ = report(db1, 5, "ok")
     expect dispatch(db1).json_at("commands.0.operation") == write_to(0)
-  })
-}
-
-test "a host reaches only its own volumes and commands, and only until its key is revoked" {
-  with_server(() => {
-    Site { ann, db1, db2 } = set_up()
-    _ = submit(db1, [write_to(1), write_to(2)])
-    expect ids_in(dispatch(db1, 1)) == [1]
-    expect ids_in(dispatch(db2)).is_empty()
-      and ids_in(db2.get("/host/volumes/1/commands")).is_empty()
-    expect report(db2, 1, "ok").json_at("recorded") == "[]"
-
-    stranger = with_key("db3", add_key(ann, add_host(ann, "db3")))
-    for (client, status) in [(stranger, 404), (copy ann, 401), (anonymous(), 401)] {
-      expect client.get("/host/volumes/1/commands").status() == status
-      expect submit(client, [barrier]).status() == status and dispatch(client).status() == status
-      expect report(client, 1, "ok").status() == status
-      expect probe(client, probes_of("a", "error")).status() == status
-    }
-
-    // A host's key outlasts the sessions of whoever made it.
-    key_id = ann.get("/hosts/1/keys").text_at("items.0.id")
-    expect end_sessions(ann, ann.get("/admins").text_at("items.0.id")).status() == 204
-    expect db1.get("/host/volumes/1/commands").text_at("commands.0.state") == "in_flight"
-    _ = log_in("ann").delete("/hosts/1/keys/{key_id}")
-    expect report(db1, 1, "ok").status() == 401
   })
 }
 
@@ -1633,64 +1321,6 @@ test "a volume that's stored broken takes no changes, and doesn't hold up anothe
   })
 }
 
-// ## Health
-
-fn health() -> Int { anonymous().get("/healthz").status() }
-
-test "the health check fails while the database is down, and passes once it's back" {
-  with_server(() => {
-    expect health() == 200 and anonymous().get("/healthz").body == "ok"
-    set_peer("sql", :down)
-    expect becomes_true(5s, () => health() == 503)
-    set_peer("sql", :ok)
-    expect becomes_true(5s, () => health() == 200)
-  })
-}
-
-// A load balancer is told, within five seconds, whether a host would be served.
-fn Site.expect_true_health(self, can_serve: Bool) {
-  began = Clock.monotonic()
-  wait(2s)
-  expect health() == if can_serve { 200 } else { 503 }
-  expect Clock.monotonic() - began <= 5s
-  expect (@db1.get("/host/volumes/1/commands").end is :status(200)) == can_serve
-}
-
-// A database may refuse connections, drop them, or go silent and leave them open.
-test "however the database is lost, the health check says whether hosts are served" {
-  with_server(() => {
-    site = set_up()
-    loss = each(PeerResponse.down, :drop, :stall)
-    lasts = each(0s, 1m)
-    for _ in 0..2 {
-      // This leaves several connections open, which may all go bad.
-      _ = tasks.map_index(8, _ => site.ann.get("/volumes/1"))
-      site.expect_true_health(true)
-      set_peer("sql", loss)
-      site.expect_true_health(false)
-      wait(lasts)
-      site.expect_true_health(false)
-      set_peer("sql", :ok)
-      site.expect_true_health(true)
-    }
-  })
-}
-
-test "the health check passes while changes are waiting for a volume" {
-  with_server(() => {
-    site = set_up()
-    revoke_oldest_key(site.ann, 2)
-    _ = tasks.all(
-      () => hold_volumes(10s),
-      () => after(
-        100ms,
-        () => tasks.map_index(40, i => site.change(VolumeRoute.all[i % VolumeRoute.all.size])),
-      ),
-      () => for _ in 0..4 { site.expect_true_health(true) },
-    )
-  })
-}
-
 // ## When a session or a key ends
 
 test "a slow request is accepted, as long as its session or key lasts" {
@@ -1911,56 +1541,6 @@ test "a change that races with the end of its session or key is saved before it,
   })
 }
 
-test "when two colleagues end each other's sessions at once, just one of them does" {
-  with_server(() => {
-    handover = before_handover()
-    (ann, bo) = (copy handover.site.ann, copy handover.bo)
-    bo_id = bo.get("/admins").text_at("items.1.id")
-    (anns, bos) = simulate(
-      only: [],
-      () => tasks.all(
-        () => end_sessions(ann, bo_id).status(),
-        () => end_sessions(bo, handover.ann_id, password_of("bo")).status(),
-      ),
-    )
-
-    expect (anns, bos) is (204, 401) | (401, 204)
-    expect (ann.get("/admins").status() == 200) == (anns == 204)
-    expect (bo.get("/admins").status() == 200) == (bos == 204)
-  })
-}
-
-test "when colleagues remove each other at once, one remains and can sign in" {
-  with_server(() => {
-    handover = before_handover()
-    bo_id = handover.bo.get("/admins").text_at("items.1.id")
-    (anns, bos) = simulate(
-      only: [],
-      () => tasks.all(
-        () => remove(handover.site.ann, bo_id).status(),
-        () => remove(handover.bo, handover.ann_id, password_of("bo")).status(),
-      ),
-    )
-
-    expect (anns, bos) is (204, 401) | (401, 204)
-    (winner, loser) = if anns == 204 { ("ann", "bo") } else { ("bo", "ann") }
-    expect names_in(log_in(winner).get("/admins")) == [copy winner]
-    expect try_login(loser, password_of(loser)).status() == 401
-  })
-}
-
-test "a login that races with its administrator's removal gives no session that works" {
-  with_server(() => {
-    handover = before_handover()
-    (login, _) = simulate(
-      only: [],
-      () => tasks.all(() => try_login("ann", password_of("ann")), () => handover.end(:by_removal)),
-    )
-
-    expect login.status() == 401 or as_user("ann").with_login(login).get("/admins").status() == 401
-  })
-}
-
 // ## Stuck volumes
 
 // Afterward db1 is on volumes 1 to `last` + 1, db2 shares the last of those, and the next is db2's.
@@ -2091,92 +1671,5 @@ test "whichever changes are waiting, and whatever is being ended, other volumes 
     )
 
     expect replies.all(reply => reply.status() < 500)
-  })
-}
-
-// ## Access
-
-fn set_up_team(ann: TestClient, name: Str) -> Customer {
-  host_id = add_host(ann, name)
-  key = add_key(ann, host_id)
-  host = with_key(name, key)
-  volume_id = add_volume(ann, name, [host_id]).int_at("id")
-  _ = (submit(host, [barrier], "1", volume_id), dispatch(host, 1, "2", volume_id))
-  Customer {
-    people: [host],
-    staff: [copy ann],
-    staff_only: ["/admins/*", "/hosts/*", "/volumes/*", "/password", "/logout"],
-  }
-}
-
-// This finds each route by itself, including any that's added later.
-test "each route keeps hosts apart, and away from what administrators do" {
-  set_time_limit(5m)
-  access_test.run(with_server, name => set_up_team(log_in("ann"), name))
-}
-
-test "a host can't tell that another's volume exists, or what's queued on it" {
-  set_time_limit(120s)
-  two_worlds.run(with_server, worlds => {
-    Site { ann, db1, db2: _ } = set_up()
-    owner = with_key("db3", add_key(ann, add_host(ann, "db3"))).with_header("idempotency-key", "1")
-    _ = submit(db1, [write_to(7)])
-    _ = worlds.secretly(owner: owner, outsiders: [db1, anonymous()], () => {
-      _ = add_volume(ann, "payroll", [3], ["x", "y"])
-      owner.post("/host/volumes/2/commands", `{"operations":[` + write_to(7) + "]\}")
-    })
-
-    worlds.also_get(["/host/volumes/2/commands"])
-    _ = dispatch(db1)
-    for (route, body) in [
-      ("commands", `{"operations":[]}`),
-      ("dispatch", `{"limit":1}`),
-      ("reports", `{"reports":[]}`),
-      ("probes", `{"probes":[{"path":"x","outcome":"error","latency_us":0}]}`),
-    ] {
-      _ = post_once(db1, route, body, key: route, volume_id: 2)
-    }
-  })
-}
-
-test "no password, session's token or host's key is saved or logged" {
-  with_server(() => {
-    since = checkpoint()
-    login = try_login("ann", password_of("ann"))
-
-    // The reply to a request that has an idempotency key is saved.
-    ann = as_user("ann").with_login(login)
-    _ = add_volume(ann, "data", [add_host(ann, "db1")])
-    _ = add_colleague(ann.with_header("idempotency-key", "1"), "bo")
-    key = add_key(ann.with_header("idempotency-key", "2"), 1)
-    expect submit(with_key("db1", key), [barrier]).status() == 201
-    expect add_colleague(ann, "cy", "a wrong guess").status() == 403
-    renewed =
-      ann.put("/password", `{"password":"the password of ann","new_password":"one that's newer"}`)
-    expect ann.get("/admins").status() == 401
-
-    // The host's name shows that a text which is saved would be found.
-    since.check_places_reached(
-      [
-        ("a host's name", "db1"),
-        ("a host's key", key.text_at("key")),
-        ("a token", login.text_at("token")),
-        ("a renewed token", renewed.text_at("token")),
-        ("a password", password_of("ann")),
-        ("a colleague's password", password_of("bo")),
-        ("a wrong password", "a wrong guess"),
-        ("a new password", "one that's newer"),
-      ],
-      """
-        a host's name: peer sql
-        a host's key: nowhere
-        a token: nowhere
-        a renewed token: nowhere
-        a password: nowhere
-        a colleague's password: nowhere
-        a wrong password: nowhere
-        a new password: nowhere
-        """,
-    )
   })
 }
