@@ -1,6 +1,7 @@
 // Runs the real server for the tests in scenes/, beside a database, on a simulated network
 // and clock.
 import keys { FakeKeys }
+import sql
 import server/db { Schema }
 import server/scenarios
 import server/test_db

@@ -1,10 +1,7 @@
 // These tests run the real server beside an empty database, on a simulated network and clock.
-import error
 import json
 import random
-import sql
 import tasks
-import server/db
 import server/scenarios {
   Reply, TestClient, anonymous, becomes_true, kill, move_clock, start, wait,
 }
@@ -12,228 +9,17 @@ import server/test_db
 import /src/model { Model }
 import ./scenes/helpers/handover { Ending, Handover, before_handover }
 import ./scenes/helpers/replies {
-  ids_in, is_refused, marks_on, paths_in, paths_up, read_at, routing_of, saved_rows, score_of_a,
-  states_in,
+  ids_in, is_refused, marks_on, paths_in, paths_up, read_at, routing_of, saved_rows,
 }
 import ./scenes/helpers/requests {
   add_colleague, add_host, add_key, add_volume, barrier, clear, disable, dispatch, enable,
-  end_sessions, log_in, password_of, pin, post_once, probe, probes_of, remove, report,
-  revoke_oldest_key, set_paths, submit, three_errors, try_login, unpin, with_key, write_to,
+  end_sessions, log_in, pin, post_once, probe, probes_of, remove, report, revoke_oldest_key,
+  set_paths, submit, three_errors, try_login, unpin, with_key, write_to,
 }
-import ./scenes/helpers/site {
-  Site, Target, VolumeRoute, routes_of_admins, routes_of_hosts, set_up, three_paths, with_db2_dead,
-}
+import ./scenes/helpers/site { Site, Target, VolumeRoute, routes_of_hosts, set_up, three_paths }
 import ./scenes/helpers/timing { after, hold, hold_volumes, within_a_second }
 
 with main
-
-// ## Commands
-
-test "a flaky path drains before the queue moves, and the barrier holds throughout" {
-  with_server(() => {
-    Site { ann, db1, db2: _ } = set_up()
-    queued = submit(db1, [write_to(9), write_to(5), write_to(7), write_to(1), barrier, write_to(0)])
-    expect queued.status() == 201 and queued.json_at("ids") == "[1,2,3,4,5,6]"
-    expect ids_in(dispatch(db1, 3)) == [1, 2, 3]
-    expect report(db1, 1, "error").json_at("volume.draining_to") == "null"
-    expect report(db1, 2, "error").text_at("volume.draining_to") == "b"
-    expect ids_in(dispatch(db1)).is_empty()
-
-    summary = ann.get("/volumes")
-    expect summary.text_at("items.0.active_path") == "a"
-    expect summary.int_at("items.0.in_flight") == 1 and summary.int_at("items.0.queued") == 5
-
-    expect report(db1, 3, "ok").text_at("volume.active_path") == "b"
-    expect ids_in(ann.get("/volumes/1")) == [4, 2, 1, 5, 6]
-    expect ids_in(dispatch(db1)) == [4, 2, 1]
-    _ = (report(db1, 4, "ok"), report(db1, 2, "ok", 2))
-    expect ids_in(dispatch(db1)).is_empty()
-    _ = report(db1, 1, "ok", 2)
-    expect ids_in(dispatch(db1)) == [5]
-    _ = report(db1, 5, "ok")
-    expect dispatch(db1).json_at("commands.0.operation") == write_to(0)
-  })
-}
-
-test "a malformed command or report is refused" {
-  with_server(() => {
-    db1 = set_up().db1
-    for operation in [
-      write_to(-1),
-      write_to(1 << 52),
-      `{"kind":"write","count":1}`,
-      `{"kind":"write","block":1,"count":0}`,
-      `{"kind":"trim"}`,
-    ] {
-      expect submit(db1, [write_to(1), copy operation]).status() == 400
-    }
-
-    // It has no key.
-    expect db1.post("/host/volumes/1/commands", `{"operations":[]}`).status() == 400
-    expect dispatch(db1, 0).status() == 400
-    expect report(db1, 1, "ok", latency_us: -1).status() == 400
-    expect ids_in(db1.get("/host/volumes/1/commands")).is_empty()
-  })
-}
-
-// ## Pins
-
-test "a pin waits for every host's commands, and holds until it's lifted" {
-  with_server(() => {
-    Site { ann, db1, db2 } = set_up()
-    _ = (submit(db1, [write_to(1)]), submit(db2, [write_to(2)]), dispatch(db1), dispatch(db2))
-    expect pin(ann, "b").text_at("draining_to") == "b"
-    expect report(db1, 1, "error").text_at("volume.active_path") == "a"
-    expect ids_in(dispatch(db1)).is_empty()
-    expect report(db2, 2, "ok").text_at("volume.active_path") == "b"
-
-    expect ids_in(dispatch(db1)) == [1]
-    expect report(db1, 1, "error", 2, latency_us: 30_000_000).text_at("volume.active_path") == "b"
-    expect unpin(ann).text_at("active_path") == "a"
-  })
-}
-
-test "only an administrator pins, and only to one of the volume's paths" {
-  with_server(() => {
-    Site { ann, db1, db2: _ } = set_up()
-    expect pin(db1, "b").status() == 401 and unpin(db1).status() == 401
-    expect pin(ann, "z").status() == 400
-    expect unpin(ann, volume_id: 2).status() == 404
-    expect ann.get("/volumes/1").json_at("pinned_path") == "null"
-  })
-}
-
-// ## Clearing a host
-
-test "a host with no key is cleared at no cost to any path, and can work again" {
-  with_server(() => {
-    Site { ann, db1: live, db2: dead } = set_up()
-    _ = add_volume(ann, "logs", [2])
-    _ = submit(dead, [barrier], "1", volume_id: 2)
-    logs = ann.get("/volumes/2")
-    expect states_in(logs) == "1 queued"
-
-    _ = submit(dead, [write_to(1), write_to(2), barrier, write_to(3), barrier])
-    expect ids_in(dispatch(dead)) == [1, 2]
-    _ = submit(live, [write_to(50)])
-    (before, listed) = (ann.get("/volumes/1"), dead.get("/host/volumes/1/commands"))
-    refused = clear(ann, 2)
-    expect refused.status() == 409 and refused.contains("host_has_keys")
-    expect ann.get("/volumes/1").body == before.body and ids_in(before).size == 6
-
-    revoke_oldest_key(ann, 2)
-    reply = clear(ann, 2)
-    expect reply.status() == 200 and reply.json_at("cleared") == listed.json_at("commands")
-    expect states_in(reply, "cleared") == "1 in_flight, 2 in_flight, 3 queued, 4 queued, 5 queued"
-    expect reply.int_at("cleared.0.attempt") == 1 and reply.int_at("cleared.1.attempt") == 1
-    expect reply.json_at("volume") == listed.json_at("volume")
-    after = ann.get("/volumes/1")
-    expect after.text_at("active_path") == "a" and ids_in(after) == [6]
-    expect after.int_at("paths.0.score") == 0 and after.int_at("paths.1.score") == 0
-    expect ids_in(dispatch(live)) == [6] and clear(ann, 2).json_at("cleared") == "[]"
-
-    expect ann.get("/volumes/2").body == logs.body
-    revived = with_key("db2", add_key(ann, 2))
-    expect report(revived, 1, "ok").json_at("recorded") == "[]"
-    expect submit(revived, [barrier]).json_at("ids") == "[7]"
-  })
-}
-
-test "only an administrator clears a host, and only one that's attached" {
-  with_server(() => {
-    Site { ann, db1, db2: _ } = set_up()
-    revoke_oldest_key(ann, 2)
-    expect clear(db1, 2).status() == 401 and clear(anonymous(), 2).status() == 401
-    expect clear(ann, 2, volume_id: 2).status() == 404 and clear(ann, 3).status() == 404
-    expect clear(ann, add_host(ann, "db3")).status() == 404
-    _ = add_key(ann, 3)
-    expect clear(ann, 3).status() == 404
-  })
-}
-
-test "a host isn't cleared until its last key is revoked" {
-  with_server(() => {
-    ann = set_up().ann
-    old_id = ann.get("/hosts/2/keys").text_at("items.0.id")
-    body = json.object().put("replaces", old_id).put("password", password_of("ann")).finish()
-    new_id = ann.post("/hosts/2/keys", body).text_at("id")
-    (first, last) = each((copy old_id, copy new_id), (copy new_id, copy old_id))
-    expect ann.delete("/hosts/2/keys/{first}").status() == 204 and clear(ann, 2).status() == 409
-    expect ann.delete("/hosts/2/keys/{last}").status() == 204 and clear(ann, 2).status() == 200
-  })
-}
-
-test "clearing a host that ends a drain moves the volume" {
-  with_server(() => {
-    Site { ann, db1: live, db2: dead } = set_up()
-    _ = (submit(dead, [write_to(1)]), dispatch(dead), submit(live, [write_to(90), write_to(20)]))
-    expect pin(ann, "b").text_at("draining_to") == "b"
-    revoke_oldest_key(ann, 2)
-    reply = clear(ann, 2)
-    expect reply.text_at("volume.active_path") == "b"
-    expect reply.json_at("volume.draining_to") == "null"
-    expect ids_in(ann.get("/volumes/1")) == [3, 2]
-  })
-}
-
-test "a cleared barrier holds through a restart and a retry, and then goes by itself" {
-  with_server(() => {
-    Site { ann, db1: live, db2: dead } = set_up()
-    _ = (submit(live, [write_to(1)]), dispatch(live))
-    _ = (submit(dead, [barrier, write_to(2)]), submit(live, [write_to(9)]))
-    revoke_oldest_key(ann, 2)
-    expect states_in(clear(ann, 2), "cleared") == "2 queued, 3 queued"
-    expect states_in(ann.get("/volumes/1")) == "1 in_flight, 2 cleared, 4 queued"
-    expect clear(ann, 2).json_at("cleared") == "[]"
-
-    kill()
-    start([])
-    expect states_in(ann.get("/volumes/1")) == "1 in_flight, 2 cleared, 4 queued"
-    expect ann.get("/volumes").int_at("items.0.queued") == 2
-    expect ids_in(dispatch(live)).is_empty()
-    revived = with_key("db2", add_key(ann, 2))
-    expect states_in(revived.get("/host/volumes/1/commands")) == "2 cleared"
-
-    _ = report(live, 1, "error")
-    retried = dispatch(live)
-    expect ids_in(retried) == [1] and retried.int_at("commands.0.attempt") == 2
-    _ = report(live, 1, "ok", 2)
-    expect states_in(ann.get("/volumes/1")) == "4 queued" and ids_in(dispatch(live)) == [4]
-  })
-}
-
-test "a clear that's sent again under its idempotency key still shows the writes in doubt" {
-  with_server(() => {
-    Site { ann, db1: _, db2: dead } = set_up()
-    _ = (submit(dead, [write_to(1)]), dispatch(dead))
-    revoke_oldest_key(ann, 2)
-    once = ann.with_header("idempotency-key", "once")
-    for _ in 0..2 { expect states_in(clear(once, 2), "cleared") == "1 in_flight" }
-  })
-}
-
-test "a clear's retry gets the first reply after its host has a new key, and clears nothing more" {
-  with_server(() => {
-    Site { ann, db1, db2: _ } = set_up(three_paths)
-    _ = (submit(db1, [write_to(1), write_to(2)]), dispatch(db1, 1))
-    once = ann.with_header("idempotency-key", "K")
-    expect is_refused(clear(once, 1), 409, "host_has_keys")
-    revoke_oldest_key(ann, 1)
-    first = clear(once, 1)
-    expect first.status() == 200 and states_in(first, "cleared") == "1 in_flight, 2 queued"
-
-    expect submit(with_key("db1", add_key(ann, 1)), [write_to(3)]).json_at("ids") == "[3]"
-    for _ in 0..2 {
-      retry = clear(once, 1)
-      expect retry.status() == 200 and retry.body == first.body
-      expect states_in(ann.get("/volumes/1")) == "3 queued"
-      kill()
-      start([])
-    }
-
-    expect is_refused(clear(ann.with_header("idempotency-key", "L"), 1), 409, "host_has_keys")
-  })
-}
 
 // ## Disabling a path
 
@@ -600,61 +386,6 @@ test "a new path that's clearly better starts a drain, which leaving it out call
   })
 }
 
-test "a probe's retry gets its first reply, and doesn't count against a path that has come back" {
-  with_server(() => {
-    Site { ann, db1, db2: _ } = set_up()
-    first = probe(db1, three_errors("b"), "once")
-    for paths in ["a", "a b"] {
-      _ = set_paths(ann, paths)
-      expect probe(db1, three_errors("b"), "once").body == first.body
-    }
-
-    expect paths_in(probe(db1, [])) == "a up 0, b up 0"
-  })
-}
-
-// ## Decay
-
-test "a score decays on schedule, and catches up on time that the server was down" {
-  with_server(() => {
-    Site { ann, db1, db2: _ } = set_up()
-    _ = (submit(db1, [write_to(1)]), dispatch(db1), report(db1, 1, "error"))
-    wait(9s)
-    expect score_of_a(ann) == 50_000
-    wait(3s)
-    expect score_of_a(ann) == 43_750
-    wait(10s)
-    expect score_of_a(ann) == 38_281
-
-    kill()
-    wait(25m)
-    start([])
-    expect becomes_true(5s, () => score_of_a(ann) == 0)
-    expect test_db.rows("select id from volume where decays_at is not null").is_empty()
-  })
-}
-
-test "what a probe charged decays too, and its mark doesn't" {
-  with_server(() => {
-    Site { ann, db1, db2: _ } = set_up()
-    _ = probe(db1, three_errors("b"))
-    wait(12s)
-    expect paths_in(ann.get("/volumes/1")) == "a up 0, b down 131250"
-  })
-}
-
-test "a drain is called off once the errors that began it have decayed" {
-  with_server(() => {
-    db1 = set_up().db1
-    _ = (submit(db1, [write_to(1), write_to(2), write_to(3)]), dispatch(db1))
-    _ = (report(db1, 1, "error"), report(db1, 2, "error"))
-    expect ids_in(dispatch(db1)).is_empty()
-    wait(12s)
-    resumed = dispatch(db1)
-    expect ids_in(resumed) == [1, 2] and resumed.text_at("volume.active_path") == "a"
-  })
-}
-
 // ## Against a plain model
 
 fn random_operation(edit rng: random.Rng) -> model.Operation {
@@ -853,112 +584,6 @@ test "they also agree with it while paths are added and left out" {
 
 // ## Races and failures
 
-test "when a pin races with dispatches, nothing is sent twice or left on the old path" {
-  with_server(() => {
-    Site { ann, db1, db2: _ } = set_up()
-    _ = submit(db1, [write_to(1), write_to(2), write_to(3), write_to(4)])
-    replies = simulate(only: [], () => tasks.map_index(4, i => if i == 1 {
-      pin(ann, "b")
-    } else {
-      dispatch(db1, 1)
-    }))
-
-    now = ann.get("/volumes/1")
-    var sent = List<Int>()
-    for i, reply in replies {
-      if i == 1 or ids_in(reply).is_empty() { continue }
-      expect reply.text_at("volume.active_path") == now.text_at("active_path")
-      sent.append(ids_in(reply))
-    }
-
-    expect sent.sorted() == List.filled_by(sent.size, at => at + 1)
-    expect ann.get("/volumes").int_at("items.0.in_flight") == sent.size
-    expect now.text_at("pinned_path") == "b"
-  })
-}
-
-test "a report and the decay job that wait for one volume each count once" {
-  with_server(() => {
-    Site { ann, db1, db2: _ } = set_up()
-    _ = (submit(db1, [write_to(1), write_to(2)]), dispatch(db1), report(db1, 1, "error"))
-    reply = when_too_busy_to_decay(() => report(db1, 2, "error"))
-    expect reply.json_at("recorded") == "[2]"
-    wait(3s)
-    expect score_of_a(ann) == 43_750 + 50_000
-    wait(8s)
-    expect score_of_a(ann) == 82_031
-  })
-}
-
-// The decay job passes over a volume that's locked, as a busy one always is. This makes a request
-// 11 seconds from now, on a volume that has been locked since before its next decay was due.
-fn when_too_busy_to_decay(request: fn() -> Reply) -> Reply {
-  wait(9s)
-  (_, reply) = tasks.all(() => hold_volumes(2500ms), () => after(2s, () => request()))
-
-  reply
-}
-
-test "a drain is called off on time, even if the volume is too busy for the decay job" {
-  with_server(() => {
-    db1 = set_up().db1
-    _ = (submit(db1, [write_to(1), write_to(2), write_to(3)]), dispatch(db1))
-    _ = (report(db1, 1, "error"), report(db1, 2, "error"))
-    expect ids_in(when_too_busy_to_decay(() => dispatch(db1))) == [1, 2]
-  })
-}
-
-test "lifting a busy volume's pin doesn't move it for errors that have decayed" {
-  with_server(() => {
-    Site { ann, db1, db2: _ } = set_up()
-    _ = (pin(ann, "a"), submit(db1, [write_to(1), write_to(2)]), dispatch(db1))
-    _ = (report(db1, 1, "error"), report(db1, 2, "error"))
-    expect when_too_busy_to_decay(() => unpin(ann)).text_at("active_path") == "a"
-  })
-}
-
-// Like `change`, under an idempotency key that's always the same for that route.
-fn Site.change_once(self, route: VolumeRoute) -> Reply {
-  Site { ..self, ann: @ann.with_header("idempotency-key", route.name) }.change(route)
-}
-
-// Each of these may make one of an administrator's changes pointless, or get it refused.
-type Event = new_key | keys_revoked | new_work | cleared | pinned | new_paths | new_session
-
-// A new key is twice as likely as the others.
-const events: List<Event> = [Event.new_key] + Event.all
-
-fn Site.move_on(edit self, event: Event) {
-  match event {
-    :new_key => @db2 = with_key("db2", add_key(@ann, 2))
-    :keys_revoked => while @ann.get("/hosts/2/keys").int_at("items.size") > 0 {
-      revoke_oldest_key(@ann, 2)
-    }
-    :new_work => _ = (submit(@db2, [write_to(2)]), dispatch(@db2))
-    :cleared => _ = clear(@ann, 2)
-    :pinned => _ = pin(@ann, "b")
-    :new_paths => _ = set_paths(@ann, "c d")
-    :new_session => @ann = log_in("ann")
-  }
-}
-
-test "whatever has happened since, an administrator's retry gets the first reply and saves nothing" {
-  set_time_limit(120s)
-  with_server(() => {
-    var site = with_db2_dead()
-    firsts = routes_of_admins.map(route => site.change_once(route))
-    expect firsts.all(first => first.status() == 200)
-
-    var rng = random.new(each(0..6))
-    for _ in 0..8 {
-      site.move_on(events[rng.below(events.size)])
-      before = saved_rows()
-      for at, route in routes_of_admins { expect site.change_once(route).body == firsts[at].body }
-      expect saved_rows() == before
-    }
-  })
-}
-
 // There are more of them than the server has connections to the database.
 test "changes that are waiting for one volume hold up no other" {
   with_server(() => {
@@ -999,94 +624,6 @@ test "a change that gets no turn in 25 seconds is refused, and can be sent again
     expect ids_in(ann.get("/volumes/1")) == [1, 2]
     for i in 0..3 { expect submit(db1, [barrier], "{i}").status() == 201 }
     expect ids_in(ann.get("/volumes/1")) == [1, 2, 3]
-  })
-}
-
-// Clears db2 while it's being given a key, with which it goes straight back to work.
-fn Site.race_clear_with_new_key(self, delay: Duration) {
-  (cleared, (listed, ids)) = tasks.all(
-    () => clear(@ann, 2),
-    () => after(delay, () => {
-      revived = with_key("db2", add_key(@ann, 2))
-      (revived.get("/host/volumes/1/commands"), submit(revived, [write_to(2)]).json_at("ids"))
-    }),
-  )
-
-  // Nothing that the host has seen or sent under a working key is then taken from it.
-  expect ids == "[2]" and ids_in(@ann.get("/volumes/1")) == ids_in(listed) + [2]
-  expect cleared.status() == if ids_in(listed).is_empty() { 200 } else { 409 }
-}
-
-test "a clear that races with a new key comes before it, or is refused" {
-  with_server(() => {
-    site = with_db2_dead()
-    simulate(only: [], () => site.race_clear_with_new_key(0s))
-  })
-}
-
-// With no pins ahead of it the clear keeps trying the volume's lock, and with two it waits in line.
-test "a host that gets a key while its clear is waiting isn't cleared afterward" {
-  with_server(() => {
-    site = with_db2_dead()
-    pins = each(0, 2)
-    _ = tasks.all(
-      () => hold_volumes(2500ms),
-      () => after(100ms, () => tasks.map_index(pins, _ => pin(site.ann, "a"))),
-      () => after(500ms, () => site.race_clear_with_new_key(500ms)),
-    )
-  })
-}
-
-test "clears that race with another host's report list each command once, and leave no barrier" {
-  with_server(() => {
-    Site { ann, db1: live, db2: dead } = set_up()
-    _ = (submit(live, [write_to(1)]), dispatch(live))
-    _ = (submit(dead, [barrier, write_to(2)]), submit(live, [write_to(9)]))
-    revoke_oldest_key(ann, 2)
-    (lists, _) = simulate(
-      only: [],
-      () => tasks.all(
-        () => tasks.map_index(2, _ => states_in(clear(ann, 2), "cleared")),
-        () => report(live, 1, "ok"),
-      ),
-    )
-
-    expect lists.sorted() == ["", "2 queued, 3 queued"]
-    expect states_in(ann.get("/volumes/1")) == "4 queued"
-  })
-}
-
-test "a queue from before hosts could be cleared still opens, and can be cleared" {
-  rows: [Sql; 1] = [
-    """
-      insert into host (name) values ('db1');
-      with added as (insert into path values (1, 'a', 0))
-        insert into volume (name, active_path, last_command_id) values ('data', 'a', 1);
-      insert into attachment values (1, 1);
-      insert into command values (1, 1, 1, jsonb_build_object('kind', 'barrier'), 1, 1, 'a')
-      """,
-  ]
-
-  with_old_database(steps: 9, rows: rows, () => {
-    expect states_in(clear(log_in("ann"), 1), "cleared") == "1 in_flight"
-  })
-}
-
-test "paths from before they had states start up, and can be probed and disabled" {
-  rows: [Sql; 1] = [
-    """
-      insert into host (name) values ('db1');
-      with added as (insert into path values (1, 'a', 0), (1, 'b', 0), (1, 'c', 0))
-        insert into volume (name, active_path) values ('data', 'a');
-      insert into attachment values (1, 1)
-      """,
-  ]
-
-  with_old_database(steps: 12, rows: rows, () => {
-    ann = log_in("ann")
-    expect paths_in(ann.get("/volumes/1")) == "a up 0, b up 0, c up 0" and paths_up(ann) == 3
-    _ = probe(with_key("db1", add_key(ann, 1)), three_errors("b"))
-    expect disable(ann, "a").text_at("active_path") == "c" and paths_up(ann) == 1
   })
 }
 
@@ -1197,127 +734,6 @@ test "whatever fails, a volume has its old paths or its new ones, and the list c
       or (state == ("a", "a up 0, b up 0", [1, 2]) and reply.end is not :status(200))
     expect becomes_true(5m, () => set_paths(ann, "d c").end is :status(200))
     expect routing_of(ann) == ("c", none)
-  })
-}
-
-test "a probe whose reply is lost counts once" {
-  with_server(() => {
-    Site { ann, db1, db2: _ } = set_up()
-    twice = probes_of("b", "error error")
-    _ = simulate(only: [:lost_reply], () => probe(db1, twice, "once"))
-    expect paths_in(probe(db1, twice, "once")) == "a up 0, b up 100000"
-    expect marks_on(ann) == [[], []]
-  })
-}
-
-test "hosts that submit at once get their own ids, and each batch stays together" {
-  with_server(() => {
-    Site { ann: _, db1, db2 } = set_up()
-    clients = [db1, db2]
-    batches = tasks.map_index(4, i => submit(clients[i % 2], [write_to(1), barrier]).json_at("ids"))
-    expect batches.sorted() == ["[1,2]", "[3,4]", "[5,6]", "[7,8]"]
-  })
-}
-
-test "a host that retries through any fault has each step done once" {
-  set_time_limit(120s)
-  with_server(() => {
-    Site { ann, db1, db2: _ } = set_up()
-    operations: List<Text> = [write_to(1), barrier]
-    simulate(() => {
-      _ = submit(db1, operations, "first")
-      _ = dispatch(db1, 1, "second")
-    })
-
-    expect becomes_true(5m, () => submit(db1, operations, "first").end is :status(201))
-    expect ids_in(ann.get("/volumes/1")) == [1, 2]
-    expect ann.get("/volumes").int_at("items.0.in_flight") <= 1
-  })
-}
-
-test "a lost reply neither strands a command nor counts an error twice" {
-  with_server(() => {
-    Site { ann, db1, db2: _ } = set_up()
-    _ = submit(db1, [write_to(1), write_to(2)])
-    _ = simulate(only: [:lost_reply], () => dispatch(db1, 1, "once"))
-    expect ids_in(dispatch(db1, 1, "once")) == [1]
-    _ = (report(db1, 1, "error"), report(db1, 1, "error"))
-    expect score_of_a(ann) == 50_000 and ann.get("/volumes").int_at("items.0.queued") == 2
-  })
-}
-
-test "a retry under a host's replacement key isn't queued again" {
-  with_server(() => {
-    Site { ann, db1, db2: _ } = set_up()
-    old_id = ann.get("/hosts/1/keys").text_at("items.0.id")
-    body = json.object().put("replaces", old_id).put("password", password_of("ann")).finish()
-    expect ann.post("/hosts/2/keys", body).status() == 404
-    renewed = with_key("db1", ann.post("/hosts/1/keys", body))
-
-    expect submit(db1, [barrier], "once").json_at("ids") == "[1]"
-    expect ann.delete("/hosts/1/keys/{old_id}").status() == 204
-    expect submit(renewed, [barrier], "once").json_at("ids") == "[1]"
-    expect submit(db1, [barrier]).status() == 401
-  })
-}
-
-test "a drain outlasts a crash" {
-  with_server(() => {
-    Site { ann, db1, db2: _ } = set_up()
-    _ = (submit(db1, [write_to(1), write_to(2)]), dispatch(db1, 1), pin(ann, "b"))
-    kill()
-    start([])
-    expect ids_in(dispatch(db1)).is_empty()
-    expect report(db1, 1, "ok").text_at("volume.active_path") == "b"
-  })
-}
-
-test "the database itself refuses an early move, or a volume with no active path" {
-  with_server(() => {
-    db1 = set_up().db1
-    with db.Pool = db.new_pool(), db.Db = test_db.of_scene() {
-      expect db.execute(db.unchecked("update volume set active_path = 'z'")) fails error.Error {
-        ..,
-      }
-
-      expect db.execute(db.unchecked("update volume set active_path = null")) fails error.Error {
-        ..,
-      }
-
-      _ = (submit(db1, [write_to(1)]), dispatch(db1))
-      expect db.execute(db.unchecked("update volume set active_path = 'b'")) fails error.Error {
-        ..,
-      }
-
-      _ = report(db1, 1, "ok")
-      expect db.execute(db.unchecked("update volume set active_path = 'b'")) == 1
-    }
-  })
-}
-
-// The database's own constraints allow each of these edits.
-test "a volume that's stored broken takes no changes, and doesn't hold up another's decay" {
-  with_server(() => {
-    Site { ann, db1, db2: _ } = set_up()
-    _ = (submit(db1, [write_to(1), barrier]), dispatch(db1), report(db1, 1, "error"))
-    _ = add_volume(ann, "logs", [1])
-    with db.Pool = db.new_pool(), db.Db = test_db.of_scene() {
-      _ = db.execute(db.unchecked("update path set score = 8000 where volume_id = 2"))
-      _ = db.execute(
-        db.unchecked("update volume set decays_at = now() + interval '11s' where id = 2")
-      )
-      _ = match each(0..3) {
-        0 => db.execute(db.unchecked("update command set in_flight_on = 'a' where id = 2"))
-        1 => db.execute(db.unchecked("update volume set last_command_id = 1 where id = 1"))
-        else => db.execute(db.unchecked("update volume set decays_at = null where id = 1"))
-      }
-    }
-
-    before = ann.get("/volumes/1").body
-    expect dispatch(db1).status() == 500 and submit(db1, [barrier]).status() == 500
-    wait(18s)
-    expect ann.get("/volumes/1").body == before
-    expect ann.get("/volumes/2").int_at("paths.0.score") == 7_000
   })
 }
 
