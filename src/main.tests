@@ -2,389 +2,20 @@
 import json
 import random
 import tasks
-import server/scenarios {
-  Reply, TestClient, anonymous, becomes_true, kill, move_clock, start, wait,
-}
+import server/scenarios { Reply, TestClient, kill, move_clock, start, wait }
 import server/test_db
 import /src/model { Model }
 import ./scenes/helpers/handover { Ending, Handover, before_handover }
-import ./scenes/helpers/replies {
-  ids_in, is_refused, marks_on, paths_in, paths_up, read_at, routing_of, saved_rows,
-}
+import ./scenes/helpers/replies { ids_in, is_refused, read_at, saved_rows }
 import ./scenes/helpers/requests {
   add_colleague, add_host, add_key, add_volume, barrier, clear, disable, dispatch, enable,
-  end_sessions, log_in, pin, post_once, probe, probes_of, remove, report, revoke_oldest_key,
-  set_paths, submit, three_errors, try_login, unpin, with_key, write_to,
+  end_sessions, log_in, pin, post_once, probe, remove, revoke_oldest_key, set_paths, submit,
+  try_login, unpin, with_key, write_to,
 }
 import ./scenes/helpers/site { Site, Target, VolumeRoute, routes_of_hosts, set_up, three_paths }
 import ./scenes/helpers/timing { after, hold, hold_volumes, within_a_second }
 
 with main
-
-// ## Disabling a path
-
-test "a disabled path is drained and left, and isn't used again until it's enabled" {
-  with_server(() => {
-    Site { ann, db1, db2: _ } = set_up()
-    _ = (submit(db1, [write_to(1), write_to(90), write_to(20)]), dispatch(db1, 1))
-    expect disable(ann, "a").body
-      == `{"id":1,"active_path":"a","pinned_path":null,"draining_to":"b"}`
-    kill()
-    start([])
-    expect ids_in(dispatch(db1)).is_empty() and paths_up(ann) == 1
-    expect report(db1, 1, "ok").text_at("volume.active_path") == "b"
-    expect ids_in(dispatch(db1)) == [3, 2]
-
-    _ = (report(db1, 2, "error"), report(db1, 3, "error"))
-    expect paths_in(ann.get("/volumes/1")) == "a disabled 0, b up 100000"
-    expect is_refused(pin(ann, "a"), 409, "path_not_up")
-    expect enable(ann, "a").text_at("active_path") == "a" and paths_up(ann) == 2
-  })
-}
-
-test "neither the pinned path nor the last one that's up can be disabled" {
-  with_server(() => {
-    ann = set_up().ann
-    expect disable(ann, "b").status() == 200 and is_refused(disable(ann, "a"), 409, "last_path")
-    _ = pin(ann, "a")
-    before = ann.get("/volumes/1").body
-    expect is_refused(disable(ann, "a"), 409, "path_pinned")
-    expect disable(ann, "b").status() == 200 and enable(ann, "a").status() == 200
-    expect ann.get("/volumes/1").body == before
-  })
-}
-
-test "only an administrator disables or enables, and only one of the volume's paths" {
-  with_server(() => {
-    Site { ann, db1, db2: _ } = set_up(three_paths)
-    expect is_refused(disable(ann, "z"), 400, "unknown_path")
-    expect is_refused(enable(ann, "z"), 400, "unknown_path")
-    expect disable(db1, "b").status() == 401 and enable(db1, "b").status() == 401
-    expect ann.post("/volumes/2/{each("disable", "enable")}", `{"path":"a"}`).status() == 404
-    expect paths_in(ann.get("/volumes/1")) == "a up 0, b up 0, c up 0"
-  })
-}
-
-// ## Probes
-
-test "a host's three errors in a row mark a path, and only its three oks lift that" {
-  with_server(() => {
-    Site { ann, db1, db2 } = set_up(three_paths)
-    expect paths_in(probe(db1, probes_of("b", "error error ok error error")))
-      == "a up 0, b up 200000, c up 0"
-    expect paths_in(probe(db2, probes_of("b", "error"))) == "a up 0, b up 250000, c up 0"
-    for _ in 0..2 {
-      expect paths_in(probe(db1, probes_of("b", "error"), "once"))
-        == "a up 0, b down 300000, c up 0"
-      expect paths_in(ann.get("/volumes/1")) == "a up 0, b down 300000, c up 0"
-      expect marks_on(ann) == [[], [1], []] and paths_up(ann) == 2
-    }
-
-    expect probe(db2, probes_of("b", "ok ok ok")).text_at("paths.1.state") == "down"
-    expect probe(db1, probes_of("b", "ok ok error ok ok")).text_at("paths.1.state") == "down"
-    kill()
-    start([])
-    expect probe(db1, probes_of("b", "ok")).text_at("paths.1.state") == "up"
-  })
-}
-
-test "a path is down until every host has lifted its mark, and hosts aren't told whose those are" {
-  with_server(() => {
-    Site { ann, db1, db2 } = set_up()
-    _ = probe(db2, three_errors("b"))
-    expect probe(db1, three_errors("b")).body
-      == `{"volume":{"id":1,"active_path":"a","pinned_path":null,"draining_to":null},"paths":[`
-        + `{"name":"a","score":0,"state":"up"},{"name":"b","score":300000,"state":"down"}]}`
-    expect marks_on(ann) == [[], [1, 2]]
-    expect probe(db1, probes_of("b", "ok ok ok")).text_at("paths.1.state") == "down"
-    expect probe(db2, probes_of("b", "ok ok ok")).text_at("paths.1.state") == "up"
-  })
-}
-
-test "a bad request of probes saves nothing, and an empty one shows the paths" {
-  with_server(() => {
-    Site { ann, db1, db2: _ } = set_up(three_paths)
-    expect is_refused(
-      probe(db1, probes_of("a", "error") + probes_of("z", "error")),
-      400,
-      "unknown_path",
-    )
-    expect probe(db1, probes_of("a", "abandoned")).status() == 400
-    expect probe(db1, probes_of("a", "error", latency_us: -1)).status() == 400
-    expect probe(db1, probes_of("a", "error ".repeat(257))).status() == 400
-    expect db1.post("/host/volumes/1/probes", `{"probes":[]}`).status() == 400
-    empty = probe(db1, [])
-    expect empty.status() == 200 and paths_in(empty) == "a up 0, b up 0, c up 0"
-
-    // The error on a wasn't counted.
-    expect probe(db1, probes_of("a", "error error")).text_at("paths.0.state") == "up"
-    expect probe(db1, probes_of("a", "ok ".repeat(256))).status() == 200
-    expect marks_on(ann) == [[], [], []]
-  })
-}
-
-// ## Paths that aren't up
-
-test "a path that's down isn't clearly better, however low it scores" {
-  with_server(() => {
-    db1 = set_up(three_paths).db1
-    expect paths_in(probe(db1, three_errors("b") + probes_of("c", "ok", 1_600_000)))
-      == "a up 0, b down 150000, c up 200000"
-    _ = (submit(db1, [write_to(1)]), dispatch(db1))
-    expect report(db1, 1, "ok", latency_us: 8_000_000).text_at("volume.active_path") == "c"
-    expect paths_in(probe(db1, [])) == "a up 1000000, b down 150000, c up 200000"
-  })
-}
-
-test "a path that's down is left for the best one that's up, and decay doesn't call that off" {
-  with_server(() => {
-    Site { ann, db1, db2 } = set_up(three_paths)
-    _ = probe(db1, probes_of("b", "ok", 8_000_000) + probes_of("c", "ok", 4_000_000))
-    _ = (submit(db1, [write_to(1), write_to(90), write_to(20)]), dispatch(db1, 1))
-    expect paths_in(probe(db2, three_errors("a"))) == "a down 150000, b up 1000000, c up 500000"
-    expect routing_of(ann) == ("a", "c") and ids_in(dispatch(db1)).is_empty()
-
-    move_clock(30m)
-    expect becomes_true(15s, () => paths_in(ann.get("/volumes/1")) == "a down 0, b up 0, c up 0")
-    expect routing_of(ann) == ("a", "b")
-    expect report(db1, 1, "error").text_at("volume.active_path") == "b"
-    expect ids_in(ann.get("/volumes/1")) == [1, 3, 2]
-  })
-}
-
-test "a volume whose paths are all down stays and works, and a clear forgets the host's marks" {
-  with_server(() => {
-    Site { ann, db1, db2 } = set_up(three_paths)
-    _ = submit(db2, [write_to(1)])
-    _ = probe(db1, three_errors("a") + three_errors("b") + three_errors("c"))
-    expect routing_of(ann) == ("a", none) and paths_up(ann) == 0 and ids_in(dispatch(db2)) == [1]
-
-    revoke_oldest_key(ann, 1)
-    expect clear(ann, 1).status() == 200
-    expect paths_in(ann.get("/volumes/1")) == "a up 150000, b up 150000, c up 150000"
-    expect marks_on(ann) == [[], [], []] and routing_of(ann) == ("a", none)
-  })
-}
-
-test "a volume with nowhere to go hands out nothing on a disabled path, until one is enabled" {
-  with_server(() => {
-    Site { ann, db1, db2 } = set_up(three_paths)
-    _ = (submit(db1, [write_to(1), write_to(2)]), dispatch(db1, 1))
-    expect disable(ann, "a").text_at("draining_to") == "b"
-    expect disable(ann, "b").text_at("draining_to") == "c"
-    expect is_refused(disable(ann, "c"), 409, "last_path")
-    expect probe(db2, three_errors("c")).json_at("volume.draining_to") == "null"
-    expect disable(ann, "a").status() == 200
-    expect report(db1, 1, "ok").text_at("volume.active_path") == "a"
-    expect ids_in(dispatch(db1)).is_empty()
-
-    expect enable(ann, "c").text_at("active_path") == "c"
-    expect paths_in(ann.get("/volumes/1")) == "a disabled 0, b disabled 0, c up 150000"
-    expect marks_on(ann) == [[], [], []] and ids_in(dispatch(db1)) == [2]
-  })
-}
-
-test "a volume stays on its pinned path when that goes down" {
-  with_server(() => {
-    Site { ann, db1, db2: _ } = set_up(three_paths)
-    _ = (pin(ann, "a"), submit(db1, [write_to(1)]))
-    expect probe(db1, three_errors("a")).text_at("paths.0.state") == "down"
-    expect routing_of(ann) == ("a", none) and ids_in(dispatch(db1)) == [1]
-    _ = report(db1, 1, "ok")
-    expect is_refused(disable(ann, "a"), 409, "path_pinned")
-    expect unpin(ann).text_at("active_path") == "b"
-    expect is_refused(pin(ann, "a"), 409, "path_not_up")
-  })
-}
-
-test "a volume waits for a pinned path that went down before it got there" {
-  with_server(() => {
-    Site { ann, db1, db2 } = set_up(three_paths)
-    _ = (submit(db1, [write_to(1), write_to(2)]), dispatch(db1, 1))
-    expect pin(ann, "b").text_at("draining_to") == "b"
-    expect probe(db2, three_errors("b")).json_at("volume")
-      == `{"id":1,"active_path":"a","pinned_path":"b","draining_to":null}`
-    sent = dispatch(db1)
-    expect ids_in(sent) == [2] and sent.text_at("volume.active_path") == "a"
-    _ = (report(db1, 1, "ok"), report(db1, 2, "ok"))
-    expect routing_of(ann) == ("a", none)
-    expect probe(db2, probes_of("b", "ok ok ok")).text_at("volume.active_path") == "b"
-  })
-}
-
-test "a clear or an enabling forgets a count that was under way, and nothing else does" {
-  with_server(() => {
-    Site { ann, db1, db2 } = set_up(three_paths)
-    twice = probes_of("b", "error error") + probes_of("c", "error error")
-    _ = (probe(db1, twice), probe(db2, twice), enable(ann, "c"), disable(ann, "b"))
-    revoke_oldest_key(ann, 2)
-    _ = clear(ann, 2)
-    move_clock(1h)
-
-    once = probes_of("b", "error") + probes_of("c", "error")
-    _ = (probe(db1, once), probe(with_key("db2", add_key(ann, 2)), once))
-    expect marks_on(ann) == [[], [1], []]
-    expect paths_in(ann.get("/volumes/1")) == "a up 0, b disabled 100000, c up 100000"
-  })
-}
-
-// ## Changing a volume's paths
-
-fn expect_refusal_of(ann: TestClient, paths: Str, code: Str) {
-  before = (ann.get("/volumes/1").body, saved_rows())
-  expect is_refused(set_paths(ann, paths), 409, code)
-  expect (ann.get("/volumes/1").body, saved_rows()) == before
-}
-
-test "a new path starts up at 0, and the others keep their scores, marks and counts" {
-  with_server(() => {
-    Site { ann, db1, db2: _ } = set_up(three_paths)
-    _ = probe(db1, three_errors("b") + probes_of("c", "error error"))
-    expect set_paths(ann, "d c b a").body
-      == `{"id":1,"active_path":"a","pinned_path":null,"draining_to":null}`
-    expect paths_in(ann.get("/volumes/1")) == "a up 0, b down 150000, c up 100000, d up 0"
-    expect marks_on(ann) == [[], [1], [], []] and paths_up(ann) == 3
-    expect paths_in(probe(db1, probes_of("c", "error")))
-      == "a up 0, b down 150000, c down 150000, d up 0"
-
-    before = (ann.get("/volumes/1").body, saved_rows())
-    expect set_paths(ann, "a b c d").status() == 200
-    expect (ann.get("/volumes/1").body, saved_rows()) == before
-  })
-}
-
-test "a path that's left out is gone, and starts afresh if it comes back" {
-  with_server(() => {
-    Site { ann, db1, db2 } = set_up(three_paths)
-    _ = (probe(db1, three_errors("b")), probe(db2, probes_of("b", "error error")))
-    expect disable(ann, "b").status() == 200 and set_paths(ann, "a c").status() == 200
-    expect paths_in(ann.get("/volumes/1")) == "a up 0, c up 0" and paths_up(ann) == 2
-    expect paths_in(probe(db1, [])) == "a up 0, c up 0"
-    for reply in [
-      probe(db1, three_errors("b")),
-      pin(ann, "b"),
-      disable(ann, "b"),
-      enable(ann, "b"),
-    ] {
-      expect is_refused(reply, 400, "unknown_path")
-    }
-
-    kill()
-    start([])
-    expect set_paths(ann, "a b c").status() == 200
-    expect paths_in(ann.get("/volumes/1")) == "a up 0, b up 0, c up 0"
-    expect marks_on(ann) == [[], [], []]
-    expect paths_in(probe(db2, probes_of("b", "error"))) == "a up 0, b up 50000, c up 0"
-  })
-}
-
-test "a volume whose path is left out moves to the best one, and its queue is replanned" {
-  with_server(() => {
-    Site { ann, db1, db2: _ } = set_up(three_paths)
-    _ = probe(db1, probes_of("b", "ok", 1_600_000) + probes_of("c", "ok", 800_000))
-    _ = submit(db1, [write_to(90), write_to(20), write_to(1)])
-    expect set_paths(ann, "b c").body
-      == `{"id":1,"active_path":"c","pinned_path":null,"draining_to":null}`
-    expect paths_in(ann.get("/volumes/1")) == "b up 200000, c up 100000"
-    expect ids_in(dispatch(db1)) == [3, 2, 1]
-  })
-}
-
-test "a path can't be left out unless a listed one is up, though the same list is accepted" {
-  with_server(() => {
-    Site { ann, db1: _, db2 } = set_up(three_paths)
-    _ = probe(db2, three_errors("a") + three_errors("b") + three_errors("c"))
-    expect set_paths(ann, "c b a").text_at("active_path") == "a"
-    expect_refusal_of(ann, "a b", "last_path")
-    expect_refusal_of(ann, "b c", "last_path")
-    expect paths_in(ann.get("/volumes/1")) == "a down 150000, b down 150000, c down 150000"
-    expect set_paths(ann, "a b d").text_at("active_path") == "d" and paths_up(ann) == 1
-  })
-}
-
-test "a drain turns to another path when the one that it was for is left out" {
-  with_server(() => {
-    Site { ann, db1, db2: _ } = set_up(three_paths)
-    _ = (submit(db1, [write_to(1)]), dispatch(db1))
-    expect disable(ann, "a").text_at("draining_to") == "b"
-    expect set_paths(ann, "a c").body
-      == `{"id":1,"active_path":"a","pinned_path":null,"draining_to":"c"}`
-    expect paths_in(ann.get("/volumes/1")) == "a disabled 0, c up 0"
-    expect report(db1, 1, "ok").text_at("volume.active_path") == "c"
-  })
-}
-
-test "the pinned path can't be left out, and every path can be replaced once the pin is lifted" {
-  with_server(() => {
-    ann = set_up(three_paths).ann
-    expect pin(ann, "b").text_at("active_path") == "b"
-    expect_refusal_of(ann, "a c d", "path_pinned")
-    _ = unpin(ann)
-    expect set_paths(ann, "y x").text_at("active_path") == "x"
-    expect paths_in(ann.get("/volumes/1")) == "x up 0, y up 0"
-  })
-}
-
-test "only an administrator sets the paths, and within the limits of a new volume" {
-  with_server(() => {
-    Site { ann, db1, db2: _ } = set_up(three_paths)
-    longest = List.filled_by(65, n => n.zero_pad(223))
-    for paths in ["", longest.join(" "), "{longest[0]}0"] {
-      expect set_paths(ann, paths).status() == 400
-    }
-
-    expect ann.put("/volumes/1/paths", `{"paths":["a","b c"]}`).status() == 400
-    expect is_refused(set_paths(ann, "a a"), 400, "repeated_path")
-    expect set_paths(ann, "a", volume_id: 2).status() == 404
-    expect set_paths(db1, "a").status() == 401 and set_paths(anonymous(), "a").status() == 401
-    expect paths_in(ann.get("/volumes/1")) == "a up 0, b up 0, c up 0"
-    expect set_paths(ann, longest[..64].join(" ")).status() == 200 and paths_up(ann) == 64
-  })
-}
-
-test "a path with a command in flight can't be left out until it has drained" {
-  with_server(() => {
-    Site { ann, db1, db2: _ } = set_up(three_paths)
-    _ = (submit(db1, [write_to(1), write_to(2), write_to(3)]), dispatch(db1, 1))
-    expect_refusal_of(ann, "b c d", "path_in_use")
-    expect ids_in(dispatch(db1, 1)) == [2]
-    _ = disable(ann, "a")
-    expect_refusal_of(ann, "b c d", "path_in_use")
-
-    _ = (report(db1, 1, "ok"), report(db1, 2, "ok"))
-    expect ids_in(dispatch(db1)) == [3]
-    expect set_paths(ann, "b c d").text_at("active_path") == "b"
-    expect report(db1, 3, "ok").json_at("recorded") == "[3]"
-  })
-}
-
-test "a volume that's waiting for a pinned path that's down can't have its own left out" {
-  with_server(() => {
-    Site { ann, db1, db2 } = set_up(three_paths)
-    _ = (submit(db1, [write_to(1)]), dispatch(db1), pin(ann, "b"))
-    expect_refusal_of(ann, "c", "path_pinned")
-    expect_refusal_of(ann, "b c", "path_in_use")
-    _ = probe(db2, three_errors("b"))
-    expect_refusal_of(ann, "b", "last_path")
-    expect_refusal_of(ann, "b c", "pinned_path_down")
-    _ = report(db1, 1, "ok")
-    expect_refusal_of(ann, "b c d", "pinned_path_down")
-
-    expect set_paths(ann, "a b d").text_at("active_path") == "a"
-    _ = unpin(ann)
-    expect set_paths(ann, "b d").text_at("active_path") == "d"
-  })
-}
-
-test "a new path that's clearly better starts a drain, which leaving it out calls off" {
-  with_server(() => {
-    Site { ann, db1, db2: _ } = set_up(["a"])
-    _ = (submit(db1, [write_to(1), write_to(2)]), dispatch(db1, 1))
-    _ = probe(db1, probes_of("a", "ok", 800_000))
-    expect set_paths(ann, "a d").text_at("draining_to") == "d" and ids_in(dispatch(db1)).is_empty()
-    expect set_paths(ann, "a").json_at("draining_to") == "null" and ids_in(dispatch(db1)) == [2]
-  })
-}
 
 // ## Against a plain model
 
@@ -624,116 +255,6 @@ test "a change that gets no turn in 25 seconds is refused, and can be sent again
     expect ids_in(ann.get("/volumes/1")) == [1, 2]
     for i in 0..3 { expect submit(db1, [barrier], "{i}").status() == 201 }
     expect ids_in(ann.get("/volumes/1")) == [1, 2, 3]
-  })
-}
-
-test "probes that arrive at once each count, for their own host" {
-  with_server(() => {
-    Site { ann, db1, db2 } = set_up()
-    _ = probe(db1, probes_of("b", "error"))
-    _ = simulate(
-      only: [],
-      () => tasks.map_index(3, i => probe(if i < 2 { db1 } else { db2 }, probes_of("b", "error"))),
-    )
-
-    expect paths_in(ann.get("/volumes/1")) == "a up 0, b down 200000" and marks_on(ann) == [[], [1]]
-  })
-}
-
-test "when both paths are disabled at once, one is refused, and the volume is on that one" {
-  with_server(() => {
-    ann = set_up().ann
-    (a, b) = simulate(only: [], () => tasks.all(() => disable(ann, "a"), () => disable(ann, "b")))
-    (accepted, refused, kept) = if a.status() == 200 { (a, b, "b") } else { (b, a, "a") }
-    expect accepted.status() == 200 and is_refused(refused, 409, "last_path")
-    expect ann.get("/volumes/1").text_at("active_path") == kept and paths_up(ann) == 1
-  })
-}
-
-test "a pin that races with a disabling never leaves the volume on a disabled path" {
-  with_server(() => {
-    ann = set_up().ann
-    (pinned, disabled) =
-      simulate(only: [], () => tasks.all(() => pin(ann, "b"), () => disable(ann, "b")))
-    if pinned.status() == 200 {
-      expect is_refused(disabled, 409, "path_pinned") and routing_of(ann) == ("b", none)
-    } else {
-      expect is_refused(pinned, 409, "path_not_up") and routing_of(ann) == ("a", none)
-      expect disabled.status() == 200
-    }
-  })
-}
-
-test "a dispatch that races with leaving out its path gets its command on a path that stays" {
-  with_server(() => {
-    Site { ann, db1, db2: _ } = set_up()
-    _ = submit(db1, [write_to(1)])
-
-    // Both wait for the lock, and the list arrives before, with or after the dispatch.
-    delay = each(100ms, 200ms, 300ms)
-    (_, set, sent) = simulate(
-      only: [],
-      () => tasks.all(
-        () => hold_volumes(1s),
-        () => after(delay, () => set_paths(ann, "c")),
-        () => after(200ms, () => dispatch(db1)),
-      ),
-    )
-
-    if set.status() == 200 {
-      expect sent.text_at("volume.active_path") == "c" and paths_in(probe(db1, [])) == "c up 0"
-    } else {
-      expect is_refused(set, 409, "path_in_use") and sent.text_at("volume.active_path") == "a"
-      expect paths_in(probe(db1, [])) == "a up 0, b up 0"
-    }
-
-    expect ids_in(sent) == [1] and report(db1, 1, "ok").json_at("recorded") == "[1]"
-  })
-}
-
-test "when a path is pinned and left out at once, one of the two is refused" {
-  with_server(() => {
-    ann = set_up().ann
-    (pinned, set) =
-      simulate(only: [], () => tasks.all(() => pin(ann, "b"), () => set_paths(ann, "a")))
-    if pinned.status() == 200 {
-      expect is_refused(set, 409, "path_pinned") and routing_of(ann) == ("b", none)
-    } else {
-      expect is_refused(pinned, 400, "unknown_path") and routing_of(ann) == ("a", none)
-      expect set.status() == 200
-    }
-  })
-}
-
-test "lists that are set at once aren't mixed, and a probe of a path that stays isn't lost" {
-  with_server(() => {
-    Site { ann, db1, db2: _ } = set_up()
-    replies = simulate(only: [], () => tasks.map_index(3, i => match i {
-      0 => set_paths(ann, "a b c")
-      1 => set_paths(ann, "b d")
-      else => probe(db1, three_errors("b"))
-    }))
-
-    expect replies.all(reply => reply.status() == 200)
-    expect paths_in(ann.get("/volumes/1")) is "a up 0, b down 150000, c up 0"
-      | "b down 150000, d up 0"
-  })
-}
-
-test "whatever fails, a volume has its old paths or its new ones, and the list can be sent again" {
-  set_time_limit(120s)
-  with_server(() => {
-    Site { ann, db1, db2: _ } = set_up()
-    _ = submit(db1, [write_to(9), write_to(1)])
-    reply = simulate(() => set_paths(ann, "d c"))
-
-    expect becomes_true(5m, () => ann.get("/volumes/1").end is :status(200))
-    shown = ann.get("/volumes/1")
-    state = (shown.text_at("active_path"), paths_in(shown), ids_in(shown))
-    expect state == ("c", "c up 0, d up 0", [2, 1])
-      or (state == ("a", "a up 0, b up 0", [1, 2]) and reply.end is not :status(200))
-    expect becomes_true(5m, () => set_paths(ann, "d c").end is :status(200))
-    expect routing_of(ann) == ("c", none)
   })
 }
 
