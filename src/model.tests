@@ -1,5 +1,5 @@
-// A plain model of one volume, written from SPEC.md and NOTES.md, which main.tests compares with
-// the server. It shares no code with the server, and its records read the server's JSON.
+// A plain model of one volume, written from SPEC.md and NOTES.md. It shares no code with the
+// server, and its records read the server's JSON. scenes/against_model.tests compares the two.
 import json { Json }
 
 pub type Kind = read | write | barrier
