@@ -197,6 +197,18 @@ test "a removed colleague can't sign in, and their pins and host keys keep worki
   })
 }
 
+test "an account that a removed colleague added keeps working" {
+  with_server(() => {
+    ann = log_in("ann")
+    bo_id = add_colleague(ann, "bo").text_at("id")
+    expect add_colleague(log_in("bo"), "cy", password_of("bo")).status() == 201
+    cy = log_in("cy")
+    expect remove(ann, bo_id).status() == 204
+    expect cy.get("/admins").status() == 200
+    expect names_in(log_in("cy").get("/admins")) == ["ann", "cy"]
+  })
+}
+
 // Ann came from the settings, and Zoë was added by a colleague.
 test "a restart with a removed administrator's name in the settings doesn't bring them back" {
   with_server(() => {

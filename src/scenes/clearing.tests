@@ -1,14 +1,13 @@
 // Clearing a dead host's commands.
-import json
 import tasks
 import server/scenarios { anonymous, kill, start }
 import /src/main { with_server }
-import ./helpers/replies { ids_in, states_in }
+import ./helpers/replies { ids_in, is_refused, states_in }
 import ./helpers/requests {
-  add_host, add_key, add_volume, barrier, clear, dispatch, password_of, pin, report,
+  add_host, add_key, add_volume, barrier, clear, dispatch, pin, replace_key, report,
   revoke_oldest_key, submit, with_key, write_to,
 }
-import ./helpers/site { Site, set_up, with_db2_dead }
+import ./helpers/site { Site, set_up, three_paths, with_db2_dead }
 import ./helpers/timing { after, hold_volumes }
 
 with main
@@ -78,8 +77,7 @@ test "a host isn't cleared until its last key is revoked" {
   with_server(() => {
     ann = set_up().ann
     old_id = ann.get("/hosts/2/keys").text_at("items.0.id")
-    body = json.object().put("replaces", old_id).put("password", password_of("ann")).finish()
-    new_id = ann.post("/hosts/2/keys", body).text_at("id")
+    new_id = replace_key(ann, 2, old_id).text_at("id")
     (first, last) = each((copy old_id, copy new_id), (copy new_id, copy old_id))
     expect ann.delete("/hosts/2/keys/{first}").status() == 204 and clear(ann, 2).status() == 409
     expect ann.delete("/hosts/2/keys/{last}").status() == 204 and clear(ann, 2).status() == 200
@@ -122,6 +120,21 @@ test "a cleared barrier holds through a restart and a retry, and then goes by it
     expect ids_in(retried) == [1] and retried.int_at("commands.0.attempt") == 2
     _ = report(live, 1, "ok", 2)
     expect states_in(ann.get("/volumes/1")) == "4 queued" and ids_in(dispatch(live)) == [4]
+  })
+}
+
+test "cleared barriers count toward the queue's limit until they go" {
+  with_server(() => {
+    Site { ann, db1: live, db2: dead } = set_up(three_paths)
+    _ = (submit(live, [write_to(1)]), submit(dead, List.filled(999, copy barrier)))
+    revoke_oldest_key(ann, 2)
+    expect clear(ann, 2).int_at("cleared.size") == 999
+    expect is_refused(submit(live, [write_to(2)]), 409, "queue_full")
+
+    expect ids_in(dispatch(live)) == [1] and report(live, 1, "ok").json_at("recorded") == "[1]"
+    expect ids_in(ann.get("/volumes/1")).is_empty()
+    next = submit(live, [write_to(2)])
+    expect next.status() == 201 and next.json_at("ids") == "[1001]"
   })
 }
 

@@ -3,7 +3,9 @@ import tasks
 import server/scenarios { kill, start }
 import /src/main { with_server }
 import ./helpers/replies { ids_in, is_refused, paths_in, paths_up, routing_of }
-import ./helpers/requests { disable, dispatch, enable, pin, report, submit, write_to }
+import ./helpers/requests {
+  disable, dispatch, enable, pin, probe, report, submit, three_errors, unpin, write_to,
+}
 import ./helpers/site { Site, set_up, three_paths }
 
 with main
@@ -36,6 +38,21 @@ test "neither the pinned path nor the last one that's up can be disabled" {
     expect is_refused(disable(ann, "a"), 409, "path_pinned")
     expect disable(ann, "b").status() == 200 and enable(ann, "a").status() == 200
     expect ann.get("/volumes/1").body == before
+  })
+}
+
+test "disabling the path of a volume whose pinned one is down halts it, until the pin is lifted" {
+  with_server(() => {
+    Site { ann, db1, db2: _ } = set_up(three_paths)
+    _ = (submit(db1, [write_to(1), write_to(2)]), dispatch(db1, 1), pin(ann, "b"))
+    _ = (probe(db1, three_errors("b")), report(db1, 1, "ok"))
+    disabled = disable(ann, "a")
+    expect disabled.status() == 200
+    expect disabled.body == `{"id":1,"active_path":"a","pinned_path":"b","draining_to":null}`
+    expect ids_in(dispatch(db1)).is_empty()
+
+    expect unpin(ann).text_at("active_path") == "c"
+    expect ids_in(dispatch(db1)) == [2]
   })
 }
 

@@ -1,5 +1,4 @@
 // Requests that are sent again under the same idempotency key.
-import json
 import random
 import server/scenarios { Reply, becomes_true, kill, start }
 import /src/main { with_server }
@@ -7,8 +6,8 @@ import ./helpers/replies {
   ids_in, is_refused, marks_on, paths_in, saved_rows, score_of_a, states_in,
 }
 import ./helpers/requests {
-  add_key, barrier, clear, dispatch, log_in, password_of, pin, probe, probes_of, report,
-  revoke_oldest_key, set_paths, submit, three_errors, with_key, write_to,
+  add_colleague, add_key, barrier, clear, dispatch, log_in, pin, probe, probes_of, replace_key,
+  report, revoke_oldest_key, set_paths, submit, three_errors, with_key, write_to,
 }
 import ./helpers/site { Site, VolumeRoute, routes_of_admins, set_up, three_paths, with_db2_dead }
 
@@ -72,14 +71,56 @@ test "a retry under a host's replacement key isn't queued again" {
   with_server(() => {
     Site { ann, db1, db2: _ } = set_up()
     old_id = ann.get("/hosts/1/keys").text_at("items.0.id")
-    body = json.object().put("replaces", old_id).put("password", password_of("ann")).finish()
-    expect ann.post("/hosts/2/keys", body).status() == 404
-    renewed = with_key("db1", ann.post("/hosts/1/keys", body))
+    expect replace_key(ann, 2, old_id).status() == 404
+    renewed = with_key("db1", replace_key(ann, 1, old_id))
 
     expect submit(db1, [barrier], "once").json_at("ids") == "[1]"
     expect ann.delete("/hosts/1/keys/{old_id}").status() == 204
     expect submit(renewed, [barrier], "once").json_at("ids") == "[1]"
     expect submit(db1, [barrier]).status() == 401
+  })
+}
+
+test "a key that's revoked first can't be replaced, so a retry under a new one is queued again" {
+  with_server(() => {
+    Site { ann, db1, db2: _ } = set_up(three_paths)
+    expect submit(db1, [write_to(7)], "K").json_at("ids") == "[1]"
+    old_id = ann.get("/hosts/1/keys").text_at("items.0.id")
+    revoke_oldest_key(ann, 1)
+    expect replace_key(ann, 1, old_id).status() == 404
+    expect ann.get("/hosts/1/keys").int_at("items.size") == 0
+
+    again = submit(with_key("db1", add_key(ann, 1)), [write_to(7)], "K")
+    expect again.status() == 201 and again.json_at("ids") == "[2]"
+  })
+}
+
+test "another submission under the same idempotency key is refused, and a retry still isn't" {
+  with_server(() => {
+    Site { ann, db1, db2: _ } = set_up(three_paths)
+    expect submit(db1, [write_to(7)], "K").json_at("ids") == "[1]"
+    expect is_refused(submit(db1, [write_to(8)], "K"), 409, "key_reused")
+    expect ids_in(ann.get("/volumes/1")) == [1]
+
+    retry = submit(db1, [write_to(7)], "K")
+    expect retry.status() == 201 and retry.json_at("ids") == "[1]"
+  })
+}
+
+test "a dispatch's retry still names a path that has been left out, and hands out nothing more" {
+  with_server(() => {
+    Site { ann, db1, db2: _ } = set_up(three_paths)
+    _ = submit(db1, [write_to(1)])
+    first = dispatch(db1, key: "K")
+    _ = report(db1, 1, "error")
+    expect set_paths(ann, "b c").text_at("active_path") == "b"
+
+    retry = dispatch(db1, key: "K")
+    expect retry.body == first.body and retry.text_at("volume.active_path") == "a"
+    expect states_in(ann.get("/volumes/1")) == "1 queued"
+    sent = dispatch(db1)
+    expect ids_in(sent) == [1] and sent.int_at("commands.0.attempt") == 2
+    expect sent.text_at("volume.active_path") == "b"
   })
 }
 
@@ -138,6 +179,21 @@ test "a clear's retry gets the first reply after its host has a new key, and cle
     }
 
     expect is_refused(clear(ann.with_header("idempotency-key", "L"), 1), 409, "host_has_keys")
+  })
+}
+
+test "a clear's retry has to be the same administrator's, though it may be from another session" {
+  with_server(() => {
+    Site { ann, db1, db2: _ } = set_up(three_paths)
+    _ = (add_colleague(ann, "bo"), submit(db1, [write_to(1)]), dispatch(db1))
+    revoke_oldest_key(ann, 1)
+    first = clear(ann.with_header("idempotency-key", "K"), 1)
+    expect states_in(first, "cleared") == "1 in_flight" and first.int_at("cleared.0.attempt") == 1
+
+    bos = clear(log_in("bo").with_header("idempotency-key", "K"), 1)
+    expect bos.status() == 200 and bos.json_at("cleared") == "[]"
+    retry = clear(log_in("ann").with_header("idempotency-key", "K"), 1)
+    expect retry.status() == 200 and retry.body == first.body
   })
 }
 

@@ -40,6 +40,11 @@ pub fn add_key(ann: TestClient, host_id: Int) -> Reply {
   ann.post("/hosts/{host_id}/keys", `{"password":"the password of ann"}`)
 }
 
+pub fn replace_key(ann: TestClient, host_id: Int, key_id: Str) -> Reply {
+  body = json.object().put("replaces", key_id).put("password", password_of("ann")).finish()
+  ann.post("/hosts/{host_id}/keys", body)
+}
+
 pub fn with_key(name: Str, key: Reply) -> TestClient {
   as_user(name).with_header("authorization", "Bearer {key.text_at("key")}")
 }
