@@ -9,5 +9,5 @@ limits src/main.stet
   only src/access may use server/tables
   only src/storage may use server/db_group, db.unchecked
   only src/admins may use members.allowed_by_app, members.confirm_password
-  only src/admins may use db.beside_the_request, db.skip_caller_check
+  only src/endings may use db.beside_the_request, db.skip_caller_check
   only src/decay may use src/access.volume_for_job, src/access.decay_times

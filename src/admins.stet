@@ -10,7 +10,7 @@ import server/members_sql
 import server/rules
 import server/verbs { Verbs }
 import ./access
-import ./turns
+import ./endings
 
 pub type Admin = Staff<Text>
 
@@ -53,21 +53,12 @@ fn log_in(_: Anyone<NoLimit>, request: Request) -> Response {
   })
 
   // That may have ended their least recently used session, without waiting for its changes.
-  if members_sql.by_name(login.name) is some(member) { wait_for_changes(member.id) }
+  if members_sql.by_name(login.name) is some(member) { endings.wait_for_admin(member.id) }
   response
 }
 
-// Returns once the administrator's transactions that are under way have ended, since ending a
-// session waits for those even if there's no such session. Call it before any other ending too,
-// since the library's own wait never steps aside.
-fn wait_for_changes(id: Str) {
-  db.beside_the_request(() => db.skip_caller_check(() => {
-    turns.wait_for_caller(tx => members.end_session(edit tx, id, "", accounts))
-  })) catch error.Error { status: 404, .. } {}  // Someone who has been removed has none.
-}
-
 fn log_out(admin: Admin, request: Request) -> Response {
-  wait_for_changes(admin.id)
+  endings.wait_for_admin(admin.id)
   members.log_out(request, http.caller_of_staff(admin), accounts)
 }
 
@@ -106,7 +97,7 @@ data PasswordChange is Json { password: Password, new_password: Password }
 // The caller's sessions all end, and the reply has the token of a new one.
 fn change_password(admin: Admin, request: Request, change: PasswordChange) -> Response {
   caller = http.caller_of_staff(admin)
-  wait_for_changes(caller.id)
+  endings.wait_for_admin(caller.id)
   try_password(
     admin,
     request,
@@ -152,7 +143,7 @@ fn remove_colleague(admin: Admin, request: Request, id: Str, own: OwnPassword) -
   }
 
   colleague = error.found(members_sql.get(id))
-  wait_for_changes(id)
+  endings.wait_for_admin(id)
   idempotency_sql.write(request, caller, tx => {
     members.remove_account(edit tx, id, members.allowed_by_app(), accounts)
     access.remember_removed(edit tx, admin, colleague.name)
@@ -169,6 +160,6 @@ fn list(_: Admin) -> Colleagues {
 // `members.as_staff` wouldn't cover a peer.
 fn end_sessions(admin: Admin, request: Request, id: Str, own: OwnPassword) {
   confirm_password(admin, request, own.password)
-  wait_for_changes(id)
+  endings.wait_for_admin(id)
   db.transaction(tx => members.end_sessions(edit tx, id, members.allowed_by_app(), accounts))
 }

@@ -14,8 +14,8 @@ import server/row_ids { Id }
 import server/verbs { Verbs }
 import ./access { Hosts }
 import ./admins { Admin }
+import ./endings
 import ./names { Name }
-import ./turns
 
 pub fn add_routes(edit router: http.Router<Text>) {
   router.change("POST /hosts", add)
@@ -70,5 +70,5 @@ fn list_keys(admin: Admin, id: Int) -> Keys {
 // A mistyped id gets 404, so that nobody takes a key for revoked while it still works.
 fn revoke_key(admin: Admin, id: Int, key_id: Str) {
   if not list_keys(admin, id).items.any(key => key.id == key_id) { fail error.not_found() }
-  turns.wait_for_caller(tx => api_keys_sql.revoke_device_keys(edit tx, "{id}", key_id))
+  endings.revoke_key(id, key_id)
 }

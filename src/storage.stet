@@ -4,6 +4,7 @@ import sql { Row }
 import server/db { Tx }
 import server/db_group
 import ./access { VolumeKey }
+import ./locks
 import ./queues { Command }
 import ./volumes { Change, Header, Path, Volume }
 
@@ -51,7 +52,7 @@ pub fn lock(edit tx: Tx, key: VolumeKey) -> Moment {
     """)
   now else {
     _ = error.found(tx.one<Int>("select id from {key.header()}"))
-    fail error.unavailable("a volume is stuck", code: "stuck")
+    fail locks.stuck()
   }
 }
 

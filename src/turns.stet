@@ -13,6 +13,7 @@ import server/row_ids
 import server/slots
 import server/verbs { Caller, Outcome }
 import ./access { VolumeKey }
+import ./locks
 
 // Administrators have a line of their own, so that they don't wait behind all of the hosts.
 pub type Line = hosts(VolumeKey) | admins(VolumeKey)
@@ -67,7 +68,7 @@ pub inline fn wait_in<R, E>(line: Line, f: fn() -> R fails E | error.Error) -> R
     front = "front of {name}"
     may_pass =
       slots.run_when_free(front, () => 1, time_until(arrived + 100ms), () => true) else false
-    if may_pass and unless_locked(f) is some(result) { return result }
+    if may_pass and locks.unless_locked(f) is some(result) { return result }
 
     in_slot(front, 1, deadline, () => {
       retry(deadline, () => in_slot("retries", retries_at_once, deadline, f))
@@ -83,7 +84,7 @@ inline fn in_slot<R, E>(
   deadline: MonotonicTime,
   f: fn() -> R fails E | error.Error,
 ) -> R {
-  slots.run_when_free(name, () => count, time_until(deadline), f) else fail busy()
+  slots.run_when_free(name, () => count, time_until(deadline), f) else fail locks.busy()
 }
 
 // Runs the transaction `f` until it gets its locks. A try that waited for one needs no pause.
@@ -91,40 +92,9 @@ inline fn retry<R, E>(deadline: MonotonicTime, f: fn() -> R fails E | error.Erro
   var pauses = backoff.Backoff.new(first_delay: 2ms, max_delay: 200ms)
   loop {
     next_try = Clock.monotonic() + pauses.next_delay()
-    if unless_locked(f) is some(result) { return result }
-    if next_try > deadline or tasks.sleep(time_until(next_try)) != :woke { fail busy() }
+    if locks.unless_locked(f) is some(result) { return result }
+    if next_try > deadline or tasks.sleep(time_until(next_try)) != :woke { fail locks.busy() }
   }
-}
-
-// Runs `f`, which waits for a caller's changes to end, as a transaction. While it waits, their new
-// changes queue behind it, and each holds a connection. So if a frozen copy of the server keeps it
-// waiting, it keeps stepping aside. It grows more patient, so that a busy caller can't hold it off.
-pub inline fn wait_for_caller(f: pure fn(edit Tx) fails error.Error allowing marks.InTx) {
-  began = Clock.monotonic()
-  loop {
-    waited = Clock.monotonic() - began
-    timeout = "{(200ms + waited / 10).ms()}ms"
-    done = unless_locked(() => db.transaction(tx => {
-      _ = tx.one<Text>("select set_config('lock_timeout', {timeout}, true)")
-      f(edit tx)
-    }))
-
-    if done is not none { return }
-    if waited > 25s or tasks.sleep(200ms) != :woke { fail busy() }
-  }
-}
-
-// Returns none if the transaction `f` was rolled back because it couldn't get a lock. The codes
-// are from `storage.lock`, and from Postgres's `lock_timeout`.
-inline fn unless_locked<R, E>(f: fn() -> R fails E | error.Error) -> R? {
-  some(f()) catch error.Error(failure) {
-    if failure.code is not "stuck" | "55P03" or not failure.had_no_effect() { fail failure }
-    none
-  }
-}
-
-fn busy() -> error.Error {
-  error.with_retry_after(error.unavailable("a volume is busy", code: "busy"), 1s)
 }
 
 // A method and a path, which are checked against the handler as a `router.change`'s are.
