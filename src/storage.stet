@@ -6,6 +6,7 @@ import server/db_group
 import ./access { VolumeKey }
 import ./locks
 import ./queues { Command }
+import ./turns
 import ./volumes { Change, Header, Path, Volume }
 
 fn tables_of(edit volume: Volume, edit tables: db_group.Tables) {
@@ -37,6 +38,9 @@ pub fn apply(edit tx: Tx, key: VolumeKey, change: Change) -> (List<Int>, Volume)
   )
 }
 
+// As Postgres reads it.
+const lock_timeout = "{turns.lock_timeout.ms()}ms"
+
 // Keeps others from changing the volume until `tx` has ended, and returns the database's time.
 //
 // A transaction that waits holds a connection and its caller's session or key. So this fails if the
@@ -46,7 +50,7 @@ pub fn lock(edit tx: Tx, key: VolumeKey) -> Moment {
   // The `case` runs before the row is locked, and sets the timeout before it waits.
   now = tx.one<Moment>("""
     select now() from {key.header()}
-    where case when set_config('lock_timeout', '100ms', true) is not null then
+    where case when set_config('lock_timeout', {lock_timeout}, true) is not null then
       pg_advisory_xact_lock(hashtextextended(current_schema() || ' volume', {key.id})) is not null end
     for no key update skip locked
     """)
