@@ -46,11 +46,17 @@ pub fn add_routes(edit router: http.Router<Text>) {
 data Colleague is Json { id: Text, name: Text }
 data Colleagues is Json { items: List<Colleague> }
 
+fn Colleague.new(member: members.Member) -> Colleague {
+  Colleague { id: member.id, name: member.name }
+}
+
+fn reply_with(status: u16, member: members.Member) -> Response {
+  http.json(status, json.encode(Colleague(member)))
+}
+
 fn log_in(_: Anyone<NoLimit>, request: Request) -> Response {
   login = members.login_in(request, "name")
-  response = members.log_in(request, login, accounts, (_, member) => {
-    http.json(200, json.encode(Colleague { id: member.id, name: member.name }))
-  })
+  response = members.log_in(request, login, accounts, (_, member) => reply_with(200, member))
 
   // That may have ended their least recently used session, without waiting for its changes.
   if members_sql.by_name(login.name) is some(member) { endings.wait_for_admin(member.id) }
@@ -65,12 +71,16 @@ fn log_out(admin: Admin, request: Request) -> Response {
 // Fails with 403 if it isn't the caller's, or with 401 if their session has ended.
 pub fn confirm_password(admin: Admin, request: Request, password: Password) {
   caller = http.caller_of_staff(admin)
-  try_password(admin, request, () => members.confirm_password(request, caller, password, accounts))
+  unless_session_ended(
+    admin,
+    request,
+    () => members.confirm_password(request, caller, password, accounts),
+  )
 }
 
 // The library takes any password for a wrong guess once its session has ended, and counts it. So
 // the session is checked before `attempt`, and again if that refuses the password.
-inline fn try_password<R>(
+inline fn unless_session_ended<R>(
   admin: Admin,
   request: Request,
   attempt: fn() -> R fails error.Error,
@@ -98,7 +108,7 @@ data PasswordChange is Json { password: Password, new_password: Password }
 fn change_password(admin: Admin, request: Request, change: PasswordChange) -> Response {
   caller = http.caller_of_staff(admin)
   endings.wait_for_admin(caller.id)
-  try_password(
+  unless_session_ended(
     admin,
     request,
     () => members.new_password(
@@ -107,9 +117,7 @@ fn change_password(admin: Admin, request: Request, change: PasswordChange) -> Re
       change.password,
       change.new_password,
       accounts,
-      (_, member) => {
-        http.json(200, json.encode(Colleague { id: member.id, name: member.name }))
-      },
+      (_, member) => reply_with(200, member),
     ),
   )
 }
@@ -124,7 +132,7 @@ fn add_colleague(admin: Admin, request: Request, new: NewColleague) -> Response 
   idempotency_sql.write(request, caller, tx => {
     added = members.add_account(edit tx, new.name, hash, accounts)
     members.set_role(edit tx, added.id, role, members.as_staff(admin), accounts)
-    http.json(201, json.encode(Colleague { id: added.id, name: added.name }))
+    reply_with(201, added.to_member())
   })
 }
 
@@ -152,8 +160,7 @@ fn remove_colleague(admin: Admin, request: Request, id: Str, own: OwnPassword) -
 }
 
 fn list(_: Admin) -> Colleagues {
-  items = members_sql.list().items.map(member => Colleague { id: member.id, name: member.name })
-  Colleagues { items }
+  Colleagues { items: members_sql.list().items.map(member => Colleague(member)) }
 }
 
 // This ignores an idempotency key, since the colleague may have signed in since the first time.

@@ -9,8 +9,8 @@ import ./access
 import ./ordering { Operation }
 import ./storage
 import ./turns
-import ./views { CommandView, Routing }
-import ./volumes { PathState, Probe, Report, max_commands }
+import ./views { CommandView, ProbedPath, Routing }
+import ./volumes { Probe, Report, max_commands }
 
 pub fn add_routes(edit router: http.Router<Text>) {
   router.with(access.host_routes, group => {
@@ -85,8 +85,6 @@ fn report(caller: SignedIn<Text>, edit tx: Tx, volume_id: Int, body: Reports) ->
 type ProbeList = List<Probe> where it.size <= 256
 data Probes is Json { probes: ProbeList }
 
-// A host isn't told which other hosts have marked a path.
-data ProbedPath is Json { name: Text, score: Int, state: PathState }
 data Probed is Json { volume: Routing, paths: List<ProbedPath> }
 
 // The paths are part of the volume, whose id is in the reply.
@@ -95,12 +93,5 @@ Probed is row_ids.Searchable { skip paths }
 fn probe(caller: SignedIn<Text>, edit tx: Tx, volume_id: Int, body: Probes) -> Probed {
   host = access.host_for_change(edit tx, caller, volume_id)
   (_, volume) = storage.apply(edit tx, host.key, :probe(host.id, body.probes))
-  Probed {
-    volume: views.routing(host.key.id, volume),
-    paths: volume.paths.map((name, path) => ProbedPath {
-      name,
-      score: path.score,
-      state: path.state(),
-    }),
-  }
+  Probed { volume: views.routing(host.key.id, volume), paths: views.probed_paths(volume) }
 }

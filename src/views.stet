@@ -4,7 +4,7 @@ import server/row_ids { Id }
 import ./access { Volumes }
 import ./ordering { Operation }
 import ./queues
-import ./volumes { Volume }
+import ./volumes { PathState, Volume }
 
 pub data Routing { id: Id<Volumes>, active_path: Text, pinned_path: Text?, draining_to: Text? }
 pub Routing is Json { writes_null = true }
@@ -16,6 +16,25 @@ pub fn routing(id: Int, volume: Volume) -> Routing {
     pinned_path: volume.header.pinned_path,
     draining_to: volume.draining_to(),
   }
+}
+
+pub data PathView is Json { name: Text, score: Int, state: PathState, down_for: List<Int> }
+
+// The paths as an administrator sees them.
+pub fn paths(volume: Volume) -> List<PathView> {
+  volume.paths.map((name, path) => PathView {
+    name,
+    score: path.score,
+    state: path.state(),
+    down_for: path.marks.value.down_for.keys().sorted(),
+  })
+}
+
+pub data ProbedPath is Json { name: Text, score: Int, state: PathState }
+
+// The paths as a host sees them. It isn't told which other hosts have marked one.
+pub fn probed_paths(volume: Volume) -> List<ProbedPath> {
+  volume.paths.map((name, path) => ProbedPath { name, score: path.score, state: path.state() })
 }
 
 pub type State = queued | in_flight | cleared

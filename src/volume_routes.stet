@@ -14,8 +14,8 @@ import ./admins { Admin }
 import ./names { Name }
 import ./storage
 import ./turns
-import ./views { CommandView, Routing }
-import ./volumes { PathState }
+import ./views { CommandView, PathView, Routing }
+import ./volumes { Change }
 
 pub fn add_routes(edit router: http.Router<Text>) {
   router.change("POST /volumes", add)
@@ -92,8 +92,6 @@ fn list(admin: Admin, paging: owned.Wanted<100>) -> Page<Summary> {
   db.page<Summary>(summaries, "id", paging.page())
 }
 
-data PathView is Json { name: Text, score: Int, state: PathState, down_for: List<Int> }
-
 data Details is Json {
   routing: format.Flat<Routing>,
   name: Text,
@@ -111,48 +109,43 @@ fn show(admin: Admin, edit tx: Tx, id: Int) -> Details {
     host_ids: tx.all<Int>(
       "select host_id from {access.attachments(admin)} where volume_id = {id} order by host_id"
     ),
-    paths: volume.paths.map((name, path) => PathView {
-      name,
-      score: path.score,
-      state: path.state(),
-      down_for: path.marks.value.down_for.keys().sorted(),
-    }),
+    paths: views.paths(volume),
     commands: views.queue(volume),
   }
 }
 
 fn line(admin: Admin, volume_id: Int) -> turns.Line { :admins(access.volume(admin, volume_id)) }
 
+fn administer(admin: Admin, edit tx: Tx, volume_id: Int, change: Change) -> Routing {
+  (_, volume) = storage.apply(edit tx, access.volume(admin, volume_id), change)
+  views.routing(volume_id, volume)
+}
+
 data OnePath is Json { path: Text }
 
 // The volume may still have to drain, which the reply's `draining_to` shows.
 fn pin(admin: Admin, edit tx: Tx, volume_id: Int, wanted: OnePath) -> Routing {
-  (_, volume) = storage.apply(edit tx, access.volume(admin, volume_id), :pin(wanted.path))
-  views.routing(volume_id, volume)
+  administer(admin, edit tx, volume_id, :pin(wanted.path))
 }
 
 fn unpin(admin: Admin, edit tx: Tx, volume_id: Int) -> Routing {
-  (_, volume) = storage.apply(edit tx, access.volume(admin, volume_id), :pin(none))
-  views.routing(volume_id, volume)
+  administer(admin, edit tx, volume_id, :pin(none))
 }
 
 // The volume stays on a disabled path until that has drained.
 fn disable(admin: Admin, edit tx: Tx, volume_id: Int, wanted: OnePath) -> Routing {
-  (_, volume) = storage.apply(edit tx, access.volume(admin, volume_id), :disable(wanted.path))
-  views.routing(volume_id, volume)
+  administer(admin, edit tx, volume_id, :disable(wanted.path))
 }
 
 fn enable(admin: Admin, edit tx: Tx, volume_id: Int, wanted: OnePath) -> Routing {
-  (_, volume) = storage.apply(edit tx, access.volume(admin, volume_id), :enable(wanted.path))
-  views.routing(volume_id, volume)
+  administer(admin, edit tx, volume_id, :enable(wanted.path))
 }
 
 data AllPaths is Json { paths: PathNames }
 
 fn set_paths(admin: Admin, edit tx: Tx, volume_id: Int, wanted: AllPaths) -> Routing {
   check_distinct(wanted.paths)
-  (_, volume) = storage.apply(edit tx, access.volume(admin, volume_id), :set_paths(wanted.paths))
-  views.routing(volume_id, volume)
+  administer(admin, edit tx, volume_id, :set_paths(wanted.paths))
 }
 
 data Cleared is Json { volume: Routing, cleared: List<CommandView> }
