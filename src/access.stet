@@ -111,6 +111,13 @@ pub fn host_for_read(caller: http.SignedIn<Text>, volume_id: Int) -> AttachedHos
   db.snapshot(tx => attached(edit tx, host_id_of(device), volume_id))
 }
 
+pub fn host_for_admin(edit tx: Tx, _: Admin, volume_id: Int, id: Int) -> AttachedHost {
+  claim if succeeds { result.id == id and result.key.id == volume_id }
+  claim if succeeds { attached returned _ }
+
+  attached(edit tx, id, volume_id)
+}
+
 fn host_id_of(device: Str) -> Int { device.to_int() else panic("a key's device is a host's id") }
 
 // To a host that isn't attached, the volume doesn't exist.
@@ -121,47 +128,6 @@ fn attached(edit tx: Tx, id: Int, volume_id: Int) -> AttachedHost {
     )
   )
   AttachedHost { id, key: VolumeKey { id: volume_id } }
-}
-
-// A host that had no working key when its count was `keys_made`. The library can't list keys inside
-// a transaction, so there an unchanged count is what shows that it still has none.
-pub type KeylessHost { host: AttachedHost, keys_made: Int }
-
-pub fn count_key(edit tx: Tx, admin: Admin, id: Int) {
-  tx.must_change("update {hosts(admin)} set keys_made = keys_made + 1 where id = {id}")
-}
-
-// Returns none if the host has a key that works.
-pub fn keyless_host(admin: Admin, volume_id: Int, id: Int) -> KeylessHost? {
-  claim if succeeds and result is some(keyless) {
-    keyless.host.id == id and keyless.host.key.id == volume_id
-  }
-
-  claim if succeeds { attached returned _ }
-  claim if succeeds and result is not none {
-    any api_keys_sql.list_device_keys(_) returned keys { keys.all(key => not key.active) }
-  }
-
-  // The count is read first, so a key that the list misses has changed it.
-  found = db.snapshot(tx => KeylessHost {
-    host: attached(edit tx, id, volume_id),
-    keys_made: error.found(tx.one<Int>("select keys_made from {hosts(admin)} where id = {id}")),
-  })
-
-  if api_keys_sql.list_device_keys("{id}").any(key => key.active) { return none }
-  found
-}
-
-// Making a key for the host waits until `tx` has ended.
-pub fn host_to_clear(edit tx: Tx, keyless: KeylessHost) -> AttachedHost {
-  id = keyless.host.id
-  keys_made = tx.one<Int>("select keys_made from {Hosts.rows()} where id = {id} for share")
-  if keys_made != some(keyless.keys_made) { fail host_has_keys() }
-  keyless.host
-}
-
-pub fn host_has_keys() -> error.Error {
-  error.conflict("The host has a key that works.", code: "host_has_keys")
 }
 
 pub fn VolumeKey.header(self) -> sql.Writable<Volumes, sql.Everyone> {

@@ -15,6 +15,7 @@ import server/verbs { Verbs }
 import ./access { Hosts }
 import ./admins { Admin }
 import ./endings
+import ./keyless
 import ./names { Name }
 
 pub fn add_routes(edit router: http.Router<Text>) {
@@ -50,7 +51,7 @@ fn add_key(admin: Admin, request: Request, id: Int, new: NewKey) -> Response {
   admins.confirm_password(admin, request, new.password)
   idempotency_sql.write(request, caller, tx => {
     _ = error.found(tx.find<Host>(access.hosts(admin), id))
-    access.count_key(edit tx, admin, id)
+    keyless.count_key(edit tx, admin, id)
     token = auth.new_prefixed_token(access.key_prefix)
     options = api_keys_sql.Options { sessions: admins.accounts.sessions() }
     rights = api_keys_sql.device_key_rights("{id}")

@@ -20,6 +20,7 @@ import ./database
 import ./decay
 import ./host_routes
 import ./hosts
+import ./keyless
 import ./storage
 import ./turns
 import ./volume_routes
@@ -29,7 +30,7 @@ claim never uses Db.write except [
   storage.apply,
   volume_routes.add,
   hosts.add,
-  access.count_key,
+  keyless.count_key,
   access.remember_removed,
 ]
 
@@ -48,7 +49,7 @@ claim before storage.apply(_, key, change) inside db.change, decay.decay {
 
 // Clearing a host goes by this count, so no key is made without it.
 claim before api_keys_sql.add(_, _, _, _, _, _) inside idempotency_sql.write {
-  access.count_key returned _
+  keyless.count_key returned _
 }
 
 // No other permission reaches a colleague's sessions or account, so a session alone can't.
@@ -72,7 +73,7 @@ spec fn is_administered(key: access.VolumeKey) -> Bool {
 }
 
 spec fn is_keyless(host_id: Int, key: access.VolumeKey) -> Bool {
-  any access.host_to_clear(_, _) returned host { host.id == host_id and host.key.id == key.id }
+  any keyless.confirm(_, _, _) returned host { host.id == host_id and host.key.id == key.id }
 }
 
 fn add_routes(edit router: http.Router<Text>) {

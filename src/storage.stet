@@ -38,6 +38,18 @@ pub fn apply(edit tx: Tx, key: VolumeKey, change: Change) -> (List<Int>, Volume)
   )
 }
 
+// Like `apply`, but first returns the volume as it was just before the change.
+pub fn apply_with_before(
+  edit tx: Tx,
+  key: VolumeKey,
+  change: Change,
+) -> (Volume, List<Int>, Volume) {
+  _ = lock(edit tx, key)
+  before = load(edit tx, key)
+  (ids, after) = apply(edit tx, key, change)
+  (before, ids, after)
+}
+
 // As Postgres reads it.
 const lock_timeout = "{turns.lock_timeout.ms()}ms"
 
@@ -46,7 +58,7 @@ const lock_timeout = "{turns.lock_timeout.ms()}ms"
 // A transaction that waits holds a connection and its caller's session or key. So this fails if the
 // volume is stuck, and `turns` tries again later. It does wait briefly behind other changes, in the
 // queue for an advisory lock, so that a busy volume serves every copy of the server in turn.
-pub fn lock(edit tx: Tx, key: VolumeKey) -> Moment {
+fn lock(edit tx: Tx, key: VolumeKey) -> Moment {
   // The `case` runs before the row is locked, and sets the timeout before it waits.
   now = tx.one<Moment>("""
     select now() from {key.header()}

@@ -115,3 +115,10 @@ pub fn queue_of_host(volume: Volume, host_id: Int) -> List<CommandView> {
   ids = queues.planned_ids(volume.queue).filter(id => volume.queue[id].host_id == host_id)
   commands(volume, ids)
 }
+
+pub data Cleared is Json { volume: Routing, cleared: List<CommandView> }
+
+// The cleared commands are shown as they were before, which tells which writes are in doubt.
+pub fn cleared(id: Int, before: Volume, cleared_ids: [Int], after: Volume) -> Cleared {
+  Cleared { volume: routing(id, after), cleared: commands(before, cleared_ids) }
+}

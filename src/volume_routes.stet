@@ -11,6 +11,7 @@ import server/row_ids { Id }
 import server/verbs { Verbs }
 import ./access { Volumes }
 import ./admins { Admin }
+import ./keyless
 import ./names { Name }
 import ./storage
 import ./turns
@@ -148,30 +149,22 @@ fn set_paths(admin: Admin, edit tx: Tx, volume_id: Int, wanted: AllPaths) -> Rou
   administer(admin, edit tx, volume_id, :set_paths(wanted.paths))
 }
 
-data Cleared is Json { volume: Routing, cleared: List<CommandView> }
-
-// The administrator vouches that the host is fenced. The reply has its commands as they were, which
-// shows which writes are in doubt.
+// The administrator vouches that the host is fenced. Unlike the routes above, this one has to look
+// at the host's keys before its transaction, so it joins the line by itself.
 fn clear(admin: Admin, request: Request, volume_id: Int, host_id: Int) -> Response {
   caller = http.caller_of_staff(admin)
 
   // A retry of a clear that was saved gets its first reply, and never reaches this refusal.
-  keyless = access.keyless_host(admin, volume_id, host_id)
-    else return idempotency_sql.write(request, caller, _ => fail access.host_has_keys())
+  found = keyless.find(admin, volume_id, host_id)
+    else return idempotency_sql.write(request, caller, _ => fail keyless.host_has_keys())
 
   turns.wait_in(line(admin, volume_id), () => {
     idempotency_sql.write(request, caller, tx => {
-      host = access.host_to_clear(edit tx, keyless)
-      _ = storage.lock(edit tx, host.key)
-      before = storage.load(edit tx, host.key)
-      (ids, volume) = storage.apply(edit tx, host.key, :clear(host.id))
-      reply = Cleared {
-        volume: views.routing(volume_id, volume),
-        cleared: views.commands(before, ids),
-      }
+      host = keyless.confirm(edit tx, admin, found)
+      (before, ids, after) = storage.apply_with_before(edit tx, host.key, :clear(host.id))
 
       // A retry may be shown this, since no volume is ever deleted or hidden from an administrator.
-      http.json(200, json.encode(reply)).any_repeat()
+      http.json(200, json.encode(views.cleared(volume_id, before, ids, after))).any_repeat()
     })
   })
 }
