@@ -13,6 +13,7 @@ import time
 import uuid
 from contextlib import contextmanager
 from concurrent.futures import ThreadPoolExecutor
+from functools import partial
 from urllib.parse import quote
 
 PORTS = [int(os.environ["PORT"]), int(os.environ["PORT"]) + 1]
@@ -54,6 +55,15 @@ def add_host(admin, name):
     return host_id, ok(admin, "POST", f"/hosts/{host_id}/keys", {"password": PASSWORD})["key"]
 
 
+def oldest_key_id(admin, host_id):
+    return ok(admin, "GET", f"/hosts/{host_id}/keys")["items"][0]["id"]
+
+
+def add_volume(admin, host_ids, paths=("a", "b"), name=None, send=ok):
+    body = {"name": name or str(uuid.uuid4()), "paths": paths, "host_ids": host_ids}
+    return send(admin, "POST", "/volumes", body)["id"]
+
+
 def report_on(command, outcome, latency_us=500):
     return {"id": command["id"], "attempt": command["attempt"], "outcome": outcome, "latency_us": latency_us}
 
@@ -72,77 +82,120 @@ def must_wait(later, earlier):
     return "write" in kinds and bool(blocks[0] & blocks[1])
 
 
-def race(admin, hosts):
-    body = {"name": "raced", "paths": ["a", "b", "c"], "host_ids": [host_id for host_id, _ in hosts]}
-    volume = f"/volumes/{ok(admin, 'POST', '/volumes', body)['id']}"
-    unfinished, in_flight, paths_used = {}, {}, set()
-    lock, deadline = threading.Lock(), time.time() + 120
-    disabling = None  # Its reply, from when that arrives until the path is about to be enabled.
-    leaving_out = None  # The same, until the path is about to be listed again.
+class Absence:
+    """One time that a path is out of use: from when that was answered, until it's about to be put back.
+    A request only has to keep off the path if the same absence lasted from before it until after it."""
 
-    for _, key in hosts * 10:
+    def __init__(self, path=None):
+        self.path, self.is_over = path, path is None
+
+    def last_a_moment(self):
+        time.sleep(0.05)
+        self.is_over = True
+
+
+class Race:
+    """One volume, and the hosts' own record of what's unfinished and in flight on it."""
+
+    def __init__(self, admin, hosts):
+        self.admin = admin
+        self.volume = f"/volumes/{add_volume(admin, [host_id for host_id, _ in hosts], ['a', 'b', 'c'])}"
+        self.unfinished, self.in_flight, self.paths_used = {}, {}, set()
+        self.lock, self.deadline = threading.Lock(), time.time() + 120
+        self.disabled, self.left_out = Absence(), Absence()
+
+    # What the hosts do.
+
+    def submit(self, key):
         operations = [random_operation() for _ in range(10)]
-        ids = ok(key, "POST", f"/host{volume}/commands", {"operations": operations})["ids"]
-        unfinished.update(zip(ids, operations))
+        ids = ok(key, "POST", f"/host{self.volume}/commands", {"operations": operations})["ids"]
+        self.unfinished.update(zip(ids, operations))
 
-    def work(key):
-        while unfinished and time.time() < deadline:
-            before, left_before = disabling, leaving_out
-            sent = ok(key, "POST", f"/host{volume}/dispatch", {"limit": 3})
-            path, reports = sent["volume"]["active_path"], []
-            if before and before is disabling and sent["commands"]:
-                assert path != before["disabled"], "a command was handed out on a disabled path"
-            if left_before and left_before is leaving_out:
-                assert path != left_before["left_out"], "it's on a path that was left out"
-            with lock:
-                for command in sent["commands"]:
-                    number, operation = command["id"], command["operation"]
-                    assert number not in in_flight and unfinished[number] == operation, command
-                    assert set(in_flight.values()) <= {path}, "it moved before the drain"
-                    assert not any(n < number and must_wait(operation, other) for n, other in unfinished.items()), command
-                    in_flight[number] = path
-                    paths_used.add(path)
+    def work(self, key):
+        while self.unfinished and time.time() < self.deadline:
+            path, commands = self.dispatch(key)
+            self.begin(path, commands)
             time.sleep(random.random() / 50)
-            with lock:
-                for command in sent["commands"]:
-                    has_failed = path == "a" and random.random() < 0.5
-                    reports.append(report_on(command, "error" if has_failed else "ok"))
-                    del in_flight[command["id"]]
-                    if not has_failed:
-                        del unfinished[command["id"]]
-            if reports:
-                recorded = ok(key, "POST", f"/host{volume}/reports", {"reports": reports})["recorded"]
-                assert recorded == [each["id"] for each in reports]
+            self.finish(key, path, commands)
+
+    def dispatch(self, key):
+        disabled, left_out = self.disabled, self.left_out
+        sent = ok(key, "POST", f"/host{self.volume}/dispatch", {"limit": 3})
+        path = sent["volume"]["active_path"]
+        if not disabled.is_over and sent["commands"]:
+            assert path != disabled.path, "a command was handed out on a disabled path"
+        if not left_out.is_over:
+            assert path != left_out.path, "it's on a path that was left out"
+        return path, sent["commands"]
+
+    def begin(self, path, commands):
+        with self.lock:
+            for command in commands:
+                number, operation = command["id"], command["operation"]
+                assert number not in self.in_flight and self.unfinished[number] == operation, command
+                assert set(self.in_flight.values()) <= {path}, "it moved before the drain"
+                assert not any(n < number and must_wait(operation, other) for n, other in self.unfinished.items()), command
+                self.in_flight[number] = path
+                self.paths_used.add(path)
+
+    def finish(self, key, path, commands):
+        """Half of the commands on the path a fail."""
+        reports = []
+        with self.lock:
+            for command in commands:
+                has_failed = path == "a" and random.random() < 0.5
+                reports.append(report_on(command, "error" if has_failed else "ok"))
+                del self.in_flight[command["id"]]
+                if not has_failed:
+                    del self.unfinished[command["id"]]
+        if reports:
+            recorded = ok(key, "POST", f"/host{self.volume}/reports", {"reports": reports})["recorded"]
+            assert recorded == [each["id"] for each in reports]
+
+    # What the administrator does meanwhile.
+
+    def pin_for_a_moment(self):
+        """Returns the path that's active once the pin is lifted."""
+        ok(self.admin, "PUT", f"{self.volume}/pin", {"path": random.choice("abc")})
+        time.sleep(0.05)
+        return ok(self.admin, "DELETE", f"{self.volume}/pin")["active_path"]
+
+    def disable_for_a_moment(self, path):
+        ok(self.admin, "POST", f"{self.volume}/disable", {"path": path})
+        self.disabled = Absence(path)
+        self.disabled.last_a_moment()
+        ok(self.admin, "POST", f"{self.volume}/enable", {"path": path})
+
+    def leave_out_for_a_moment(self, path):
+        status, text = call(self.admin, "PUT", f"{self.volume}/paths", {"paths": sorted(set("abcd") - {path})})
+        if status != 200:
+            assert status == 409 and b"path_in_use" in text, (status, text)
+            return
+        with self.lock:
+            assert path not in self.in_flight.values(), "a path was left out before its drain"
+        self.left_out = Absence(path)
+        self.left_out.last_a_moment()
+        ok(self.admin, "PUT", f"{self.volume}/paths", {"paths": ["a", "b", "c", "d"]})
+
+
+def work_while_paths_change(admin, hosts):
+    race = Race(admin, hosts)
+    for _, key in hosts * 10:
+        race.submit(key)
 
     with ThreadPoolExecutor(4) as pool:
-        workers = [pool.submit(work, key) for _, key in hosts * 2]
+        workers = [pool.submit(race.work, key) for _, key in hosts * 2]
         while not any(worker.done() for worker in workers):
-            ok(admin, "PUT", f"{volume}/pin", {"path": random.choice("abc")})
+            active = race.pin_for_a_moment()
             time.sleep(0.05)
-            active = ok(admin, "DELETE", f"{volume}/pin")["active_path"]
-            time.sleep(0.05)
-            disabling = {**ok(admin, "POST", f"{volume}/disable", {"path": active}), "disabled": active}
-            time.sleep(0.05)
-            disabling = None
-            ok(admin, "POST", f"{volume}/enable", {"path": active})
-
-            active = ok(admin, "GET", volume)["active_path"]
-            status, text = call(admin, "PUT", f"{volume}/paths", {"paths": sorted(set("abcd") - {active})})
-            if status == 200:
-                with lock:
-                    assert active not in in_flight.values(), "a path was left out before its drain"
-                leaving_out = {**json.loads(text), "left_out": active}
-                time.sleep(0.05)
-                leaving_out = None
-                ok(admin, "PUT", f"{volume}/paths", {"paths": ["a", "b", "c", "d"]})
-            else:
-                assert status == 409 and b"path_in_use" in text, (status, text)
-        deadline = 0
+            race.disable_for_a_moment(active)
+            race.leave_out_for_a_moment(ok(admin, "GET", race.volume)["active_path"])
+        race.deadline = 0
         for worker in workers:
             worker.result()
 
-    assert not unfinished and ok(admin, "GET", volume)["commands"] == []
-    assert len(paths_used) > 1
+    assert not race.unfinished and ok(admin, "GET", race.volume)["commands"] == []
+    assert len(race.paths_used) > 1
 
 
 def end_while_in_use(change, read, end, count_saved):
@@ -176,9 +229,8 @@ def end_while_in_use(change, read, end, count_saved):
 
 def revoke_key_in_use(admin):
     host_id, key = add_host(admin, "revoked")
-    key_id = ok(admin, "GET", f"/hosts/{host_id}/keys")["items"][0]["id"]
-    body = {"name": "revoked", "paths": ["a"], "host_ids": [host_id]}
-    volume = f"/volumes/{ok(admin, 'POST', '/volumes', body)['id']}"
+    key_id = oldest_key_id(admin, host_id)
+    volume = f"/volumes/{add_volume(admin, [host_id], ['a'])}"
     end_while_in_use(
         lambda port: call(key, "POST", f"/host{volume}/commands", {"operations": [{"kind": "barrier"}]}, port)[0],
         lambda port: call(key, "GET", f"/host{volume}/commands", port=port)[0],
@@ -258,15 +310,23 @@ def timed(label, *request):
     return reply
 
 
+def huge_writes(count):
+    """No two overlap and they're in reverse order, which is the most work to send and to replan."""
+    return [{"kind": "write", "block": 2**52 - 1 - n * 2**32, "count": 2**32} for n in range(count)]
+
+
+def longest_names(start, end):
+    return [f"{n:0223}" for n in range(start, end)]
+
+
 def largest_inputs(admin, hosts):
     host_id, key = hosts[0]
     others = [ok(admin, "POST", "/hosts", {"name": f"spare{n}"})["id"] for n in range(255)]
-    paths = [f"{n:0223}" for n in range(64)]
-    body = {"name": "v" * 223, "paths": paths, "host_ids": [host_id] + others}
-    volume = f"/volumes/{timed('add', admin, 'POST', '/volumes', body)['id']}"
+    paths = longest_names(0, 64)
+    volume_id = add_volume(admin, [host_id] + others, paths, name="v" * 223, send=partial(timed, "add"))
+    volume = f"/volumes/{volume_id}"
 
-    # No two overlap and they're in reverse order, which is the most work to send and to replan.
-    operations = [{"kind": "write", "block": 2**52 - 1 - n * 2**32, "count": 2**32} for n in range(1000)]
+    operations = huge_writes(1000)
     timed("submit", key, "POST", f"/host{volume}/commands", {"operations": operations})
     assert call(key, "POST", f"/host{volume}/commands", {"operations": operations[:1]})[0] == 409
     sent = timed("dispatch", key, "POST", f"/host{volume}/dispatch", {"limit": 1000})["commands"]
@@ -286,13 +346,12 @@ def largest_inputs(admin, hosts):
 
 def largest_clears(admin):
     hosts = [add_host(admin, "dead1"), add_host(admin, "dead2")]
-    body = {"name": "cleared", "paths": ["a", "b"], "host_ids": [host_id for host_id, _ in hosts]}
-    volume = f"/volumes/{ok(admin, 'POST', '/volumes', body)['id']}"
-    writes = [{"kind": "write", "block": 2**52 - 1 - n * 2**32, "count": 2**32} for n in range(999)]
+    volume = f"/volumes/{add_volume(admin, [host_id for host_id, _ in hosts])}"
+    writes = huge_writes(999)
 
     def clear(label, at):
         host_id = hosts[at][0]
-        key_id = ok(admin, "GET", f"/hosts/{host_id}/keys")["items"][0]["id"]
+        key_id = oldest_key_id(admin, host_id)
         ok(admin, "DELETE", f"/hosts/{host_id}/keys/{key_id}")
         reply = timed(label, admin, "POST", f"{volume}/hosts/{host_id}/clear")
         hosts[at] = host_id, ok(admin, "POST", f"/hosts/{host_id}/keys", {"password": PASSWORD})["key"]
@@ -318,8 +377,8 @@ def largest_marks(admin):
     """Each of 256 hosts marks each of 64 paths, and is part of the way to lifting its mark."""
     hosts = [add_host(admin, f"prober{n}") for n in range(256)]
     host_ids, key = [host_id for host_id, _ in hosts], hosts[0][1]
-    paths = [f"{n:0223}" for n in range(64)]
-    volume = f"/volumes/{ok(admin, 'POST', '/volumes', {'name': 'probed', 'paths': paths, 'host_ids': host_ids})['id']}"
+    paths = longest_names(0, 64)
+    volume = f"/volumes/{add_volume(admin, host_ids, paths)}"
     ok(admin, "PUT", f"{volume}/pin", {"path": paths[0]})
 
     outcomes = ["error", "error", "error", "ok"]
@@ -327,7 +386,7 @@ def largest_marks(admin):
     with ThreadPoolExecutor(4) as pool:
         list(pool.map(lambda host: ok(host[1], "POST", f"/host{volume}/probes", body), hosts[1:]))
 
-    writes = [{"kind": "write", "block": 2**52 - 1 - n * 2**32, "count": 2**32} for n in range(1000)]
+    writes = huge_writes(1000)
     timed("submit with marks", key, "POST", f"/host{volume}/commands", {"operations": writes})
     timed("probe", key, "POST", f"/host{volume}/probes", body)
     shown = timed("watch with marks", admin, "GET", volume)["paths"]
@@ -340,7 +399,7 @@ def largest_marks(admin):
     assert timed("disable and move", admin, "POST", f"{volume}/disable", {"path": paths[1]})["active_path"] == paths[2]
     assert len(timed("dispatch with marks", key, "POST", f"/host{volume}/dispatch", {"limit": 1000})["commands"]) == 1000
 
-    key_id = ok(admin, "GET", f"/hosts/{host_ids[0]}/keys")["items"][0]["id"]
+    key_id = oldest_key_id(admin, host_ids[0])
     ok(admin, "DELETE", f"/hosts/{host_ids[0]}/keys/{key_id}")
     timed("clear marks", admin, "POST", f"{volume}/hosts/{host_ids[0]}/clear")
     assert ok(admin, "GET", volume)["paths"][0]["down_for"] == host_ids[1:]
@@ -351,19 +410,18 @@ def largest_marks(admin):
         return reply
 
     ok(hosts[1][1], "POST", f"/host{volume}/commands", {"operations": writes})
-    others = [f"{n:0223}" for n in range(64, 128)]
+    others = longest_names(64, 128)
     set_paths("set the same paths", paths)
     assert set_paths("replace a path", paths[1:] + others[:1])["active_path"] == others[0]
     assert ok(admin, "GET", volume)["paths"][-2]["down_for"] == host_ids[1:]
-    others = [f"{n:0223}" for n in range(128, 192)]
+    others = longest_names(128, 192)
     assert set_paths("replace every path and move", others)["active_path"] == others[0]
 
 
 def decay_while_busy(admin, hosts):
     """A host polls a draining volume so hard that it's never unlocked. The servers stay healthy."""
     host_id, key = hosts[0]
-    body = {"name": "busy", "paths": ["a", "b"], "host_ids": [host_id]}
-    volume = f"/volumes/{ok(admin, 'POST', '/volumes', body)['id']}"
+    volume = f"/volumes/{add_volume(admin, [host_id])}"
     operations = [{"kind": "write", "block": n, "count": 1} for n in range(1000)]
     ok(key, "POST", f"/host{volume}/commands", {"operations": operations})
     sent = ok(key, "POST", f"/host{volume}/dispatch", {"limit": 1000})["commands"]
@@ -398,8 +456,7 @@ def holding(statement):
 
 
 def add_volumes(admin, host_id, count):
-    bodies = [{"name": str(uuid.uuid4()), "paths": ["a", "b"], "host_ids": [host_id]} for _ in range(count)]
-    return [ok(admin, "POST", "/volumes", body)["id"] for body in bodies]
+    return [add_volume(admin, [host_id]) for _ in range(count)]
 
 
 def submission(key, volume_id):
@@ -410,7 +467,7 @@ def serve_while_stuck(admin, hosts):
     """The volumes stay stuck until the other requests are answered, so none of those can have waited."""
     (host_id, key), (other_id, other_key) = add_host(admin, "waiting"), hosts[0]
     revoked = ok(admin, "POST", f"/hosts/{host_id}/keys", {"password": PASSWORD})
-    stuck, [idle] = add_volumes(admin, host_id, 100), add_volumes(admin, other_id, 1)
+    stuck, idle = add_volumes(admin, host_id, 100), add_volume(admin, [other_id])
     with ThreadPoolExecutor(201) as pool:
         with holding(f"select from volume where id between {stuck[0]} and {stuck[-1]} for update"):
             refused = pool.submit(call, *submission(revoked["key"], stuck[0]))
@@ -428,8 +485,8 @@ def end_while_frozen(admin, hosts):
     """A copy that freezes during a change keeps its caller's row locked, so ending that caller has to
     wait. Their other changes mustn't then take every connection. SQL's timeouts can't be simulated."""
     (host_id, key), (other_id, other_key) = add_host(admin, "frozen"), hosts[0]
-    key_id = ok(admin, "GET", f"/hosts/{host_id}/keys")["items"][0]["id"]
-    own, [idle] = add_volumes(admin, host_id, 20), add_volumes(admin, other_id, 1)
+    key_id = oldest_key_id(admin, host_id)
+    own, idle = add_volumes(admin, host_id, 20), add_volume(admin, [other_id])
     di_id = ok(admin, "POST", "/admins", {"name": "di", "initial_password": PASSWORD, "password": PASSWORD})["id"]
     login, password = {"name": "di", "password": PASSWORD}, {"password": PASSWORD}
 
@@ -467,7 +524,7 @@ def main():
             wait_until_up(port)
         admin = ok(None, "POST", "/login", {"name": "ann", "password": PASSWORD})["token"]
         hosts = [add_host(admin, "db1"), add_host(admin, "db2")]
-        race(admin, hosts)
+        work_while_paths_change(admin, hosts)
         revoke_key_in_use(admin)
         end_sessions_in_use(admin)
         ask_for_keys_while_sessions_end(admin)
