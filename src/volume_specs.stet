@@ -67,11 +67,11 @@ spec fn Change.keeps(self, name: Text) -> Bool {
   if self is :set_paths(names) { names.has(name) } else { true }
 }
 
-spec fn Change.leaves_path(self, was: Volume, name: Text) -> Bool {
+spec fn Change.has_path_after(self, was: Volume, name: Text) -> Bool {
   if self is :set_paths(names) { names.has(name) } else { was.paths.has(name) }
 }
 
-spec fn Change.leaves_disabled(self, name: Text, path: Path) -> Bool {
+spec fn Change.is_disabled_after(self, name: Text, path: Path) -> Bool {
   match self {
     :disable(named) if named == name => true
     :enable(named) if named == name => false
@@ -173,7 +173,7 @@ spec fn Change.clears(self, command: Command) -> Bool {
   self is :clear(host_id) and host_id == command.host_id
 }
 
-spec fn Change.leaves_cleared(self, command: Command) -> Bool {
+spec fn Change.is_cleared_after(self, command: Command) -> Bool {
   command.is_cleared or @clears(command)
 }
 
@@ -236,7 +236,7 @@ spec fn is_end_of_time(moment: Moment) -> Bool { moment + 1s == moment }
 
 // Partway through a change, the active path may have been left out, if the volume is about to move.
 spec fn Volume.can_settle(self) -> Bool {
-  @is_otherwise_sound()
+  @is_sound_but_may_lack_active_path()
     and (@paths.has(@header.active_path) or (queues.is_drained(@queue) and @should_leave()))
 }
 
@@ -281,7 +281,7 @@ spec fn Volume.has_charged(self, was: Volume, reports: [Report]) -> Bool {
   }
 }
 
-// The paths are as these probes of the host's leave them.
+// The paths are as they should be after these probes of the host's.
 spec fn Volume.has_counted(self, was: Volume, host_id: Int, probes: [Probe]) -> Bool {
   (every name: Text { @paths.has(name) == was.paths.has(name) }) and every name, path in was.paths {
     @paths.get(name) is some(now)

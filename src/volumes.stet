@@ -64,9 +64,12 @@ pub type Change =
   | decay
 
 // What's true of every stored volume.
-pub fn Volume.is_sound(self) -> Bool { @paths.has(@header.active_path) and @is_otherwise_sound() }
+pub fn Volume.is_sound(self) -> Bool {
+  @paths.has(@header.active_path) and @is_sound_but_may_lack_active_path()
+}
 
-fn Volume.is_otherwise_sound(self) -> Bool {
+// All of that, except that the active path needn't be among the volume's paths.
+fn Volume.is_sound_but_may_lack_active_path(self) -> Bool {
   if @header.pinned_path is some(pinned) and not @paths.has(pinned) { return false }
   if @header.decays_at is none and not @has_only_zero_scores() { return false }
   queues.is_in_order(@queue) and every id, command in @queue {
@@ -84,8 +87,8 @@ fn Volume.has_only_zero_scores(self) -> Bool {
 // drain is called off if its reason goes away. An active path that has just been left out counts as
 // not being up.
 pub fn Volume.draining_to(self) -> Text? {
-  claim if @is_otherwise_sound() { (result is not none) == @should_leave() }
-  claim if @is_otherwise_sound() and result is some(path) {
+  claim if @is_sound_but_may_lack_active_path() { (result is not none) == @should_leave() }
+  claim if @is_sound_but_may_lack_active_path() and result is some(path) {
     path != @header.active_path and @may_move(@header.active_path, path)
   }
 
@@ -132,7 +135,7 @@ pub fn Volume.apply(edit self, change: Change, now: Moment) -> List<Int> {
 
   // No command is lost, altered or marked as cleared, unless its own host is cleared.
   claim every id, command in (old self).queue {
-    if succeeds and not change.finishes(id, command) and not change.leaves_cleared(command) {
+    if succeeds and not change.finishes(id, command) and not change.is_cleared_after(command) {
       still_has(@queue, id, command)
     }
   }
@@ -140,13 +143,13 @@ pub fn Volume.apply(edit self, change: Change, now: Moment) -> List<Int> {
   // A cleared host's commands all go, except for a barrier with a command ahead of it. That stays,
   // marked, until the change that leaves nothing ahead.
   claim every id, command in (old self).queue {
-    if succeeds and change.leaves_cleared(command) {
+    if succeeds and change.is_cleared_after(command) {
       @queue.has(id) == (command.operation.value is :barrier and queues.has_work_ahead(@queue, id))
     }
   }
 
   claim every id, command in (old self).queue {
-    if succeeds and change.leaves_cleared(command) and @queue.get(id) is some(kept) {
+    if succeeds and change.is_cleared_after(command) and @queue.get(id) is some(kept) {
       kept == Command { ..command, is_cleared: true, position: kept.position }
     }
   }
@@ -183,7 +186,7 @@ pub fn Volume.apply(edit self, change: Change, now: Moment) -> List<Int> {
 
   // A queued command waits until it's handed out, which counts as a new attempt.
   claim every id, command in (old self).queue {
-    if succeeds and command.in_flight_on is none and not change.leaves_cleared(command) {
+    if succeeds and command.in_flight_on is none and not change.is_cleared_after(command) {
       @queue.get(id) is some(kept)
         and if change is :dispatch(_, _) and result.has(id) {
           kept.in_flight_on == some(@header.active_path) and kept.attempts == command.attempts + 1
@@ -338,7 +341,7 @@ pub fn Volume.apply(edit self, change: Change, now: Moment) -> List<Int> {
   // Only an administrator disables a path, or ends that.
   claim every name, path in (old self).paths {
     if succeeds and change.keeps(name) {
-      @paths[name].is_disabled == change.leaves_disabled(name, path)
+      @paths[name].is_disabled == change.is_disabled_after(name, path)
     }
   }
 
@@ -377,7 +380,7 @@ pub fn Volume.apply(edit self, change: Change, now: Moment) -> List<Int> {
 
   // Setting the paths leaves just those listed, and no path comes or goes in any other way.
   claim every name: Text {
-    if succeeds { @paths.has(name) == change.leaves_path(old self, name) }
+    if succeeds { @paths.has(name) == change.has_path_after(old self, name) }
   }
 
   // A new path is up at 0, with no marks or counts.
@@ -515,7 +518,7 @@ pub fn Volume.apply(edit self, change: Change, now: Moment) -> List<Int> {
     }
   }
 
-  prove every name: Text { @paths.has(name) == change.leaves_path(old self, name) } by {
+  prove every name: Text { @paths.has(name) == change.has_path_after(old self, name) } by {
     cases change
   }
 
@@ -547,7 +550,7 @@ pub fn Volume.apply(edit self, change: Change, now: Moment) -> List<Int> {
 
   // What the change itself did to the queue, which `settle` has to carry through to the claims.
   prove every id, command in (old self).queue {
-    if change.leaves_cleared(command) {
+    if change.is_cleared_after(command) {
       if command.is_queued_barrier() {
         @queue.get(id) is some(kept) and kept == Command { ..command, is_cleared: true }
       } else {
