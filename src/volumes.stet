@@ -39,6 +39,15 @@ pub fn Path.state(self) -> PathState {
 
 fn Path.is_up(self) -> Bool { @state() == :up }
 
+// Raises the score for one command or probe.
+fn Path.charge(edit self, latency_us: Latency, has_failed: Bool) {
+  @score = if has_failed {
+    scores.after_error(@score, latency_us)
+  } else {
+    scores.after_completion(@score, latency_us)
+  }
+}
+
 // A path is known by its controller's name.
 pub data Volume { header: Header, paths: Map<Text, Path> = Map(), queue: Queue = Map() }
 
@@ -483,15 +492,16 @@ pub fn Volume.apply(edit self, change: Change, now: Moment) -> List<Int> {
     stays_on_course(old self, self, name, now)
   }
 
+  // These two can raise a score, which then has to decay.
+  if change is :report(_, _) | :probe(_, _) and @header.decays_at is none {
+    @header.decays_at = now + scores.decay_period
+  }
+
   ids = match change {
     :submit(host_id, operations) => @submit(host_id, operations)
     :dispatch(host_id, limit) => @dispatch(host_id, limit)
-    :report(host_id, reports) => {
-      if @header.decays_at is none { @header.decays_at = now + scores.decay_period }
-      @record_all(host_id, reports)
-    }
+    :report(host_id, reports) => @record_all(host_id, reports)
     :probe(host_id, probes) => {
-      if @header.decays_at is none { @header.decays_at = now + scores.decay_period }
       @count_probes(host_id, probes)
       List<Int>()
     }
@@ -708,12 +718,7 @@ fn Volume.record(edit self, host_id: Int, report: Report) -> Bool {
     :ok | :abandoned => _ = @queue.swap_remove(report.id)
   }
 
-  edit path = @paths[@header.active_path]
-  path.score = match report.outcome {
-    :ok => scores.after_completion(path.score, report.latency_us)
-    :error | :abandoned => scores.after_error(path.score, report.latency_us)
-  }
-
+  @paths[@header.active_path].charge(report.latency_us, has_failed: report.outcome != :ok)
   true
 }
 
@@ -728,10 +733,7 @@ fn Volume.count_probes(edit self, host_id: Int, probes: [Probe]) {
     @check_has_path(probe.path)
     edit path = @paths[probe.path]
     path.marks.value.count(host_id, probe.outcome)
-    path.score = match probe.outcome {
-      :ok => scores.after_completion(path.score, probe.latency_us)
-      :error => scores.after_error(path.score, probe.latency_us)
-    }
+    path.charge(probe.latency_us, has_failed: probe.outcome != :ok)
   }
 }
 
