@@ -1,10 +1,14 @@
-// What every change to a volume guarantees, by subject. The code that it runs is in volumes.stet.
+// What every change to a volume guarantees, by subject. The body is under the last heading. Apart
+// from the steps of its proof, it only calls `decay`, `make` and `settle` in volumes.stet.
 part of volumes
 
 // Returns the ids of the commands that were queued, sent, reported on or cleared.
 pub fn Volume.apply(edit self, change: Change, now: Moment) -> List<Int> {
   proved require @is_sound()
   claim if succeeds { @is_sound() }
+
+  // ## What's refused
+
   claim fails == match change {
     :submit(_, operations) => (old self).queue.size + operations.size > max_commands
     :probe(_, probes) => any probe in probes { not (old self).paths.has(probe.path) }
@@ -14,6 +18,28 @@ pub fn Volume.apply(edit self, change: Change, now: Moment) -> List<Int> {
     :set_paths(names) => not (old self).may_set_paths(names)
     else => false
   }
+
+  // ## Submitting
+
+  // A submission queues each of its commands, under ids that have never been used.
+  claim if succeeds and change is :submit(host_id, operations) {
+    result.size == operations.size and every at, operation in operations {
+      result[at] == (old self).header.last_command_id + 1 + at
+        and is_new(@queue, result[at], host_id, operation)
+    }
+  }
+
+  claim if succeeds {
+    @header.last_command_id - (old self).header.last_command_id
+      == if change is :submit(_, operations) { operations.size } else { 0 }
+  }
+
+  // No command appears in any other way.
+  claim every id, _ in @queue {
+    if succeeds and not (old self).queue.has(id) { change is :submit(_, _) and result.has(id) }
+  }
+
+  // ## No command is lost
 
   // A command that's in flight stays as it is, until its own host reports on that attempt or is
   // cleared.
@@ -32,6 +58,108 @@ pub fn Volume.apply(edit self, change: Change, now: Moment) -> List<Int> {
       still_has(@queue, id, command)
     }
   }
+
+  // A queued command waits until it's handed out, which counts as a new attempt.
+  claim every id, command in (old self).queue {
+    if succeeds and command.in_flight_on is none and not change.is_cleared_after(command) {
+      @queue.get(id) is some(kept)
+        and if change is :dispatch(_, _) and result.has(id) {
+          kept.in_flight_on == some(@header.active_path) and kept.attempts == command.attempts + 1
+        } else {
+          kept.in_flight_on is none and kept.attempts == command.attempts
+        }
+    }
+  }
+
+  // ## Dispatching
+
+  claim if change is :dispatch(_, limit) { succeeds and result.size <= limit }
+
+  // No host is sent another's command, or one that's already in flight or was cleared.
+  claim if change is :dispatch(host_id, _) {
+    succeeds and every id in result {
+      result.count_of(id) == 1
+        and (old self).queue.get(id) is some(command)
+        and command.host_id == host_id
+        and command.in_flight_on is none
+        and not command.is_cleared
+    }
+  }
+
+  // The harms that this is all meant to prevent, in words that share nothing with `queues`: nothing
+  // is in flight on another path, or ahead of a command that it has to follow.
+  claim every id, command in @queue {
+    if succeeds and command.in_flight_on is some(path) {
+      path == @header.active_path and every earlier_id, earlier in @queue {
+        if earlier_id < id {
+          not ordering.conflict(earlier.operation.value, command.operation.value)
+        }
+      }
+    }
+  }
+
+  // Nothing more is sent on a path that's disabled or that the volume should leave.
+  claim if change is :dispatch(_, _) and (old self).is_halted(now) {
+    succeeds and result.is_empty()
+  }
+
+  // The harm, in words that don't use `is_halted`: nothing is sent on a disabled path.
+  claim every id, command in @queue {
+    if succeeds and command.in_flight_on is some(name) and @paths[name].is_disabled {
+      (old self).queue.get(id) == some(command)
+    }
+  }
+
+  // Otherwise a host gets only its own commands that are ready, and all of those, up to its limit.
+  claim if change is :dispatch(host_id, limit) and not (old self).is_halted(now) {
+    succeeds and every id: Int {
+      if result.has(id) {
+        queues.is_ready((old self).queue, id, host_id) and @queue[id].in_flight_on is not none
+      } else {
+        result.size == limit or not queues.is_ready((old self).queue, id, host_id)
+      }
+    }
+  }
+
+  // The harm of a stall, in words that share nothing with `queues`: a host's command waits only for
+  // a drain, a disabled path, its limit or one that it has to follow.
+  claim every id, command in (old self).queue {
+    if change is :dispatch(host_id, limit)
+        and command.host_id == host_id
+        and command.in_flight_on is none
+        and not command.is_cleared {
+      succeeds
+        and (result.has(id)
+          or result.size == limit
+          or (old self).is_halted(now)
+          or any earlier_id, earlier in (old self).queue {
+            earlier_id < id and ordering.conflict(earlier.operation.value, command.operation.value)
+          })
+    }
+  }
+
+  // ## Reporting
+
+  // The first report on an attempt decides it: an error queues the command again, and anything else
+  // removes it.
+  claim if change is :report(host_id, reports) {
+    succeeds
+      and every report in counted((old self).queue, host_id, reports) { is_settled(@queue, report) }
+  }
+
+  claim if change is :report(host_id, reports) {
+    succeeds and result == counted((old self).queue, host_id, reports).map(report => report.id)
+  }
+
+  // The harm, in words that don't use `counted`: a command that's reported on is no longer in
+  // flight, and it isn't run again unless its host said that it failed.
+  claim every id, command in (old self).queue {
+    if succeeds and change.reports_on(id, command) and @queue.get(id) is some(kept) {
+      kept.in_flight_on is none and change.retries(id, command)
+    }
+  }
+
+  // ## Clearing a host
 
   // A cleared host's commands all go, except for a barrier with a command ahead of it. That stays,
   // marked, until the change that leaves nothing ahead.
@@ -59,82 +187,11 @@ pub fn Volume.apply(edit self, change: Change, now: Moment) -> List<Int> {
     }
   }
 
-  // A submission queues each of its commands, under ids that have never been used.
-  claim if succeeds and change is :submit(host_id, operations) {
-    result.size == operations.size and every at, operation in operations {
-      result[at] == (old self).header.last_command_id + 1 + at
-        and is_new(@queue, result[at], host_id, operation)
-    }
-  }
+  // ## Moving to another path
 
-  claim if succeeds {
-    @header.last_command_id - (old self).header.last_command_id
-      == if change is :submit(_, operations) { operations.size } else { 0 }
-  }
-
-  // No command appears in any other way.
-  claim every id, _ in @queue {
-    if succeeds and not (old self).queue.has(id) { change is :submit(_, _) and result.has(id) }
-  }
-
-  // A queued command waits until it's handed out, which counts as a new attempt.
-  claim every id, command in (old self).queue {
-    if succeeds and command.in_flight_on is none and not change.is_cleared_after(command) {
-      @queue.get(id) is some(kept)
-        and if change is :dispatch(_, _) and result.has(id) {
-          kept.in_flight_on == some(@header.active_path) and kept.attempts == command.attempts + 1
-        } else {
-          kept.in_flight_on is none and kept.attempts == command.attempts
-        }
-    }
-  }
-
-  claim if change is :dispatch(_, limit) { succeeds and result.size <= limit }
-
-  // The first report on an attempt decides it: an error queues the command again, and anything else
-  // removes it.
-  claim if change is :report(host_id, reports) {
-    succeeds
-      and every report in counted((old self).queue, host_id, reports) { is_settled(@queue, report) }
-  }
-
-  claim if change is :report(host_id, reports) {
-    succeeds and result == counted((old self).queue, host_id, reports).map(report => report.id)
-  }
-
-  // The harm, in words that don't use `counted`: a command that's reported on is no longer in
-  // flight, and it isn't run again unless its host said that it failed.
-  claim every id, command in (old self).queue {
-    if succeeds and change.reports_on(id, command) and @queue.get(id) is some(kept) {
-      kept.in_flight_on is none and change.retries(id, command)
-    }
-  }
-
-  // The harms that this is all meant to prevent, in words that share nothing with `queues`: nothing
-  // is in flight on another path, or ahead of a command that it has to follow.
-  claim every id, command in @queue {
-    if succeeds and command.in_flight_on is some(path) {
-      path == @header.active_path and every earlier_id, earlier in @queue {
-        if earlier_id < id {
-          not ordering.conflict(earlier.operation.value, command.operation.value)
-        }
-      }
-    }
-  }
-
-  // No host is sent another's command, or one that's already in flight or was cleared.
-  claim if change is :dispatch(host_id, _) {
-    succeeds and every id in result {
-      result.count_of(id) == 1
-        and (old self).queue.get(id) is some(command)
-        and command.host_id == host_id
-        and command.in_flight_on is none
-        and not command.is_cleared
-    }
-  }
-
-  // It only moves once the old path has drained, and only to a path that's up. That's the pinned
-  // one, or else the best, which has to be clearly better unless the old one isn't up or is gone.
+  // The volume only moves once the old path has drained, and only to a path that's up. That's the
+  // pinned one, or else the best, which has to be clearly better unless the old one isn't up or is
+  // gone.
   claim if succeeds and @header.active_path != (old self).header.active_path {
     queues.is_drained(@queue)
       and @may_move((old self).header.active_path, @header.active_path)
@@ -142,7 +199,7 @@ pub fn Volume.apply(edit self, change: Change, now: Moment) -> List<Int> {
   }
 
   // The harms, in words that don't use a path's state: it never moves to a path that's disabled or
-  // that any host has marked, never leaves its pinned path, and sends nothing on a disabled one.
+  // that any host has marked, and never leaves its pinned path.
   claim if succeeds and @header.active_path != (old self).header.active_path {
     @header.pinned_path != some((old self).header.active_path)
       and not @paths[@header.active_path].is_disabled
@@ -151,11 +208,16 @@ pub fn Volume.apply(edit self, change: Change, now: Moment) -> List<Int> {
       }
   }
 
-  claim every id, command in @queue {
-    if succeeds and command.in_flight_on is some(name) and @paths[name].is_disabled {
-      (old self).queue.get(id) == some(command)
-    }
+  // It moves as soon as that path has drained.
+  claim if succeeds and @should_leave() { not queues.is_drained(@queue) }
+
+  // The harm of a stall, in words that share nothing with `queues`: a drain waits only for a
+  // command in flight.
+  claim if succeeds and @should_leave() {
+    any _, command in @queue { command.in_flight_on is not none }
   }
+
+  // ## The planned order
 
   // The plan never puts a command ahead of one that it has to follow.
   claim if succeeds and (old self).is_well_planned() { @is_well_planned() }
@@ -186,47 +248,9 @@ pub fn Volume.apply(edit self, change: Change, now: Moment) -> List<Int> {
     }
   }
 
-  // Nothing more is sent on a path that's disabled or that it should leave, and it moves as soon as
-  // that has drained.
-  claim if change is :dispatch(_, _) and (old self).is_halted(now) {
-    succeeds and result.is_empty()
-  }
+  // ## Pins, disabling and marks
 
-  claim if succeeds and @should_leave() { not queues.is_drained(@queue) }
-
-  // Otherwise a host gets only its own commands that are ready, and all of those, up to its limit.
-  claim if change is :dispatch(host_id, limit) and not (old self).is_halted(now) {
-    succeeds and every id: Int {
-      if result.has(id) {
-        queues.is_ready((old self).queue, id, host_id) and @queue[id].in_flight_on is not none
-      } else {
-        result.size == limit or not queues.is_ready((old self).queue, id, host_id)
-      }
-    }
-  }
-
-  // Nothing stalls, in words that share nothing with `queues`: a drain waits only for a command in
-  // flight, and a host's command only for a drain, a disabled path, its limit or one that it has to
-  // follow.
-  claim if succeeds and @should_leave() {
-    any _, command in @queue { command.in_flight_on is not none }
-  }
-
-  claim every id, command in (old self).queue {
-    if change is :dispatch(host_id, limit)
-        and command.host_id == host_id
-        and command.in_flight_on is none
-        and not command.is_cleared {
-      succeeds
-        and (result.has(id)
-          or result.size == limit
-          or (old self).is_halted(now)
-          or any earlier_id, earlier in (old self).queue {
-            earlier_id < id and ordering.conflict(earlier.operation.value, command.operation.value)
-          })
-    }
-  }
-
+  // Only an administrator pins the volume, or lifts the pin.
   claim if succeeds {
     @header.pinned_path == if change is :pin(path) { path } else { (old self).header.pinned_path }
   }
@@ -264,12 +288,7 @@ pub fn Volume.apply(edit self, change: Change, now: Moment) -> List<Int> {
     }
   }
 
-  // Only a report or a probe raises a score.
-  claim every name, path in (old self).paths {
-    if succeeds and change.keeps(name) and not change.charges() {
-      @paths.has(name) and @paths[name].score <= path.score
-    }
-  }
+  // ## Changing the paths
 
   // Setting the paths leaves just those listed, and no path comes or goes in any other way.
   claim every name: Text {
@@ -297,7 +316,10 @@ pub fn Volume.apply(edit self, change: Change, now: Moment) -> List<Int> {
     any _, path in @paths { path.is_up() }
   }
 
-  // A change takes an eighth off each score for every period that has ended.
+  // ## Scores
+
+  // A change takes an eighth off each score for every period that has ended. That's all it does to
+  // a score, unless it's a report or a probe.
   claim every name, _ in (old self).paths {
     if succeeds and change.keeps(name) and not change.charges() {
       @paths[name].score == (old self).decayed_score(name, now)
@@ -341,6 +363,8 @@ pub fn Volume.apply(edit self, change: Change, now: Moment) -> List<Int> {
     }
   }
 
+  // ## When decay is due
+
   // The next decay is due when the current period ends. None is due only if all scores are zero.
   claim if succeeds and @header.decays_at is some(due) {
     some(due) == (old self).next_decay(now)
@@ -362,6 +386,8 @@ pub fn Volume.apply(edit self, change: Change, now: Moment) -> List<Int> {
       }
     }
   }
+
+  // ## The body
 
   // The decay job passes over a volume that's locked, as a busy one always is. So each change
   // catches up, before it uses a score or adds to one.
