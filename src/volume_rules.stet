@@ -9,15 +9,7 @@ pub fn Volume.apply(edit self, change: Change, now: Moment) -> List<Int> {
 
   // ## What's refused
 
-  claim fails == match change {
-    :submit(_, operations) => (old self).queue.size + operations.size > max_commands
-    :probe(_, probes) => any probe in probes { not (old self).paths.has(probe.path) }
-    :pin(some(path)) => not (old self).has_up(path)
-    :disable(path) => not (old self).may_disable(path)
-    :enable(path) => not (old self).paths.has(path)
-    :set_paths(names) => not (old self).may_set_paths(names)
-    else => false
-  }
+  claim fails == (old self).refuses(change)
 
   // ## Submitting
 
@@ -392,98 +384,9 @@ pub fn Volume.apply(edit self, change: Change, now: Moment) -> List<Int> {
   // The decay job passes over a volume that's locked, as a busy one always is. So each change
   // catches up, before it uses a score or adds to one.
   @decay(now)
-  prove every name, _ in (old self).paths {
-    every later: Moment {
-      if now <= later {
-        @decayed_score(name, later) <= (old self).decayed_score(name, later)
-      }
-    }
-  } by {
-    stays_on_course(old self, self, name, now)
-  }
-
+  prove @should_leave() == (old self).should_leave_by(now)
+  prove every name, path in (old self).paths { identical(@paths[name].marks, path.marks) }
   ids = @make(change, now)
-  prove every name: Text { @paths.has(name) == change.has_path_after(old self, name) } by {
-    cases change
-  }
-
-  prove every name, _ in (old self).paths {
-    change.charges()
-      or not change.keeps(name)
-      or (@paths.get(name) is some(path) and path.score == (old self).decayed_score(name, now))
-  } by {
-    cases change
-  }
-
-  prove change is :set_paths(_) or @is_sound() by { cases change }
-  prove @can_settle()
-  prove every id, _ in @queue {
-    (old self).queue.has(id) or (change is :submit(_, _) and ids.has(id))
-  }
-
-  // A command is only back in the queue because of an error that counted, and so was charged.
-  prove every id, command in (old self).queue {
-    if command.in_flight_on is not none
-        and @queue.get(id) is some(kept)
-        and kept.in_flight_on is none {
-      change is :report(host_id, reports)
-        and any report in counted((old self).queue, host_id, reports) { report.outcome != :ok }
-    }
-  }
-
-  prove if (old self).is_well_planned() { @is_well_planned() }
-
-  // What the change itself did to the queue, which `settle` has to carry through to the claims.
-  prove every id, command in (old self).queue {
-    if change.is_cleared_after(command) {
-      if command.is_queued_barrier() {
-        @queue.get(id) is some(kept) and kept == Command { ..command, is_cleared: true }
-      } else {
-        not @queue.has(id)
-      }
-    } else {
-      change.finishes(id, command) or still_has(@queue, id, command)
-    }
-  }
-
-  prove every id, barrier in (old self).queue {
-    if barrier.operation.value is :barrier and not @queue.has(id) {
-      every other_id, _ in @queue { other_id > id }
-    }
-  }
-
-  prove every id, command in (old self).queue {
-    if not change.reports_on(id, command)
-        and not change.clears(command)
-        and not (change is :dispatch(_, _) and ids.has(id)) {
-      @queue.get(id) == some(command)
-    }
-  }
-
-  prove every id, command in @queue {
-    if (old self).queue.get(id) is some(was) {
-      command.position == was.position
-    } else {
-      id > (old self).header.last_command_id and command.position == id
-    }
-  }
-
-  prove if change is :report(host_id, reports) {
-    every report in counted((old self).queue, host_id, reports) {
-      is_settled(@queue, report) and if @queue.get(report.id) is some(kept) { not kept.is_cleared }
-    }
-  }
-
-  prove if change is :dispatch(host_id, _) {
-    every id in ids { queues.is_ready((old self).queue, id, host_id) }
-  }
-
-  prove if change is :dispatch(host_id, limit) and not (old self).is_halted(now) {
-    every id: Int {
-      ids.has(id) or ids.size == limit or not queues.is_ready((old self).queue, id, host_id)
-    }
-  }
-
   @settle()
   prove queues.is_in_order(@queue)
   ids

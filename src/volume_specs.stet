@@ -1,6 +1,18 @@
-// The terms that the claims about a volume use. None of this runs. Where one of these works out the
-// same thing as the code, keep the two apart, or one slip would change both.
+// The terms that the rules in volume_rules.stet use. None of this runs. Where one of these works
+// out the same thing as the code, keep the two apart, or one slip would change both.
 part of volumes
+
+spec fn Volume.refuses(self, change: Change) -> Bool {
+  match change {
+    :submit(_, operations) => @queue.size + operations.size > max_commands
+    :probe(_, probes) => any probe in probes { not @paths.has(probe.path) }
+    :pin(some(path)) => not @has_up(path)
+    :disable(path) => not @may_disable(path)
+    :enable(path) => not @paths.has(path)
+    :set_paths(names) => not @may_set_paths(names)
+    else => false
+  }
+}
 
 // ## Paths and moves
 
@@ -231,65 +243,3 @@ spec fn Volume.next_decay(self, now: Moment) -> Moment? {
 
 // A Moment's arithmetic stops in about 18,000 years.
 spec fn is_end_of_time(moment: Moment) -> Bool { moment + 1s == moment }
-
-// ## Partway through a change
-
-// Partway through a change, the active path may have been left out, if the volume is about to move.
-spec fn Volume.can_settle(self) -> Bool {
-  @is_sound_but_may_lack_active_path()
-    and (@paths.has(@header.active_path) or (queues.is_drained(@queue) and @should_leave()))
-}
-
-// The command is untouched, or one of these reports sent it back to the queue or finished it.
-spec fn is_accounted_for(
-  queue: Queue,
-  id: Int,
-  command: Command,
-  host_id: Int,
-  reports: [Report],
-) -> Bool {
-  queue.get(id) == some(command) or any report in reports {
-    is_about(report, host_id, id, command)
-      and if report.outcome == :error {
-        still_has(queue, id, command) and queue[id].in_flight_on is none
-      } else {
-        not queue.has(id)
-      }
-  }
-}
-
-// No command that one of these reports is about has been left as it was.
-spec fn is_each_heard(was: Queue, now: Queue, host_id: Int, reports: [Report]) -> Bool {
-  every id, command in was {
-    every report in reports {
-      if is_about(report, host_id, id, command) { now.get(id) != some(command) }
-    }
-  }
-}
-
-// The active path's score has risen by these reports, and the other paths are as they were.
-spec fn Volume.has_charged(self, was: Volume, reports: [Report]) -> Bool {
-  every name: Text {
-    if name == was.header.active_path {
-      was.paths.get(name) is some(path)
-        and @paths.get(name) is some(now)
-        and now.score == charged(path.score, reports)
-        and identical(now, Path { ..path, score: now.score })
-    } else {
-      identical(@paths.get(name), was.paths.get(name))
-    }
-  }
-}
-
-// The paths are as they should be after these probes of the host's.
-spec fn Volume.has_counted(self, was: Volume, host_id: Int, probes: [Probe]) -> Bool {
-  (every name: Text { @paths.has(name) == was.paths.has(name) }) and every name, path in was.paths {
-    @paths.get(name) is some(now)
-      and now.score == probed(path.score, name, probes)
-      and now.is_disabled == path.is_disabled
-      and now.standing(host_id) == path.standing(host_id).after(outcomes_on(name, probes))
-      and every other: Int {
-        other == host_id or now.standing(other) == path.standing(other)
-      }
-  }
-}

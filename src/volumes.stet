@@ -124,6 +124,12 @@ pub fn Volume.draining_to(self) -> Text? {
 // The change itself. `apply` has already caught up on decay, and calls `settle` next.
 fn Volume.make(edit self, change: Change, now: Moment) -> List<Int> {
   proved require @is_sound()
+  claim fails == (old self).refuses(change)
+  claim if succeeds { @can_settle() }
+  claim if succeeds { @has_made_header(old self, change, now) }
+  claim if succeeds { @has_made_paths(old self, change) }
+  claim if succeeds { @has_made_queue(old self, change, result) }
+  claim if succeeds { @has_returned(old self, change, result) }
 
   // These two can raise a score, which then has to decay.
   if change is :report(_, _) | :probe(_, _) and @header.decays_at is none {
@@ -205,6 +211,9 @@ fn Volume.submit(edit self, host_id: Int, operations: [Operation]) -> List<Int> 
 }
 
 fn Volume.dispatch(edit self, host_id: Int, limit: Size) -> List<Int> {
+  proved require @is_sound()
+  claim @is_sound()
+
   if @draining_to() is not none or @paths[@header.active_path].is_disabled { return [] }
   queues.send(edit @queue, host_id, @header.active_path, limit)
 }
@@ -386,6 +395,8 @@ fn Volume.decay(edit self, now: Moment) {
     identical(@paths[name], Path { ..path, score: @paths[name].score })
   }
 
+  claim every name, path in (old self).paths { @paths[name].is_up() == path.is_up() }
+
   claim every name, path in (old self).paths {
     if (old self).header.decays_at is some(due) and due <= now and path.score > 0 {
       @paths[name].score < path.score
@@ -397,6 +408,16 @@ fn Volume.decay(edit self, now: Moment) {
   }
 
   claim @header.decays_at is none or @header.decays_at == (old self).next_decay(now)
+  claim if @header.decays_at is none { (old self).has_decayed_away(now) }
+  claim every name, _ in (old self).paths {
+    every later: Moment {
+      if now <= later {
+        @decayed_score(name, later) <= (old self).decayed_score(name, later)
+      }
+    }
+  } by {
+    stays_on_course(old self, self, name, now)
+  }
 
   due = @header.decays_at else return
   if now < due { return }
